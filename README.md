@@ -1,0 +1,2 @@
+# Backup Power Unit
+A TCP server that plays an uninterruptible power supply, for testing shutdown scripts.

@@ -1,0 +1,28 @@
+// A simulated uninterruptible power supply. README.md describes its protocol.
+import cli
+import net
+import tasks
+import server/listener
+import ./state { Shared }
+import ./talk
+
+// Plays a battery backup unit, for testing shutdown scripts.
+data Options is cli.Cli {
+  port: net.Port,  // where to listen, on this machine
+}
+
+// The exit code is 2 for a bad option, and 1 for any other failure.
+fn main() {
+  options = cli.read<Options>("ups")
+  with Shared = state.new() {
+    has_listened = listener.serve(
+      "127.0.0.1",
+      options.port,
+      talk.options,
+      port => Console.line("listening on 127.0.0.1:{port}"),
+      connection => talk.handle_connection(edit connection),
+      talk.send_goodbye,
+    )
+    if not has_listened { tasks.quit(1) }
+  }
+}
