@@ -3,18 +3,21 @@ import cli
 import net
 import tasks
 import server/listener
-import ./state { Shared }
+import ./pace
+import ./state { Shared, Speed }
 import ./talk
+import ./unit { Unit }
 
 // Plays a battery backup unit, for testing shutdown scripts.
 data Options is cli.Cli {
-  port: net.Port,  // where to listen, on this machine
+  port: net.Port,    // where to listen, on this machine
+  speed: Speed = 1,  // simulated seconds for each real one, or 0 to stop the clock
 }
 
 // The exit code is 2 for a bad option, and 1 for any other failure.
 fn main() {
   options = cli.read<Options>("ups")
-  with Shared = state.new() {
+  with Shared = state.new(Unit(), options.speed) {
     has_listened = listener.serve(
       "127.0.0.1",
       options.port,
@@ -22,6 +25,7 @@ fn main() {
       port => Console.line("listening on 127.0.0.1:{port}"),
       connection => talk.handle_connection(edit connection),
       talk.send_goodbye,
+      background: pace.keep_time,
     )
     if not has_listened { tasks.quit(1) }
   }

@@ -1,7 +1,10 @@
 // These tests run the real main on a simulated network and clock.
-import server/scenarios { checkpoint, send_sigterm, write_bytes }
+import tasks
+import server/scenarios { checkpoint, send_sigterm, wait, write_bytes }
 
-fn with_server(scenario: fn()) { scenarios.run(main, settings: ["--port", "8090"], scenario) }
+fn with_server(scenario: fn()) {
+  scenarios.run(main, settings: ["--port", "8090", "--speed", "0"], scenario)
+}
 
 // Sends a line on the named connection, which stays open, and returns the lines that come back.
 fn send(connection: Str, line: Str) -> Text {
@@ -50,6 +53,52 @@ test "a sag ends a bypass for good" with scenarios {
     expect status("source") == "battery"
     given(["MAINS 230"])
     expect status("source") == "mains"
+  })
+}
+
+// ## The clock
+
+test "a timed fault ends by itself, unless another has replaced it" with scenarios {
+  with_server(() => {
+    given(["SAG 5", "ADVANCE 4"])
+    expect status("volts") == "180"
+    expect send("a", "ADVANCE 1") == "OK time=5"
+    expect status("volts") == "230"
+
+    given(["MAINS 300 5", "OUTAGE", "ADVANCE 10"])
+    expect status("volts") == "0"
+  })
+}
+
+test "the clock follows real time at the speed that's set" with scenarios {
+  with_server(() => {
+    wait(5s)
+    expect status("time") == "0"
+
+    given(["SPEED 2"])
+    wait(10s)
+    given(["SPEED 0"])
+    wait(5s)
+    expect status("time") == "20"
+  })
+}
+
+test "the second after an ADVANCE is a whole one" with scenarios {
+  with_server(() => {
+    given(["SPEED 1"])
+    wait(600ms)
+    given(["ADVANCE 10"])
+    wait(600ms)
+    expect status("time") == "10"
+    wait(400ms)
+    expect status("time") == "11"
+  })
+}
+
+test "callers that advance the clock at once each move it" with scenarios {
+  with_server(() => {
+    replies = simulate(only: [], () => tasks.map_index(3, i => send("client-{i}", "ADVANCE 2")))
+    expect replies.sorted() == ["OK time=2", "OK time=4", "OK time=6"]
   })
 }
 

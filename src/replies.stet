@@ -4,4 +4,6 @@ import ./unit { Unit }
 
 pub fn refused(reason: Refusal) -> Text { "ERR {reason.name} {reason.explanation}" }
 
-pub fn status(ups: Unit) -> Text { "OK source={ups.source().name} volts={ups.volts}" }
+pub fn status(ups: Unit) -> Text {
+  "OK time={ups.now()} source={ups.source().name} volts={ups.volts()}"
+}

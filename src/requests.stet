@@ -1,9 +1,11 @@
 // Parses a line into a request. Every number's range is checked here.
+import ./fault { Span }
 import ./mains { Volts }
 import ./refusal { Refusal }
+import ./state { Speed }
 import ./unit { Action }
 
-pub type Request = act(Action) | status | quit
+pub type Request = act(Action) | advance(Span) | set_speed(Speed) | status | quit
 
 pub fn parse(line: [u8]) -> Request {
   text = line.utf8() else fail Refusal.unknown_command
@@ -16,11 +18,11 @@ pub fn parse(line: [u8]) -> Request {
 fn parse_arguments(verb: Str, arguments: [Str]) -> Request? {
   match verb {
     "MAINS" => {
-      [volts] = arguments else return none
-      :act(:set_mains(try Volts.of(try number(volts))))
+      volts = try Volts.of(try number(try arguments.first()))
+      timed(arguments[1..], span => :set_mains(volts, span))
     }
-    "SAG" => without(arguments, :act(:set_mains(mains.sag_volts)))
-    "OUTAGE" => without(arguments, :act(:set_mains(0)))
+    "SAG" => timed(arguments, span => :set_mains(mains.sag_volts, span))
+    "OUTAGE" => timed(arguments, span => :set_mains(0, span))
     "BYPASS" => {
       [position] = arguments else return none
       match position.upper_ascii() {
@@ -29,14 +31,27 @@ fn parse_arguments(verb: Str, arguments: [Str]) -> Request? {
         else => none
       }
     }
+    "ADVANCE" => :advance(try Span.of(try only_number(arguments)))
+    "SPEED" => :set_speed(try Speed.of(try only_number(arguments)))
     "STATUS" => without(arguments, :status)
     "QUIT" => without(arguments, :quit)
     else => fail Refusal.unknown_command
   }
 }
 
+// Reads the seconds that a fault lasts, which may be left out.
+fn timed(arguments: [Str], action: fn(Span?) -> Action) -> Request? {
+  if arguments.is_empty() { return :act(action(none)) }
+  :act(action(try Span.of(try only_number(arguments))))
+}
+
 fn without(arguments: [Str], take request: Request) -> Request? {
   if arguments.is_empty() { request } else { none }
+}
+
+fn only_number(arguments: [Str]) -> Int? {
+  [word] = arguments else return none
+  number(word)
 }
 
 fn number(word: Str) -> Int? { word.parse_digits(10) }

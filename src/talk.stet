@@ -40,6 +40,14 @@ fn Session.carry_out(edit self, request: Request) -> Text {
       shared_state.change(Shared, (state, _) => state.apply(action))
       "OK"
     }
+    :advance(seconds) => {
+      now = shared_state.change(Shared, (state, tx) => state.advance(edit tx, seconds))
+      "OK time={now}"
+    }
+    :set_speed(speed) => {
+      shared_state.change(Shared, (state, tx) => state.set_speed(edit tx, speed))
+      "OK"
+    }
     :status => shared_state.read(Shared, state => replies.status(state.ups))
     :quit => {
       @is_over = true

@@ -1,4 +1,5 @@
 // The whole unit, as a plain value that uses no port.
+import ./fault { Fault, Span }
 import ./mains { Volts }
 import ./refusal { Refusal }
 
@@ -6,19 +7,28 @@ import ./refusal { Refusal }
 pub type Source = mains | battery | bypass
 
 // What a caller can do to the unit.
-pub type Action = set_mains(Volts) | enter_bypass | leave_bypass
+pub type Action = set_mains(Volts, Span?) | enter_bypass | leave_bypass
 
-pub type Unit { pub readonly volts: Volts = mains.nominal_volts, is_bypass_requested: Bool = false }
+pub type Unit {
+  seconds: Int = 0,
+  mains_fault: Fault<Volts>? = none,
+  is_bypass_requested: Bool = false,
+}
 
 pub fn Unit.new() -> Unit { Unit {} }
 
 // ## Readings
 
-fn Unit.has_good_mains(self) -> Bool { mains.is_in_tolerance(@volts) }
+// The simulated time, in seconds since the unit started.
+pub fn Unit.now(self) -> Int { @seconds }
+
+pub fn Unit.volts(self) -> Volts { @mains_fault?.level else mains.nominal_volts }
+
+fn Unit.has_good_mains(self) -> Bool { mains.is_in_tolerance(@volts()) }
 
 pub fn Unit.source(self) -> Source {
   // Bad mains never reaches the outlets, by bypass or otherwise.
-  claim (result is :battery) == not (207 <= @volts <= 253)
+  claim (result is :battery) == not (207 <= @volts() <= 253)
 
   if not @has_good_mains() { return :battery }
   if @is_bypass_requested { :bypass } else { :mains }
@@ -29,12 +39,12 @@ pub fn Unit.source(self) -> Source {
 pub fn Unit.apply(edit self, action: Action) {
   // A transfer to bypass is refused exactly when the mains is out of tolerance.
   claim if action is :enter_bypass {
-    if 207 <= old @volts <= 253 { succeeds and @source() is :bypass } else { fails }
+    if 207 <= old @volts() <= 253 { succeeds and @source() is :bypass } else { fails }
   }
 
   match action {
-    :set_mains(volts) => {
-      @volts = volts
+    :set_mains(volts, span) => {
+      @mains_fault = fault.begin(volts, span, @now())
       if not @has_good_mains() { @is_bypass_requested = false }
     }
     :enter_bypass => {
@@ -43,4 +53,12 @@ pub fn Unit.apply(edit self, action: Action) {
     }
     :leave_bypass => @is_bypass_requested = false
   }
+}
+
+// ## Time
+
+// Lets one second pass.
+pub fn Unit.tick(edit self) {
+  @seconds += 1
+  fault.expire(edit @mains_fault, @now())
 }
