@@ -11,6 +11,10 @@ fn send(connection: Str, line: Str) -> Text {
   write_bytes(connection, "{line}\n", 1s).bytes().utf8_lossy().trim_end()
 }
 
+fn receive(connection: Str) -> Text {
+  write_bytes(connection, "", 1s).bytes().utf8_lossy().trim_end()
+}
+
 // Sends requests that have to succeed.
 fn given(lines: [Str]) {
   for line in lines { expect send("operator", line).starts_with("OK") }
@@ -99,6 +103,31 @@ test "callers that advance the clock at once each move it" with scenarios {
   with_server(() => {
     replies = simulate(only: [], () => tasks.map_index(3, i => send("client-{i}", "ADVANCE 2")))
     expect replies.sorted() == ["OK time=2", "OK time=4", "OK time=6"]
+  })
+}
+
+// ## Watching
+
+test "watchers hear of each transfer, ahead of the reply that caused it" with scenarios {
+  with_server(() => {
+    given(["BYPASS ON"])
+    expect send("a", "WATCH") == "OK"
+    expect send("b", "WATCH") == "OK"
+
+    expect send("a", "OUTAGE 3") == "EVENT 0 SOURCE battery\nOK"
+    given(["ADVANCE 10"])
+    expect receive("a") == "EVENT 3 SOURCE mains"
+    expect receive("b") == "EVENT 0 SOURCE battery\nEVENT 3 SOURCE mains"
+    expect receive("operator") == ""
+  })
+}
+
+test "a silent watcher stays connected" with scenarios {
+  with_server(() => {
+    expect send("a", "WATCH") == "OK"
+    wait(3h)
+    given(["OUTAGE"])
+    expect receive("a") == "EVENT 0 SOURCE battery"
   })
 }
 

@@ -3,5 +3,6 @@
 pub table Refusal  | explanation: Str {
   unknown_command  | "that isn't a command"
   bad_arguments    | "an argument is missing, extra or out of range"
+  fell_behind      | "events were lost, so connect again"
   out_of_tolerance | "the mains is out of tolerance"
 }

@@ -5,7 +5,7 @@ import ./refusal { Refusal }
 import ./state { Speed }
 import ./unit { Action }
 
-pub type Request = act(Action) | advance(Span) | set_speed(Speed) | status | quit
+pub type Request = act(Action) | advance(Span) | set_speed(Speed) | watch | status | quit
 
 pub fn parse(line: [u8]) -> Request {
   text = line.utf8() else fail Refusal.unknown_command
@@ -33,6 +33,7 @@ fn parse_arguments(verb: Str, arguments: [Str]) -> Request? {
     }
     "ADVANCE" => :advance(try Span.of(try only_number(arguments)))
     "SPEED" => :set_speed(try Speed.of(try only_number(arguments)))
+    "WATCH" => without(arguments, :watch)
     "STATUS" => without(arguments, :status)
     "QUIT" => without(arguments, :quit)
     else => fail Refusal.unknown_command

@@ -1,24 +1,36 @@
 // The simulation that all connections share. A change runs on a draft, so one that's refused leaves
 // no trace.
-import shared_state { SharedState, Tx }
+import shared_state { SharedState, Tx, Visitor }
 import tasks
+import ./event { Event }
 import ./fault { Span }
+import ./journal { Entry, Journal }
 import ./unit { Action, Unit }
 
 pub const clock_changed = tasks.Notify.new()
+pub const event_recorded = tasks.Notify.new()
 
 // Simulated seconds for each real one. At 0, only callers move the clock.
 pub type Speed = Int where 0 <= it <= 100
 
 pub shared port Shared = SharedState<State>
 
-pub type State { pub readonly ups: Unit, pub readonly speed: Speed }
-
-pub fn new(take ups: Unit, speed: Speed) -> SharedState<State> {
-  shared_state.new(State { ups, speed })
+pub type State {
+  pub readonly ups: Unit,
+  pub readonly speed: Speed,
+  pub readonly journal: Journal = Journal(),
 }
 
-pub fn State.apply(edit self, action: Action) { @ups.apply(action) }
+fn State.visit_tables(edit self, edit visitor: Visitor) { @journal.visit(edit visitor) }
+
+pub fn new(take ups: Unit, speed: Speed) -> SharedState<State> {
+  shared_state.new(State { ups, speed }, State.visit_tables)
+}
+
+pub fn State.apply(edit self, edit tx: Tx, action: Action) {
+  events = @ups.apply(action)
+  @record(edit tx, events)
+}
 
 pub fn State.set_speed(edit self, edit tx: Tx, speed: Speed) {
   @speed = speed
@@ -27,8 +39,16 @@ pub fn State.set_speed(edit self, edit tx: Tx, speed: Speed) {
 
 // Returns the new time.
 pub fn State.advance(edit self, edit tx: Tx, seconds: Span) -> Int {
-  for _ in 0..seconds { @ups.tick() }
+  for _ in 0..seconds {
+    events = @ups.tick()
+    @record(edit tx, events)
+  }
 
   tx.wake_all(clock_changed)
   @ups.now()
+}
+
+fn State.record(edit self, edit tx: Tx, take events: List<Event>) {
+  if not events.is_empty() { tx.wake_all(event_recorded) }
+  for event in take events { @journal.record(Entry { time: @ups.now(), event }) }
 }

@@ -5,25 +5,51 @@ import tasks
 import server/listener
 import ./replies
 import ./requests { Request }
-import ./state { Shared }
+import ./state { Shared, event_recorded }
 
 const max_line_size = 256
 
 pub const options: listener.Options = listener.Options {
   shutdown_timeout: 4s,
+  idle_timeout: 1h,  // A test may stay silent for as long as a real shutdown takes.
+  read_timeout: 60s,
   files_per_connection: 0,
   limits: tasks.Limits { cpu: :per_slice(10s), memory: 8 << 20 },
 }
 
-type Session { is_over: Bool = false }
+// `position` is the first entry of the journal that the client hasn't been offered.
+type Watch { position: Int }
+
+type Session { watch: Watch? = none, is_over: Bool = false }
 
 pub fn handle_connection(edit connection: listener.Connection) {
   var session = Session {}
   while not session.is_over {
+    // A watcher may only listen. TCP keepalive drops a dead one.
+    if session.watch is not none { connection.idle_timeout = forever }
+
     connection.mark_idle()
-    line = connection.read_line(max_line_size)
-    connection.send("{session.answer(line)}\n")
+    line = connection.read_line_or(max_line_size, event_recorded, () => session.has_news())
+    reply = if line is some(request) { "{session.answer(request)}\n" } else { "" }
+
+    // Events go first, so a client that has its reply has also seen all that its request caused.
+    news = session.take_news() catch reason {
+      return connection.send("{reply}{replies.refused(reason)}\n")
+    }
+
+    connection.send(news + reply)
   }
+}
+
+fn journal_end() -> Int { shared_state.read(Shared, state => state.journal.end()) }
+
+fn Session.has_news(self) -> Bool { @watch is some(watch) and watch.position < journal_end() }
+
+fn Session.take_news(edit self) -> Text {
+  edit watch = @watch else return ""
+  entries = shared_state.read(Shared, state => state.journal.entries_from(watch.position))
+  watch.position += entries.size
+  entries.map(entry => "{replies.event_line(entry)}\n").join("")
 }
 
 fn Session.answer(edit self, line: [u8]) -> Text {
@@ -37,7 +63,7 @@ fn Session.answer(edit self, line: [u8]) -> Text {
 fn Session.carry_out(edit self, request: Request) -> Text {
   match request {
     :act(action) => {
-      shared_state.change(Shared, (state, _) => state.apply(action))
+      shared_state.change(Shared, (state, tx) => state.apply(edit tx, action))
       "OK"
     }
     :advance(seconds) => {
@@ -46,6 +72,10 @@ fn Session.carry_out(edit self, request: Request) -> Text {
     }
     :set_speed(speed) => {
       shared_state.change(Shared, (state, tx) => state.set_speed(edit tx, speed))
+      "OK"
+    }
+    :watch => {
+      @watch = Watch { position: @watch?.position else journal_end() }
       "OK"
     }
     :status => shared_state.read(Shared, state => replies.status(state.ups))

@@ -1,4 +1,5 @@
 // The whole unit, as a plain value that uses no port.
+import ./event { Event }
 import ./fault { Fault, Span }
 import ./mains { Volts }
 import ./refusal { Refusal }
@@ -36,12 +37,14 @@ pub fn Unit.source(self) -> Source {
 
 // ## Actions
 
-pub fn Unit.apply(edit self, action: Action) {
+pub fn Unit.apply(edit self, action: Action) -> List<Event> {
   // A transfer to bypass is refused exactly when the mains is out of tolerance.
   claim if action is :enter_bypass {
     if 207 <= old @volts() <= 253 { succeeds and @source() is :bypass } else { fails }
   }
 
+  source_before = @source()
+  var events = List<Event>()
   match action {
     :set_mains(volts, span) => {
       @mains_fault = fault.begin(volts, span, @now())
@@ -53,12 +56,23 @@ pub fn Unit.apply(edit self, action: Action) {
     }
     :leave_bypass => @is_bypass_requested = false
   }
+
+  @announce_transfer(source_before, edit events)
+  events
+}
+
+fn Unit.announce_transfer(self, before: Source, edit events: List<Event>) {
+  if @source() != before { events.push(:transferred(@source())) }
 }
 
 // ## Time
 
 // Lets one second pass.
-pub fn Unit.tick(edit self) {
+pub fn Unit.tick(edit self) -> List<Event> {
+  source_before = @source()
+  var events = List<Event>()
   @seconds += 1
   fault.expire(edit @mains_fault, @now())
+  @announce_transfer(source_before, edit events)
+  events
 }
