@@ -3,6 +3,7 @@ import cli
 import net
 import tasks
 import server/listener
+import ./group { Watts }
 import ./pace
 import ./state { Shared, Speed }
 import ./talk
@@ -10,14 +11,15 @@ import ./unit { Unit }
 
 // Plays a battery backup unit, for testing shutdown scripts.
 data Options is cli.Cli {
-  port: net.Port,    // where to listen, on this machine
-  speed: Speed = 1,  // simulated seconds for each real one, or 0 to stop the clock
+  port: net.Port,             // where to listen, on this machine
+  speed: Speed = 1,           // simulated seconds for each real one, or 0 to stop the clock
+  rated_watts: Watts = 3000,  // the most that the unit can carry
 }
 
 // The exit code is 2 for a bad option, and 1 for any other failure.
 fn main() {
   options = cli.read<Options>("ups")
-  with Shared = state.new(Unit(), options.speed) {
+  with Shared = state.new(Unit(options.rated_watts), options.speed) {
     has_listened = listener.serve(
       "127.0.0.1",
       options.port,

@@ -1,11 +1,20 @@
 // Parses a line into a request. Every number's range is checked here.
 import ./fault { Span }
+import ./group { Demand, Name, ShutdownTime, Stage, Watts }
 import ./mains { Volts }
 import ./refusal { Refusal }
 import ./state { Speed }
 import ./unit { Action }
 
-pub type Request = act(Action) | advance(Span) | set_speed(Speed) | watch | status | quit
+pub type Request =
+  | act(Action)
+  | advance(Span)
+  | set_speed(Speed)
+  | watch(Name?)
+  | status
+  | show_group(Name)
+  | list_groups
+  | quit
 
 pub fn parse(line: [u8]) -> Request {
   text = line.utf8() else fail Refusal.unknown_command
@@ -17,6 +26,21 @@ pub fn parse(line: [u8]) -> Request {
 // Returns none if the arguments don't suit the verb.
 fn parse_arguments(verb: Str, arguments: [Str]) -> Request? {
   match verb {
+    "REGISTER" => {
+      [name, watts, shutdown, stage] = arguments else return none
+      demand = Demand {
+        watts: try Watts.of(try number(watts)),
+        shutdown: try ShutdownTime.of(try number(shutdown)),
+        stage: try Stage.of(try number(stage)),
+      }
+
+      :act(:register(try Name.of(name), demand))
+    }
+    "LOAD" => {
+      [name, watts] = arguments else return none
+      :act(:set_load(try Name.of(name), try Watts.of(try number(watts))))
+    }
+    "REMOVE" => :act(:remove(try only_name(arguments)))
     "MAINS" => {
       volts = try Volts.of(try number(try arguments.first()))
       timed(arguments[1..], span => :set_mains(volts, span))
@@ -33,7 +57,9 @@ fn parse_arguments(verb: Str, arguments: [Str]) -> Request? {
     }
     "ADVANCE" => :advance(try Span.of(try only_number(arguments)))
     "SPEED" => :set_speed(try Speed.of(try only_number(arguments)))
-    "WATCH" => without(arguments, :watch)
+    "WATCH" => if arguments.is_empty() { :watch(none) } else { :watch(try only_name(arguments)) }
+    "GROUP" => :show_group(try only_name(arguments))
+    "GROUPS" => without(arguments, :list_groups)
     "STATUS" => without(arguments, :status)
     "QUIT" => without(arguments, :quit)
     else => fail Refusal.unknown_command
@@ -48,6 +74,11 @@ fn timed(arguments: [Str], action: fn(Span?) -> Action) -> Request? {
 
 fn without(arguments: [Str], take request: Request) -> Request? {
   if arguments.is_empty() { request } else { none }
+}
+
+fn only_name(arguments: [Str]) -> Name? {
+  [word] = arguments else return none
+  Name.of(word)
 }
 
 fn only_number(arguments: [Str]) -> Int? {

@@ -3,6 +3,8 @@ import net
 import shared_state
 import tasks
 import server/listener
+import ./event { Event }
+import ./group { Name }
 import ./replies
 import ./requests { Request }
 import ./state { Shared, event_recorded }
@@ -18,7 +20,11 @@ pub const options: listener.Options = listener.Options {
 }
 
 // `position` is the first entry of the journal that the client hasn't been offered.
-type Watch { position: Int }
+type Watch { position: Int, only_group: Name? }
+
+fn Watch.wants(self, event: Event) -> Bool {
+  if @only_group is some(wanted) and event is :group(name, _) { name == wanted } else { true }
+}
 
 type Session { watch: Watch? = none, is_over: Bool = false }
 
@@ -49,7 +55,10 @@ fn Session.take_news(edit self) -> Text {
   edit watch = @watch else return ""
   entries = shared_state.read(Shared, state => state.journal.entries_from(watch.position))
   watch.position += entries.size
-  entries.map(entry => "{replies.event_line(entry)}\n").join("")
+  entries
+    .filter(entry => watch.wants(entry.event))
+    .map(entry => "{replies.event_line(entry)}\n")
+    .join("")
 }
 
 fn Session.answer(edit self, line: [u8]) -> Text {
@@ -74,16 +83,33 @@ fn Session.carry_out(edit self, request: Request) -> Text {
       shared_state.change(Shared, (state, tx) => state.set_speed(edit tx, speed))
       "OK"
     }
-    :watch => {
-      @watch = Watch { position: @watch?.position else journal_end() }
-      "OK"
-    }
+    :watch(only_group) => @begin_watching(only_group)
+    :show_group(name) =>
+      shared_state.read(Shared, state => replies.one_group(state.ups.outlets.group(name)))
+    :list_groups => shared_state.read(Shared, state => replies.all_groups(state.ups.outlets.groups))
     :status => shared_state.read(Shared, state => replies.status(state.ups))
     :quit => {
       @is_over = true
       "OK"
     }
   }
+}
+
+// The reply has the group's state as the watch begins, so an owner who connects late still learns
+// of a warning.
+fn Session.begin_watching(edit self, only_group: Name?) -> Text {
+  (reply, end) = shared_state.read(Shared, state => {
+    shown = if only_group is some(name) {
+      replies.one_group(state.ups.outlets.group(name))
+    } else {
+      "OK"
+    }
+
+    (shown, state.journal.end())
+  })
+
+  @watch = Watch { position: @watch?.position else end, only_group }
+  reply
 }
 
 pub fn send_goodbye(socket: net.Conn, reason: listener.EndReason) {

@@ -1,27 +1,36 @@
 // The whole unit, as a plain value that uses no port.
 import ./event { Event }
 import ./fault { Fault, Span }
+import ./group { Demand, Name, Watts }
 import ./mains { Volts }
 import ./refusal { Refusal }
+import ./sequencer { Sequencer }
 
 // What feeds the outlets.
 pub type Source = mains | battery | bypass
 
 // What a caller can do to the unit.
-pub type Action = set_mains(Volts, Span?) | enter_bypass | leave_bypass
+pub type Action =
+  | set_mains(Volts, Span?)
+  | enter_bypass
+  | leave_bypass
+  | register(Name, Demand)
+  | set_load(Name, Watts)
+  | remove(Name)
 
 pub type Unit {
-  seconds: Int = 0,
+  pub readonly rated_watts: Watts,
+  pub readonly outlets: Sequencer = Sequencer(),
   mains_fault: Fault<Volts>? = none,
   is_bypass_requested: Bool = false,
 }
 
-pub fn Unit.new() -> Unit { Unit {} }
+pub fn Unit.new(rated_watts: Watts) -> Unit { Unit { rated_watts } }
 
 // ## Readings
 
 // The simulated time, in seconds since the unit started.
-pub fn Unit.now(self) -> Int { @seconds }
+pub fn Unit.now(self) -> Int { @outlets.now }
 
 pub fn Unit.volts(self) -> Volts { @mains_fault?.level else mains.nominal_volts }
 
@@ -37,6 +46,7 @@ pub fn Unit.source(self) -> Source {
 
 // ## Actions
 
+// If this fails, discard the unit, since it may have been changed.
 pub fn Unit.apply(edit self, action: Action) -> List<Event> {
   // A transfer to bypass is refused exactly when the mains is out of tolerance.
   claim if action is :enter_bypass {
@@ -55,14 +65,30 @@ pub fn Unit.apply(edit self, action: Action) -> List<Event> {
       @is_bypass_requested = true
     }
     :leave_bypass => @is_bypass_requested = false
+    :register(name, demand) => {
+      @outlets.register(name, demand)
+      @check_groups_fit()
+    }
+    :set_load(name, watts) => {
+      @outlets.set_load(name, watts)
+      @check_groups_fit()
+    }
+    :remove(name) => @outlets.remove(name, edit events)
   }
 
-  @announce_transfer(source_before, edit events)
+  @settle(source_before, edit events)
   events
 }
 
-fn Unit.announce_transfer(self, before: Source, edit events: List<Event>) {
+fn Unit.check_groups_fit(self) {
+  demands = @outlets.groups.map(group => group.demand)
+  if demands.sum(demand => Int(demand.watts)) > @rated_watts { fail Refusal.over_rating }
+}
+
+// Ends every action and every second.
+fn Unit.settle(edit self, before: Source, edit events: List<Event>) {
   if @source() != before { events.push(:transferred(@source())) }
+  if @has_good_mains() { @outlets.restore(edit events) }
 }
 
 // ## Time
@@ -71,8 +97,8 @@ fn Unit.announce_transfer(self, before: Source, edit events: List<Event>) {
 pub fn Unit.tick(edit self) -> List<Event> {
   source_before = @source()
   var events = List<Event>()
-  @seconds += 1
+  @outlets.tick()
   fault.expire(edit @mains_fault, @now())
-  @announce_transfer(source_before, edit events)
+  @settle(source_before, edit events)
   events
 }
