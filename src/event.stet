@@ -1,8 +1,15 @@
 // What the unit tells those who watch it.
+import ./battery { Joules }
 import ./group { Name }
 import ./unit { Source }
 
-pub type Event = transferred(Source) | group(Name, Change)
+pub type Event =
+  | transferred(Source)
+  | revised(capacity: Joules, runtime: Int?)
+  | group(Name, Change)
 
 // What can happen to a group.
-pub type Change = powered | removed
+pub type Change = powered | dropped(Failure) | removed
+
+// Why power was lost when no cut was due.
+pub type Failure = | flat_battery

@@ -3,6 +3,7 @@ import cli
 import net
 import tasks
 import server/listener
+import ./battery { WattHours }
 import ./group { Watts }
 import ./pace
 import ./state { Shared, Speed }
@@ -11,15 +12,16 @@ import ./unit { Unit }
 
 // Plays a battery backup unit, for testing shutdown scripts.
 data Options is cli.Cli {
-  port: net.Port,             // where to listen, on this machine
-  speed: Speed = 1,           // simulated seconds for each real one, or 0 to stop the clock
-  rated_watts: Watts = 3000,  // the most that the unit can carry
+  port: net.Port,               // where to listen, on this machine
+  speed: Speed = 1,             // simulated seconds for each real one, or 0 to stop the clock
+  rated_watts: Watts = 3000,    // the most that the unit can carry
+  battery_wh: WattHours = 500,  // what a new battery holds, in watt-hours
 }
 
 // The exit code is 2 for a bad option, and 1 for any other failure.
 fn main() {
   options = cli.read<Options>("ups")
-  with Shared = state.new(Unit(options.rated_watts), options.speed) {
+  with Shared = state.new(Unit(options.rated_watts, options.battery_wh), options.speed) {
     has_listened = listener.serve(
       "127.0.0.1",
       options.port,

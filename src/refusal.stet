@@ -9,4 +9,5 @@ pub table Refusal  | explanation: Str {
   name_taken       | "that group is registered on other terms"
   too_many_groups  | "every outlet group is in use"
   over_rating      | "the groups would draw more than the unit's rating"
+  already_drawn    | "the battery has already given more than that"
 }

@@ -1,4 +1,5 @@
 // The lines that the server sends, without their line endings.
+import ./battery { Joules }
 import ./event { Event }
 import ./group { Group }
 import ./journal { Entry }
@@ -12,10 +13,17 @@ pub fn status(ups: Unit) -> Text {
     "time={ups.now()}",
     "source={ups.source().name}",
     "volts={ups.volts()}",
-    "load={ups.outlets.load()}",
+    "load={ups.load()}",
     "rated={ups.rated_watts}",
+    "charge={ups.estimated_charge() * 100 / ups.gauge.capacity}",
+    promise_fields(ups.gauge.capacity, ups.runtime()),
   ]
   "OK {fields.join(" ")}"
+}
+
+fn promise_fields(capacity: Joules, runtime: Int?) -> Text {
+  seconds: Text = if runtime is some(limit) { "{limit}" } else { "none" }
+  "capacity_wh={capacity / battery.joules_per_watt_hour} runtime={seconds}"
 }
 
 pub fn one_group(group: Group) -> Text { "OK {group_fields(group)}" }
@@ -41,7 +49,9 @@ pub fn event_line(entry: Entry) -> Text { "EVENT {entry.time} {describe(entry.ev
 fn describe(event: Event) -> Text {
   match event {
     :transferred(source) => "SOURCE {source.name}"
+    :revised(capacity, runtime) => "REVISED {promise_fields(capacity, runtime)}"
     :group(name, :powered) => "ON {name}"
+    :group(name, :dropped(failure)) => "DROPPED {name} reason={failure.name}"
     :group(name, :removed) => "REMOVED {name}"
   }
 }

@@ -1,4 +1,5 @@
 // Parses a line into a request. Every number's range is checked here.
+import ./battery { Health }
 import ./fault { Span }
 import ./group { Demand, Name, ShutdownTime, Stage, Watts }
 import ./mains { Volts }
@@ -55,6 +56,8 @@ fn parse_arguments(verb: Str, arguments: [Str]) -> Request? {
         else => none
       }
     }
+    "HEALTH" => :act(:set_health(try Health.of(try only_number(arguments))))
+    "REPLACE" => without(arguments, :act(:replace_battery))
     "ADVANCE" => :advance(try Span.of(try only_number(arguments)))
     "SPEED" => :set_speed(try Speed.of(try only_number(arguments)))
     "WATCH" => if arguments.is_empty() { :watch(none) } else { :watch(try only_name(arguments)) }

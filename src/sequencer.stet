@@ -1,9 +1,10 @@
 // Keeps the time, and switches the outlet groups. No other module can change a group.
-import ./event { Event }
+import ./event { Event, Failure }
 import ./group { Demand, Group, Name, Watts }
 import ./refusal { Refusal }
 
 const max_groups = 64
+const min_off_seconds = 10  // Long enough for a machine to notice, and boot when power returns.
 
 pub type Sequencer {
   pub readonly now: Int = 0,
@@ -53,11 +54,22 @@ pub fn Sequencer.remove(edit self, name: Name, edit events: List<Event>) {
 
 pub fn Sequencer.tick(edit self) { @now += 1 }
 
+// ## Losing power
+
+pub fn Sequencer.drop_all(edit self, failure: Failure, edit events: List<Event>) {
+  for edit group in @groups {
+    if not group.has_power() { continue }
+    group.power = :off(@now + min_off_seconds)
+    events.push(:group(group.name, :dropped(failure)))
+  }
+}
+
 // ## Restoring power
 
 pub fn Sequencer.restore(edit self, edit events: List<Event>) {
   for index in reverse 0..@groups.size {
-    if @groups[index].has_power() { continue }
+    :off(ready_at) = @groups[index].power else continue
+    if @now < ready_at { return }
     @groups[index].power = :on
     events.push(:group(@groups[index].name, :powered))
   }

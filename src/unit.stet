@@ -1,6 +1,8 @@
 // The whole unit, as a plain value that uses no port.
-import ./event { Event }
+import ./battery { Battery, Health, Joules, WattHours }
+import ./event { Event, Failure }
 import ./fault { Fault, Span }
+import ./gauge { Gauge }
 import ./group { Demand, Name, Watts }
 import ./mains { Volts }
 import ./refusal { Refusal }
@@ -14,6 +16,8 @@ pub type Action =
   | set_mains(Volts, Span?)
   | enter_bypass
   | leave_bypass
+  | set_health(Health)
+  | replace_battery
   | register(Name, Demand)
   | set_load(Name, Watts)
   | remove(Name)
@@ -21,11 +25,15 @@ pub type Action =
 pub type Unit {
   pub readonly rated_watts: Watts,
   pub readonly outlets: Sequencer = Sequencer(),
+  pub readonly gauge: Gauge,
+  battery: Battery,
   mains_fault: Fault<Volts>? = none,
   is_bypass_requested: Bool = false,
 }
 
-pub fn Unit.new(rated_watts: Watts) -> Unit { Unit { rated_watts } }
+pub fn Unit.new(rated_watts: Watts, nameplate: WattHours) -> Unit {
+  Unit { rated_watts, gauge: Gauge(nameplate), battery: Battery(nameplate) }
+}
 
 // ## Readings
 
@@ -44,6 +52,20 @@ pub fn Unit.source(self) -> Source {
   if @is_bypass_requested { :bypass } else { :mains }
 }
 
+pub fn Unit.load(self) -> Int { @outlets.load() }
+
+pub fn Unit.estimated_charge(self) -> Joules { @gauge.charge_left(@battery.drawn) }
+
+// The seconds for which the unit promises to carry its load without mains, or none with no load.
+pub fn Unit.runtime(self) -> Int? {
+  if @load() == 0 { none } else { @estimated_charge() / @load() }
+}
+
+// The readings whose changes are announced.
+data Panel { source: Source, capacity: Joules }
+
+fn Unit.panel(self) -> Panel { Panel { source: @source(), capacity: @gauge.capacity } }
+
 // ## Actions
 
 // If this fails, discard the unit, since it may have been changed.
@@ -53,7 +75,7 @@ pub fn Unit.apply(edit self, action: Action) -> List<Event> {
     if 207 <= old @volts() <= 253 { succeeds and @source() is :bypass } else { fails }
   }
 
-  source_before = @source()
+  before = @panel()
   var events = List<Event>()
   match action {
     :set_mains(volts, span) => {
@@ -65,6 +87,11 @@ pub fn Unit.apply(edit self, action: Action) -> List<Event> {
       @is_bypass_requested = true
     }
     :leave_bypass => @is_bypass_requested = false
+    :set_health(health) => @battery.set_health(health)
+    :replace_battery => {
+      @battery = Battery(@battery.nameplate)
+      @gauge = Gauge(@battery.nameplate)
+    }
     :register(name, demand) => {
       @outlets.register(name, demand)
       @check_groups_fit()
@@ -76,7 +103,7 @@ pub fn Unit.apply(edit self, action: Action) -> List<Event> {
     :remove(name) => @outlets.remove(name, edit events)
   }
 
-  @settle(source_before, edit events)
+  @settle(before, edit events)
   events
 }
 
@@ -85,20 +112,36 @@ fn Unit.check_groups_fit(self) {
   if demands.sum(demand => Int(demand.watts)) > @rated_watts { fail Refusal.over_rating }
 }
 
-// Ends every action and every second.
-fn Unit.settle(edit self, before: Source, edit events: List<Event>) {
-  if @source() != before { events.push(:transferred(@source())) }
-  if @has_good_mains() { @outlets.restore(edit events) }
-}
-
 // ## Time
 
 // Lets one second pass.
 pub fn Unit.tick(edit self) -> List<Event> {
-  source_before = @source()
+  before = @panel()
   var events = List<Event>()
+  failure = @carry_load()
   @outlets.tick()
+  if failure is some(cause) { @outlets.drop_all(cause, edit events) }
   fault.expire(edit @mains_fault, @now())
-  @settle(source_before, edit events)
+  @settle(before, edit events)
   events
+}
+
+// Supplies one second of the load, or says why it couldn't.
+fn Unit.carry_load(edit self) -> Failure? {
+  if @has_good_mains() {
+    @battery.recharge()
+    return none
+  }
+
+  discharge = @battery.discharge(@load())
+  if discharge.sample is some(sample) { @gauge.learn(sample) }
+  if discharge.was_enough { none } else { :flat_battery }
+}
+
+// Ends every action and every second.
+fn Unit.settle(edit self, before: Panel, edit events: List<Event>) {
+  after = @panel()
+  if after.source != before.source { events.push(:transferred(after.source)) }
+  if after.capacity != before.capacity { events.push(:revised(after.capacity, @runtime())) }
+  if @has_good_mains() { @outlets.restore(edit events) }
 }

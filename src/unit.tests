@@ -1,0 +1,78 @@
+// Stories about the unit, told by the lines that a watcher would see.
+import ./journal { Entry }
+import ./replies
+import ./requests
+
+// A 1,000 W unit with a 100 Wh battery, which holds 360,000 J and charges at 100 W.
+fn unit_with(lines: [Str]) -> Unit {
+  var ups = Unit(1000, 100)
+  _ = ups.play(lines)
+  ups
+}
+
+// Carries out the requests, and returns their events.
+fn Unit.play(edit self, lines: [Str]) -> Text {
+  var entries = List<Entry>()
+  for line in lines {
+    match requests.parse(line) {
+      :act(action) => for event in @apply(action) { entries.push(Entry { time: @now(), event }) }
+      :advance(seconds) => for _ in 0..seconds {
+        for event in @tick() { entries.push(Entry { time: @now(), event }) }
+      }
+      else => panic("that request doesn't change the unit")
+    }
+  }
+
+  entries.map(entry => "{replies.event_line(entry).trim_prefix("EVENT ")}").join("\n")
+}
+
+// ## The battery
+
+test "the runtime follows the load and the charge" {
+  var ups = unit_with([])
+  expect ups.runtime() is none
+  _ = ups.play(["REGISTER web 500 10 1"])
+  expect ups.runtime() == 720
+  _ = ups.play(["OUTAGE 100", "ADVANCE 100"])
+  expect ups.runtime() == 620
+  _ = ups.play(["LOAD web 1000"])
+  expect ups.runtime() == 310
+  _ = ups.play(["ADVANCE 499"])
+  expect ups.runtime() == 359
+  _ = ups.play(["ADVANCE 100"])
+  expect ups.runtime() == 360
+}
+
+test "each shallow discharge brings the promise closer to the truth" {
+  var ups = unit_with(["REGISTER web 500 10 1", "HEALTH 60"])
+  for promise in [720, 648, 594, 553] {
+    expect ups.runtime() == promise
+    _ = ups.play(["OUTAGE 110", "ADVANCE 700"])
+  }
+
+  expect ups.play(["REPLACE"]) == "2800 REVISED capacity_wh=100 runtime=720"
+}
+
+test "a deep discharge shows how tired the battery is, or how well" {
+  var ups = unit_with(["REGISTER web 500 10 1", "HEALTH 60"])
+  expect ups.play(["OUTAGE 330", "ADVANCE 2000"]) == """
+    0 SOURCE battery
+    108 REVISED capacity_wh=90 runtime=540
+    216 REVISED capacity_wh=75 runtime=324
+    324 REVISED capacity_wh=60 runtime=108
+    330 SOURCE mains
+    """
+  expect ups.runtime() == 432
+
+  _ = ups.play(["HEALTH 70", "OUTAGE 380", "ADVANCE 3000"])
+  expect ups.runtime() == 504
+}
+
+test "a battery can't be made to hold less than it has already given" {
+  var ups = unit_with(["REGISTER web 600 10 1", "OUTAGE", "ADVANCE 60"])
+  expect ups.play(["HEALTH 9"]) fails :already_drawn
+  expect ups.play(["HEALTH 10", "ADVANCE 100"]) == """
+    61 DROPPED web reason=flat_battery
+    61 REVISED capacity_wh=10 runtime=none
+    """
+}
