@@ -6,10 +6,11 @@ import ./unit { Source }
 pub type Event =
   | transferred(Source)
   | revised(capacity: Joules, runtime: Int?)
+  | committed(ends_at: Int)
   | group(Name, Change)
 
 // What can happen to a group.
-pub type Change = powered | dropped(Failure) | removed
+pub type Change = powered | warned(cut_at: Int) | cut | dropped(Failure) | removed
 
 // Why power was lost when no cut was due.
 pub type Failure = | flat_battery

@@ -1,6 +1,8 @@
 // An outlet group, as its owner describes it.
+import ./event { Change }
 
 pub const last_stage = 9
+const min_off_seconds = 10  // Long enough for a machine to notice, and boot when power returns.
 
 pub type Name = Text
   where 1 <= it.size <= 32 and it.bytes.all(byte => byte is 'a'..='z' | '0'..='9' | '-' | '_' | '.')
@@ -15,8 +17,26 @@ pub data Demand { watts: Watts, shutdown: ShutdownTime, stage: Stage }
 
 pub type Power =
   | on
+  | warned(at: Int, cut_at: Int)
   | off(ready_at: Int)  // It stays off until then at least.
 
 pub data Group { name: Name, demand: Demand, power: Power }
 
 pub fn Group.has_power(self) -> Bool { @power is not :off(_) }
+
+pub fn Group.switch_off(edit self, now: Int) { @power = :off(now + min_off_seconds) }
+
+// Warns the group or cuts it, if the time has come for either.
+pub fn Group.approach_cut(edit self, cut_at: Int, now: Int) -> Change? {
+  match @power {
+    :on if now >= cut_at - @demand.shutdown => {
+      @power = :warned(now, cut_at)
+      :warned(cut_at)
+    }
+    :warned(_, _) if now >= cut_at => {
+      @switch_off(now)
+      :cut
+    }
+    else => none
+  }
+}

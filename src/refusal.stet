@@ -10,4 +10,5 @@ pub table Refusal  | explanation: Str {
   too_many_groups  | "every outlet group is in use"
   over_rating      | "the groups would draw more than the unit's rating"
   already_drawn    | "the battery has already given more than that"
+  committed        | "that group has to finish its shutdown"
 }

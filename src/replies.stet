@@ -17,6 +17,7 @@ pub fn status(ups: Unit) -> Text {
     "rated={ups.rated_watts}",
     "charge={ups.estimated_charge() * 100 / ups.gauge.capacity}",
     promise_fields(ups.gauge.capacity, ups.runtime()),
+    "committed={ups.outlets.committed is not none}",
   ]
   "OK {fields.join(" ")}"
 }
@@ -38,6 +39,7 @@ fn group_fields(group: Group) -> Text {
   Group { name, demand, power } = group
   state: Text = match power {
     :on => "on"
+    :warned(at, cut_at) => "warned warned_at={at} cut_at={cut_at}"
     :off(_) => "off"
   }
 
@@ -49,8 +51,11 @@ pub fn event_line(entry: Entry) -> Text { "EVENT {entry.time} {describe(entry.ev
 fn describe(event: Event) -> Text {
   match event {
     :transferred(source) => "SOURCE {source.name}"
+    :committed(ends_at) => "COMMITTED ends_at={ends_at}"
     :revised(capacity, runtime) => "REVISED {promise_fields(capacity, runtime)}"
     :group(name, :powered) => "ON {name}"
+    :group(name, :warned(cut_at)) => "WARN {name} cut_at={cut_at}"
+    :group(name, :cut) => "CUT {name}"
     :group(name, :dropped(failure)) => "DROPPED {name} reason={failure.name}"
     :group(name, :removed) => "REMOVED {name}"
   }

@@ -1,14 +1,16 @@
 // Keeps the time, and switches the outlet groups. No other module can change a group.
 import ./event { Event, Failure }
 import ./group { Demand, Group, Name, Watts }
+import ./outlook { Outlook }
+import ./plan { Plan }
 import ./refusal { Refusal }
 
 const max_groups = 64
-const min_off_seconds = 10  // Long enough for a machine to notice, and boot when power returns.
 
 pub type Sequencer {
   pub readonly now: Int = 0,
   pub readonly groups: List<Group> = [],  // In the order of their stages.
+  pub readonly committed: Plan? = none,   // The shutdown that is under way.
 }
 
 pub fn Sequencer.new() -> Sequencer { Sequencer {} }
@@ -21,9 +23,11 @@ fn Sequencer.index_of(self, name: Str) -> Size {
 
 pub fn Sequencer.group(self, name: Str) -> Group { @groups[@index_of(name)] }
 
-pub fn Sequencer.load(self) -> Int {
-  @groups.sum(group => if group.has_power() { Int(group.demand.watts) } else { 0 })
+fn Sequencer.live_demands(self) -> List<Demand> {
+  @groups.filter_map(group => if group.has_power() { group.demand } else { none })
 }
+
+pub fn Sequencer.load(self) -> Int { @live_demands().sum(demand => Int(demand.watts)) }
 
 // ## Registration
 
@@ -46,20 +50,47 @@ pub fn Sequencer.set_load(edit self, name: Name, watts: Watts) {
 
 pub fn Sequencer.remove(edit self, name: Name, edit events: List<Event>) {
   index = @index_of(name)
+  if @committed is not none and @groups[index].has_power() { fail Refusal.committed }
   _ = @groups.remove(index)
   events.push(:group(name, :removed))
 }
 
-// ## Time
+// ## Shutting down
 
-pub fn Sequencer.tick(edit self) { @now += 1 }
+// Lets one second pass. `failure` is set if the unit couldn't carry its load through that second.
+pub fn Sequencer.tick(edit self, failure: Failure?, edit events: List<Event>) {
+  @now += 1
+  if failure is some(cause) {
+    drop_all(edit @groups, cause, @now, edit events)
+  } else if @committed is some(timetable) {
+    follow(edit @groups, timetable, @now, edit events)
+  }
 
-// ## Losing power
+  if not @groups.any(group => group.has_power()) { @committed = none }
+}
 
-pub fn Sequencer.drop_all(edit self, failure: Failure, edit events: List<Event>) {
-  for edit group in @groups {
+// Commits to a shutdown, if this is the last prudent moment.
+pub fn Sequencer.review(edit self, outlook: Outlook, edit events: List<Event>) {
+  demands = @live_demands()
+  if @committed is not none or demands.is_empty() or outlook.can_wait(demands, @now) { return }
+
+  timetable = plan.in_turn(demands, @now)
+  events.push(:committed(timetable.cut_at(group.last_stage)))
+  follow(edit @groups, timetable, @now, edit events)
+  @committed = timetable
+}
+
+fn follow(edit groups: List<Group>, timetable: Plan, now: Int, edit events: List<Event>) {
+  for edit group in groups {
+    change = group.approach_cut(timetable.cut_at(group.demand.stage), now) else continue
+    events.push(:group(group.name, change))
+  }
+}
+
+fn drop_all(edit groups: List<Group>, failure: Failure, now: Int, edit events: List<Event>) {
+  for edit group in groups {
     if not group.has_power() { continue }
-    group.power = :off(@now + min_off_seconds)
+    group.switch_off(now)
     events.push(:group(group.name, :dropped(failure)))
   }
 }
@@ -67,6 +98,7 @@ pub fn Sequencer.drop_all(edit self, failure: Failure, edit events: List<Event>)
 // ## Restoring power
 
 pub fn Sequencer.restore(edit self, edit events: List<Event>) {
+  if @committed is not none { return }
   for index in reverse 0..@groups.size {
     :off(ready_at) = @groups[index].power else continue
     if @now < ready_at { return }

@@ -5,6 +5,7 @@ import ./fault { Fault, Span }
 import ./gauge { Gauge }
 import ./group { Demand, Name, Watts }
 import ./mains { Volts }
+import ./outlook { Outlook }
 import ./refusal { Refusal }
 import ./sequencer { Sequencer }
 
@@ -59,6 +60,10 @@ pub fn Unit.estimated_charge(self) -> Joules { @gauge.charge_left(@battery.drawn
 // The seconds for which the unit promises to carry its load without mains, or none with no load.
 pub fn Unit.runtime(self) -> Int? {
   if @load() == 0 { none } else { @estimated_charge() / @load() }
+}
+
+fn Unit.outlook(self) -> Outlook {
+  Outlook { charge: @estimated_charge(), reserve: @gauge.reserve() }
 }
 
 // The readings whose changes are announced.
@@ -119,10 +124,12 @@ pub fn Unit.tick(edit self) -> List<Event> {
   before = @panel()
   var events = List<Event>()
   failure = @carry_load()
-  @outlets.tick()
-  if failure is some(cause) { @outlets.drop_all(cause, edit events) }
+  @outlets.tick(failure, edit events)
   fault.expire(edit @mains_fault, @now())
   @settle(before, edit events)
+
+  // An action comes partway through a real second, so a warning from there would be short.
+  if @source() is :battery { @outlets.review(@outlook(), edit events) }
   events
 }
 

@@ -76,3 +76,42 @@ test "a battery can't be made to hold less than it has already given" {
     61 REVISED capacity_wh=10 runtime=none
     """
 }
+
+// ## Shutting down
+
+// Shutting these down takes 90 s and 600 × 30 + 400 × 90 = 54,000 J. The reserve is 18,000 J.
+fn three_groups() -> Unit {
+  unit_with(["REGISTER db 400 60 2", "REGISTER web 500 30 1", "REGISTER ci 100 10 1"])
+}
+
+// As `play`, without the revisions of the promise.
+fn Unit.story(edit self, lines: [Str]) -> Text {
+  @play(lines).lines().filter(line => not line.contains("REVISED")).join("\n")
+}
+
+test "each group is warned at the last prudent moment, and cut in order" {
+  var ups = three_groups()
+  expect ups.story(["OUTAGE", "ADVANCE 1000"]) == """
+    0 SOURCE battery
+    288 COMMITTED ends_at=378
+    288 WARN web cut_at=318
+    308 WARN ci cut_at=318
+    318 CUT web
+    318 CUT ci
+    318 WARN db cut_at=378
+    378 CUT db
+    """
+  expect ups.estimated_charge() == 18_000
+}
+
+test "nobody is warned of an outage that ends just in time" {
+  var ups = three_groups()
+  expect ups.story(["OUTAGE 288", "ADVANCE 1000"]) == "0 SOURCE battery\n288 SOURCE mains"
+}
+
+test "a group can't leave a committed shutdown until it has been cut" {
+  var ups = three_groups()
+  _ = ups.play(["OUTAGE", "ADVANCE 300"])
+  expect ups.play([each("REMOVE web", "REMOVE db")]) fails :committed
+  expect ups.play(["ADVANCE 18", "REMOVE web"]).ends_with("318 REMOVED web")
+}

@@ -1,0 +1,35 @@
+// The timetable of a shutdown, which says when each stage is cut.
+import ./group { Demand, Stage, last_stage }
+
+// `cuts[0]` is when the shutdown starts.
+pub type Plan { cuts: [Int; last_stage + 1] }
+  // No stage is cut ahead of a lower one.
+  claim every stage in 1..=last_stage { @cuts[stage - 1] <= @cuts[stage] }
+
+pub fn Plan.cut_at(self, stage: Stage) -> Int { @cuts[stage] }
+
+// Each stage begins once the one before it is cut, and lasts as long as its slowest group needs.
+pub fn in_turn(demands: [Demand], start: Int) -> Plan {
+  claim every demand in demands { start + demand.shutdown <= result.cut_at(demand.stage) }
+
+  slowest = slowest_by_stage(demands)
+  var cuts = [start; last_stage + 1]
+  for stage in 1..=last_stage { cuts[stage] = cuts[stage - 1] + slowest[stage] }
+  Plan { cuts }
+}
+
+fn slowest_by_stage(demands: [Demand]) -> [Size; last_stage + 1] {
+  claim every demand in demands { demand.shutdown <= result[demand.stage] }
+
+  var slowest: [Size; last_stage + 1] = [0; last_stage + 1]
+  for demand in demands {
+    slowest[demand.stage] = max(slowest[demand.stage], demand.shutdown)
+  }
+
+  slowest
+}
+
+// The joules that the groups will draw from now until their cuts.
+pub fn Plan.energy(self, demands: [Demand], now: Int) -> Int {
+  demands.sum(demand => demand.watts * (@cut_at(demand.stage) - now))
+}
