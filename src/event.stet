@@ -6,6 +6,8 @@ import ./unit { Source }
 pub type Event =
   | transferred(Source)
   | revised(capacity: Joules, runtime: Int?)
+  | battery_weak
+  | battery_ok
   | committed(ends_at: Int)
   | group(Name, Change)
 

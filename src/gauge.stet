@@ -1,7 +1,9 @@
 // What the unit believes about its battery. It starts from the nameplate, and every discharge
 // corrects it.
 import ./battery { Joules, Quarters, Sample, WattHours }
+import ./outlook { Outlook }
 
+// What a shutdown is planned to leave in the battery, in case the estimate is wrong.
 const reserve_percent = 5
 
 pub type Gauge { pub readonly capacity: Joules }
@@ -32,5 +34,6 @@ pub fn Gauge.learn(edit self, sample: Sample) {
 // A battery that's better than the gauge believes goes on for a while after this reaches 0.
 pub fn Gauge.charge_left(self, drawn: Joules) -> Joules { max(@capacity - drawn, 0) }
 
-// What a shutdown is planned to leave in the battery, in case the estimate is wrong.
-pub fn Gauge.reserve(self) -> Joules { @capacity * reserve_percent / 100 }
+pub fn Gauge.outlook(self, drawn: Joules) -> Outlook {
+  Outlook { charge: @charge_left(drawn), reserve: @capacity * reserve_percent / 100 }
+}

@@ -192,6 +192,26 @@ test "a group that's registered in an outage waits for the mains, and can be wat
   })
 }
 
+// ## Shutdowns
+
+test "an owner gets its whole shutdown time by the real clock, and its power back" with scenarios {
+  with_server(() => {
+    given(["REGISTER web 3000 30 1", "OUTAGE", "ADVANCE 540"])
+    expect send("owner", "WATCH web").ends_with("state=warned warned_at=540 cut_at=570")
+    expect send("a", "STATUS")
+      == "OK time=540 source=battery volts=0 load=3000 rated=3000 "
+        + "charge=10 capacity_wh=500 runtime=60 battery=ok committed=true"
+
+    given(["MAINS 230", "SPEED 1"])
+    wait(29.5s)
+    expect receive("owner") == "EVENT 540 SOURCE mains"
+    wait(1s)
+    expect receive("owner") == "EVENT 570 CUT web"
+    wait(10s)
+    expect receive("owner") == "EVENT 580 ON web"
+  })
+}
+
 // ## Connections
 
 test "bad arguments leave a connection open" with scenarios {

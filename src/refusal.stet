@@ -11,4 +11,5 @@ pub table Refusal  | explanation: Str {
   over_rating      | "the groups would draw more than the unit's rating"
   already_drawn    | "the battery has already given more than that"
   committed        | "that group has to finish its shutdown"
+  over_capacity    | "even a new battery couldn't cover the groups' shutdown"
 }

@@ -17,6 +17,7 @@ pub fn status(ups: Unit) -> Text {
     "rated={ups.rated_watts}",
     "charge={ups.estimated_charge() * 100 / ups.gauge.capacity}",
     promise_fields(ups.gauge.capacity, ups.runtime()),
+    "battery={if ups.is_battery_weak() { "weak" } else { "ok" }}",
     "committed={ups.outlets.committed is not none}",
   ]
   "OK {fields.join(" ")}"
@@ -51,6 +52,8 @@ pub fn event_line(entry: Entry) -> Text { "EVENT {entry.time} {describe(entry.ev
 fn describe(event: Event) -> Text {
   match event {
     :transferred(source) => "SOURCE {source.name}"
+    :battery_weak => "BATTERY weak"
+    :battery_ok => "BATTERY ok"
     :committed(ends_at) => "COMMITTED ends_at={ends_at}"
     :revised(capacity, runtime) => "REVISED {promise_fields(capacity, runtime)}"
     :group(name, :powered) => "ON {name}"

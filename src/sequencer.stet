@@ -23,6 +23,8 @@ fn Sequencer.index_of(self, name: Str) -> Size {
 
 pub fn Sequencer.group(self, name: Str) -> Group { @groups[@index_of(name)] }
 
+pub fn Sequencer.all_demands(self) -> List<Demand> { @groups.map(group => group.demand) }
+
 fn Sequencer.live_demands(self) -> List<Demand> {
   @groups.filter_map(group => if group.has_power() { group.demand } else { none })
 }
@@ -97,12 +99,20 @@ fn drop_all(edit groups: List<Group>, failure: Failure, now: Int, edit events: L
 
 // ## Restoring power
 
-pub fn Sequencer.restore(edit self, edit events: List<Event>) {
+// Switches groups on, from the last stage down, for as long as the charge could cover a shutdown of
+// all that would then have power.
+pub fn Sequencer.restore(edit self, outlook: Outlook, edit events: List<Event>) {
   if @committed is not none { return }
   for index in reverse 0..@groups.size {
     :off(ready_at) = @groups[index].power else continue
     if @now < ready_at { return }
+
     @groups[index].power = :on
+    if not outlook.can_wait(@live_demands(), @now) {
+      @groups[index].power = :off(ready_at)
+      return
+    }
+
     events.push(:group(@groups[index].name, :powered))
   }
 }

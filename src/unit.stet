@@ -62,14 +62,21 @@ pub fn Unit.runtime(self) -> Int? {
   if @load() == 0 { none } else { @estimated_charge() / @load() }
 }
 
-fn Unit.outlook(self) -> Outlook {
-  Outlook { charge: @estimated_charge(), reserve: @gauge.reserve() }
+fn Unit.outlook(self) -> Outlook { @gauge.outlook(@battery.drawn) }
+
+fn Unit.would_full_charge_cover(self, gauge: Gauge) -> Bool {
+  gauge.outlook(0).can_wait(@outlets.all_demands(), @now())
 }
 
-// The readings whose changes are announced.
-data Panel { source: Source, capacity: Joules }
+// If so, some groups would stay off after a shutdown, however long it charged.
+pub fn Unit.is_battery_weak(self) -> Bool { not @would_full_charge_cover(@gauge) }
 
-fn Unit.panel(self) -> Panel { Panel { source: @source(), capacity: @gauge.capacity } }
+// The readings whose changes are announced.
+data Panel { source: Source, capacity: Joules, is_battery_weak: Bool }
+
+fn Unit.panel(self) -> Panel {
+  Panel { source: @source(), capacity: @gauge.capacity, is_battery_weak: @is_battery_weak() }
+}
 
 // ## Actions
 
@@ -113,8 +120,11 @@ pub fn Unit.apply(edit self, action: Action) -> List<Event> {
 }
 
 fn Unit.check_groups_fit(self) {
-  demands = @outlets.groups.map(group => group.demand)
-  if demands.sum(demand => Int(demand.watts)) > @rated_watts { fail Refusal.over_rating }
+  total_watts = @outlets.all_demands().sum(demand => Int(demand.watts))
+  if total_watts > @rated_watts { fail Refusal.over_rating }
+
+  // So replacing the battery is always enough to bring every group back.
+  if not @would_full_charge_cover(Gauge(@battery.nameplate)) { fail Refusal.over_capacity }
 }
 
 // ## Time
@@ -150,5 +160,9 @@ fn Unit.settle(edit self, before: Panel, edit events: List<Event>) {
   after = @panel()
   if after.source != before.source { events.push(:transferred(after.source)) }
   if after.capacity != before.capacity { events.push(:revised(after.capacity, @runtime())) }
-  if @has_good_mains() { @outlets.restore(edit events) }
+  if after.is_battery_weak != before.is_battery_weak {
+    events.push(if after.is_battery_weak { :battery_weak } else { :battery_ok })
+  }
+
+  if @has_good_mains() { @outlets.restore(@outlook(), edit events) }
 }

@@ -115,3 +115,49 @@ test "a group can't leave a committed shutdown until it has been cut" {
   expect ups.play([each("REMOVE web", "REMOVE db")]) fails :committed
   expect ups.play(["ADVANCE 18", "REMOVE web"]).ends_with("318 REMOVED web")
 }
+
+// ## Restoring power
+
+test "a committed shutdown finishes its cycle though the mains returns" {
+  var ups = three_groups()
+  _ = ups.play(["OUTAGE 289", "ADVANCE 288"])
+  expect ups.story(["ADVANCE 1000"]) == """
+    289 SOURCE mains
+    308 WARN ci cut_at=318
+    318 CUT web
+    318 CUT ci
+    318 WARN db cut_at=378
+    378 CUT db
+    388 ON db
+    388 ON ci
+    388 ON web
+    """
+}
+
+test "each group waits for the charge that its next shutdown would take" {
+  var ups = three_groups()
+  _ = ups.play(["OUTAGE 1000", "ADVANCE 1000"])
+
+  // Above the reserve, db needs 400 × 61 J. With ci that's 29,500 J, and with web 55,000 J.
+  expect ups.story(["ADVANCE 550"]) == "1244 ON db\n1295 ON ci\n1550 ON web"
+
+  again = ups.story(["OUTAGE", "ADVANCE 1000"])
+  expect again.contains("1551 WARN web") and again.ends_with("1641 CUT db")
+}
+
+test "a group that's registered during a shutdown waits for it to finish" {
+  var ups = unit_with(["REGISTER web 500 30 1", "OUTAGE 655", "ADVANCE 660"])
+  expect ups.story(["REGISTER db 400 60 2", "ADVANCE 400"]) == "684 CUT web\n754 ON db\n1029 ON web"
+}
+
+test "a battery too weak for every group keeps some off until it's replaced" {
+  var ups = three_groups()
+  expect ups.story(["HEALTH 10", "OUTAGE 100", "ADVANCE 100"]).contains("BATTERY weak")
+  expect ups.story(["ADVANCE 5000"]) == "362 ON db\n413 ON ci"
+  expect ups.story(["REPLACE"]) == "5100 BATTERY ok\n5100 ON web"
+}
+
+test "a shutdown that no battery could cover isn't accepted" {
+  var ups = unit_with(["REGISTER slow 100 3419 1"])
+  expect ups.play([each("LOAD slow 101", "REGISTER first 1 1 1")]) fails :over_capacity
+}
