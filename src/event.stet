@@ -5,6 +5,7 @@ import ./unit { Source }
 
 pub type Event =
   | transferred(Source)
+  | bypass_refused
   | revised(capacity: Joules, runtime: Int?)
   | battery_weak
   | battery_ok
@@ -15,4 +16,4 @@ pub type Event =
 pub type Change = powered | warned(cut_at: Int) | cut | dropped(Failure) | removed
 
 // Why power was lost when no cut was due.
-pub type Failure = | flat_battery
+pub type Failure = flat_battery | overload

@@ -1,12 +1,26 @@
 // What the unit expects that it can supply without mains. It never counts on a fault ending.
 import ./battery { Joules }
-import ./group { Demand }
-import ./plan
+import ./group { Demand, Watts }
+import ./plan { Plan }
 
-pub data Outlook { charge: Joules, reserve: Joules }
+// The unit trips if its load is still over the rating after that time.
+pub data Trip { at: Int, rated_watts: Watts }
+
+pub data Outlook { charge: Joules, reserve: Joules, extra_watts: Watts = 0, trip: Trip? = none }
 
 // Whether a shutdown that began a second from now would still finish with the reserve intact. The
 // last prudent moment is the first at which it wouldn't.
 pub fn Outlook.can_wait(self, demands: [Demand], now: Int) -> Bool {
-  plan.in_turn(demands, now + 1).energy(demands, now) + @reserve <= @charge
+  later = plan.in_turn(demands, now + 1)
+  @charge_after(later, demands, now) >= @reserve and not @would_trip(later, demands)
+}
+
+fn Outlook.charge_after(self, timetable: Plan, demands: [Demand], now: Int) -> Int {
+  @charge - timetable.energy(demands, now) - @extra_watts * (timetable.end() - now)
+}
+
+fn Outlook.would_trip(self, timetable: Plan, demands: [Demand]) -> Bool {
+  trip = @trip else return false
+  timetable.end() > trip.at
+    and timetable.load_after(demands, trip.at) + @extra_watts > trip.rated_watts
 }

@@ -8,6 +8,8 @@ pub type Plan { cuts: [Int; last_stage + 1] }
 
 pub fn Plan.cut_at(self, stage: Stage) -> Int { @cuts[stage] }
 
+pub fn Plan.end(self) -> Int { @cut_at(last_stage) }
+
 // Each stage begins once the one before it is cut, and lasts as long as its slowest group needs.
 pub fn in_turn(demands: [Demand], start: Int) -> Plan {
   claim every demand in demands { start + demand.shutdown <= result.cut_at(demand.stage) }
@@ -32,4 +34,9 @@ fn slowest_by_stage(demands: [Demand]) -> [Size; last_stage + 1] {
 // The joules that the groups will draw from now until their cuts.
 pub fn Plan.energy(self, demands: [Demand], now: Int) -> Int {
   demands.sum(demand => demand.watts * (@cut_at(demand.stage) - now))
+}
+
+// The watts of the groups that still have power after that time.
+pub fn Plan.load_after(self, demands: [Demand], time: Int) -> Int {
+  demands.sum(demand => if @cut_at(demand.stage) > time { Int(demand.watts) } else { 0 })
 }

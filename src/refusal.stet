@@ -5,6 +5,7 @@ pub table Refusal  | explanation: Str {
   bad_arguments    | "an argument is missing, extra or out of range"
   fell_behind      | "events were lost, so connect again"
   out_of_tolerance | "the mains is out of tolerance"
+  overloaded       | "the load is more than the unit's rating"
   no_such_group    | "no group has that name"
   name_taken       | "that group is registered on other terms"
   too_many_groups  | "every outlet group is in use"

@@ -52,6 +52,7 @@ pub fn event_line(entry: Entry) -> Text { "EVENT {entry.time} {describe(entry.ev
 fn describe(event: Event) -> Text {
   match event {
     :transferred(source) => "SOURCE {source.name}"
+    :bypass_refused => "BYPASS refused"
     :battery_weak => "BATTERY weak"
     :battery_ok => "BATTERY ok"
     :committed(ends_at) => "COMMITTED ends_at={ends_at}"

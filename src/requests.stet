@@ -48,6 +48,10 @@ fn parse_arguments(verb: Str, arguments: [Str]) -> Request? {
     }
     "SAG" => timed(arguments, span => :set_mains(mains.sag_volts, span))
     "OUTAGE" => timed(arguments, span => :set_mains(0, span))
+    "OVERLOAD" => {
+      watts = try Watts.of(try number(try arguments.first()))
+      timed(arguments[1..], span => :overload(watts, span))
+    }
     "BYPASS" => {
       [position] = arguments else return none
       match position.upper_ascii() {

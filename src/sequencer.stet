@@ -23,6 +23,8 @@ fn Sequencer.index_of(self, name: Str) -> Size {
 
 pub fn Sequencer.group(self, name: Str) -> Group { @groups[@index_of(name)] }
 
+pub fn Sequencer.is_live(self) -> Bool { @groups.any(group => group.has_power()) }
+
 pub fn Sequencer.all_demands(self) -> List<Demand> { @groups.map(group => group.demand) }
 
 fn Sequencer.live_demands(self) -> List<Demand> {
@@ -68,7 +70,7 @@ pub fn Sequencer.tick(edit self, failure: Failure?, edit events: List<Event>) {
     follow(edit @groups, timetable, @now, edit events)
   }
 
-  if not @groups.any(group => group.has_power()) { @committed = none }
+  if not @is_live() { @committed = none }
 }
 
 // Commits to a shutdown, if this is the last prudent moment.
@@ -77,7 +79,7 @@ pub fn Sequencer.review(edit self, outlook: Outlook, edit events: List<Event>) {
   if @committed is not none or demands.is_empty() or outlook.can_wait(demands, @now) { return }
 
   timetable = plan.in_turn(demands, @now)
-  events.push(:committed(timetable.cut_at(group.last_stage)))
+  events.push(:committed(timetable.end()))
   follow(edit @groups, timetable, @now, edit events)
   @committed = timetable
 }

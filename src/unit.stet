@@ -5,9 +5,11 @@ import ./fault { Fault, Span }
 import ./gauge { Gauge }
 import ./group { Demand, Name, Watts }
 import ./mains { Volts }
-import ./outlook { Outlook }
+import ./outlook { Outlook, Trip }
 import ./refusal { Refusal }
 import ./sequencer { Sequencer }
+
+const max_strained_seconds = 60  // How long the unit can carry an overload without mains.
 
 // What feeds the outlets.
 pub type Source = mains | battery | bypass
@@ -15,6 +17,7 @@ pub type Source = mains | battery | bypass
 // What a caller can do to the unit.
 pub type Action =
   | set_mains(Volts, Span?)
+  | overload(Watts, Span?)
   | enter_bypass
   | leave_bypass
   | set_health(Health)
@@ -29,6 +32,8 @@ pub type Unit {
   pub readonly gauge: Gauge,
   battery: Battery,
   mains_fault: Fault<Volts>? = none,
+  overload: Fault<Watts>? = none,
+  strained_seconds: Size = 0,
   is_bypass_requested: Bool = false,
 }
 
@@ -50,19 +55,40 @@ pub fn Unit.source(self) -> Source {
   claim (result is :battery) == not (207 <= @volts() <= 253)
 
   if not @has_good_mains() { return :battery }
-  if @is_bypass_requested { :bypass } else { :mains }
+  if @is_bypass_requested or @is_overloaded() { :bypass } else { :mains }
 }
 
-pub fn Unit.load(self) -> Int { @outlets.load() }
+fn Unit.extra_watts(self) -> Watts { @overload?.level else 0 }
+
+// An injected overload belongs to no group, and draws for as long as any has power.
+pub fn Unit.load(self) -> Int {
+  if @outlets.is_live() { @outlets.load() + @extra_watts() } else { 0 }
+}
+
+fn Unit.is_overloaded(self) -> Bool { @load() > @rated_watts }
+
+// It's overloaded, and can't pass the load to bypass.
+fn Unit.is_strained(self) -> Bool { not @has_good_mains() and @is_overloaded() }
+
+fn Unit.seconds_to_trip(self) -> Int { max_strained_seconds - @strained_seconds }
 
 pub fn Unit.estimated_charge(self) -> Joules { @gauge.charge_left(@battery.drawn) }
 
 // The seconds for which the unit promises to carry its load without mains, or none with no load.
 pub fn Unit.runtime(self) -> Int? {
-  if @load() == 0 { none } else { @estimated_charge() / @load() }
+  if @load() == 0 { return none }
+  until_flat = @estimated_charge() / @load()
+  if @is_overloaded() { min(until_flat, @seconds_to_trip()) } else { until_flat }
 }
 
-fn Unit.outlook(self) -> Outlook { @gauge.outlook(@battery.drawn) }
+fn Unit.outlook(self) -> Outlook {
+  var expected = Outlook { ..@gauge.outlook(@battery.drawn), extra_watts: @extra_watts() }
+  if @is_strained() {
+    expected.trip = Trip { at: @now() + @seconds_to_trip(), rated_watts: @rated_watts }
+  }
+
+  expected
+}
 
 fn Unit.would_full_charge_cover(self, gauge: Gauge) -> Bool {
   gauge.outlook(0).can_wait(@outlets.all_demands(), @now())
@@ -72,10 +98,15 @@ fn Unit.would_full_charge_cover(self, gauge: Gauge) -> Bool {
 pub fn Unit.is_battery_weak(self) -> Bool { not @would_full_charge_cover(@gauge) }
 
 // The readings whose changes are announced.
-data Panel { source: Source, capacity: Joules, is_battery_weak: Bool }
+data Panel { source: Source, is_strained: Bool, capacity: Joules, is_battery_weak: Bool }
 
 fn Unit.panel(self) -> Panel {
-  Panel { source: @source(), capacity: @gauge.capacity, is_battery_weak: @is_battery_weak() }
+  Panel {
+    source: @source(),
+    is_strained: @is_strained(),
+    capacity: @gauge.capacity,
+    is_battery_weak: @is_battery_weak(),
+  }
 }
 
 // ## Actions
@@ -94,11 +125,15 @@ pub fn Unit.apply(edit self, action: Action) -> List<Event> {
       @mains_fault = fault.begin(volts, span, @now())
       if not @has_good_mains() { @is_bypass_requested = false }
     }
+    :overload(watts, span) => @overload = fault.begin(watts, span, @now())
     :enter_bypass => {
       if not @has_good_mains() { fail Refusal.out_of_tolerance }
       @is_bypass_requested = true
     }
-    :leave_bypass => @is_bypass_requested = false
+    :leave_bypass => {
+      if @source() is :bypass and @is_overloaded() { fail Refusal.overloaded }
+      @is_bypass_requested = false
+    }
     :set_health(health) => @battery.set_health(health)
     :replace_battery => {
       @battery = Battery(@battery.nameplate)
@@ -136,6 +171,7 @@ pub fn Unit.tick(edit self) -> List<Event> {
   failure = @carry_load()
   @outlets.tick(failure, edit events)
   fault.expire(edit @mains_fault, @now())
+  fault.expire(edit @overload, @now())
   @settle(before, edit events)
 
   // An action comes partway through a real second, so a warning from there would be short.
@@ -150,6 +186,11 @@ fn Unit.carry_load(edit self) -> Failure? {
     return none
   }
 
+  if @is_strained() {
+    if @seconds_to_trip() == 0 { return :overload }
+    @strained_seconds += 1
+  }
+
   discharge = @battery.discharge(@load())
   if discharge.sample is some(sample) { @gauge.learn(sample) }
   if discharge.was_enough { none } else { :flat_battery }
@@ -158,11 +199,17 @@ fn Unit.carry_load(edit self) -> Failure? {
 // Ends every action and every second.
 fn Unit.settle(edit self, before: Panel, edit events: List<Event>) {
   after = @panel()
+  if not after.is_strained { @strained_seconds = 0 }
+
   if after.source != before.source { events.push(:transferred(after.source)) }
+  if after.is_strained and not before.is_strained { events.push(:bypass_refused) }
   if after.capacity != before.capacity { events.push(:revised(after.capacity, @runtime())) }
   if after.is_battery_weak != before.is_battery_weak {
     events.push(if after.is_battery_weak { :battery_weak } else { :battery_ok })
   }
 
   if @has_good_mains() { @outlets.restore(@outlook(), edit events) }
+
+  // A group that has just come on may have brought an overload with it.
+  if @source() != after.source { events.push(:transferred(@source())) }
 }

@@ -161,3 +161,40 @@ test "a shutdown that no battery could cover isn't accepted" {
   var ups = unit_with(["REGISTER slow 100 3419 1"])
   expect ups.play([each("LOAD slow 101", "REGISTER first 1 1 1")]) fails :over_capacity
 }
+
+// ## Overloads
+
+test "an overload moves to bypass while it lasts" {
+  var ups = three_groups()
+  expect ups.story(["OVERLOAD 1 100"]) == "0 SOURCE bypass"
+  expect ups.play(["BYPASS OFF"]) fails :overloaded
+  expect ups.story(["ADVANCE 200"]) == "100 SOURCE mains"
+}
+
+test "an overload in a sag stays on the battery until the mains is good" {
+  var ups = three_groups()
+  expect ups.story(["SAG 10", "OVERLOAD 100", "ADVANCE 5"]) == "0 SOURCE battery\n0 BYPASS refused"
+  expect ups.runtime() == 55
+  expect ups.story(["ADVANCE 100"]) == "10 SOURCE bypass"
+}
+
+test "enough stages are cut in time to keep an overload from tripping the unit" {
+  var ups = three_groups()
+  story = ups.story(["OUTAGE", "OVERLOAD 600", "ADVANCE 200"])
+  expect story.contains("30 WARN web cut_at=60") and story.ends_with("120 CUT db")
+}
+
+test "an overload that can't be shed in a minute trips the unit" {
+  var ups = unit_with(["REGISTER db 400 100 1", "OUTAGE", "OVERLOAD 601"])
+  expect ups.story(["ADVANCE 200"]) == """
+    1 COMMITTED ends_at=101
+    1 WARN db cut_at=101
+    61 DROPPED db reason=overload
+    """
+  expect ups.story(["OVERLOAD 0", "MAINS 230"]) == "200 SOURCE mains\n200 ON db"
+}
+
+test "restoring power into an overload is a transfer to bypass" {
+  var ups = unit_with(["OVERLOAD 1000"])
+  expect ups.story(["REGISTER web 500 30 1"]) == "0 ON web\n0 SOURCE bypass"
+}
