@@ -10,6 +10,7 @@ pub type Event =
   | battery_weak
   | battery_ok
   | committed(ends_at: Int)
+  | hurried(ends_at: Int)
   | group(Name, Change)
 
 // What can happen to a group.

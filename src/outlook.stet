@@ -15,6 +15,11 @@ pub fn Outlook.can_wait(self, demands: [Demand], now: Int) -> Bool {
   @charge_after(later, demands, now) >= @reserve and not @would_trip(later, demands)
 }
 
+// Whether a shutdown that's under way can keep its timetable, if need be by using the reserve.
+pub fn Outlook.can_finish(self, timetable: Plan, demands: [Demand], now: Int) -> Bool {
+  @charge_after(timetable, demands, now) >= 0 and not @would_trip(timetable, demands)
+}
+
 fn Outlook.charge_after(self, timetable: Plan, demands: [Demand], now: Int) -> Int {
   @charge - timetable.energy(demands, now) - @extra_watts * (timetable.end() - now)
 }

@@ -20,6 +20,17 @@ pub fn in_turn(demands: [Demand], start: Int) -> Plan {
   Plan { cuts }
 }
 
+// The earliest cuts that keep the order, if every group that hasn't been warned is warned now.
+pub fn Plan.hurried(self, demands: [Demand], now: Int) -> Plan {
+  slowest = slowest_by_stage(demands)
+  var cuts = @cuts
+  for stage in 1..=last_stage {
+    cuts[stage] = min(@cuts[stage], max(cuts[stage - 1], now + slowest[stage]))
+  }
+
+  Plan { cuts }
+}
+
 fn slowest_by_stage(demands: [Demand]) -> [Size; last_stage + 1] {
   claim every demand in demands { demand.shutdown <= result[demand.stage] }
 

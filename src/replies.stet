@@ -56,6 +56,7 @@ fn describe(event: Event) -> Text {
     :battery_weak => "BATTERY weak"
     :battery_ok => "BATTERY ok"
     :committed(ends_at) => "COMMITTED ends_at={ends_at}"
+    :hurried(ends_at) => "HURRIED ends_at={ends_at}"
     :revised(capacity, runtime) => "REVISED {promise_fields(capacity, runtime)}"
     :group(name, :powered) => "ON {name}"
     :group(name, :warned(cut_at)) => "WARN {name} cut_at={cut_at}"

@@ -73,15 +73,41 @@ pub fn Sequencer.tick(edit self, failure: Failure?, edit events: List<Event>) {
   if not @is_live() { @committed = none }
 }
 
-// Commits to a shutdown, if this is the last prudent moment.
+// Commits to a shutdown at the last prudent moment, and hurries one that would no longer finish.
 pub fn Sequencer.review(edit self, outlook: Outlook, edit events: List<Event>) {
   demands = @live_demands()
-  if @committed is not none or demands.is_empty() or outlook.can_wait(demands, @now) { return }
+  if @committed is none and @is_live() and not outlook.can_wait(demands, @now) {
+    @commit(edit events)
+  }
 
-  timetable = plan.in_turn(demands, @now)
+  if @committed is some(timetable) and not outlook.can_finish(timetable, demands, @now) {
+    @hurry(edit events)
+  }
+}
+
+fn Sequencer.commit(edit self, edit events: List<Event>) {
+  timetable = plan.in_turn(@live_demands(), @now)
   events.push(:committed(timetable.end()))
   follow(edit @groups, timetable, @now, edit events)
   @committed = timetable
+}
+
+// Stages that overlap are better than a group that loses power with no warning.
+fn Sequencer.hurry(edit self, edit events: List<Event>) {
+  if not @groups.any(group => group.power is :on) { return }
+  timetable = (@committed else return).hurried(@live_demands(), @now)
+  events.push(:hurried(timetable.end()))
+  warn_all(edit @groups, timetable, @now, edit events)
+  @committed = timetable
+}
+
+fn warn_all(edit groups: List<Group>, timetable: Plan, now: Int, edit events: List<Event>) {
+  for edit group in groups {
+    if group.power is not :on { continue }
+    cut_at = timetable.cut_at(group.demand.stage)
+    group.power = :warned(now, cut_at)
+    events.push(:group(group.name, :warned(cut_at)))
+  }
 }
 
 fn follow(edit groups: List<Group>, timetable: Plan, now: Int, edit events: List<Event>) {

@@ -198,3 +198,30 @@ test "restoring power into an overload is a transfer to bypass" {
   var ups = unit_with(["OVERLOAD 1000"])
   expect ups.story(["REGISTER web 500 30 1"]) == "0 ON web\n0 SOURCE bypass"
 }
+
+// ## Bad news
+
+test "a shutdown that would no longer finish is hurried, and nobody's notice is cut short" {
+  var ups = three_groups()
+  _ = ups.play(["OUTAGE", "ADVANCE 290", "OVERLOAD 400"])
+  expect ups.story(["ADVANCE 200"]) == """
+    291 HURRIED ends_at=351
+    291 WARN ci cut_at=318
+    291 WARN db cut_at=351
+    318 CUT web
+    318 CUT ci
+    351 CUT db
+    """
+}
+
+test "a small rise in load comes out of the reserve" {
+  var ups = three_groups()
+  story = ups.story(["OUTAGE", "ADVANCE 290", "OVERLOAD 200", "ADVANCE 200"])
+  expect story.ends_with("318 WARN db cut_at=378\n378 CUT db")
+}
+
+test "a very tired battery takes the unit by surprise only once" {
+  var ups = unit_with(["REGISTER db 500 60 1", "HEALTH 20"])
+  expect ups.story(["OUTAGE 200", "ADVANCE 1000"]).contains("145 DROPPED db reason=flat_battery")
+  expect ups.story(["OUTAGE", "ADVANCE 1000"]).ends_with("1076 WARN db cut_at=1136\n1136 CUT db")
+}
