@@ -94,3 +94,14 @@ fn only_number(arguments: [Str]) -> Int? {
 }
 
 fn number(word: Str) -> Int? { word.parse_digits(10) }
+
+test "any line is parsed or refused" (verb_index: u8, words: List<Text>, numbers: List<Int>) {
+  verbs = ["", "REGISTER a", "LOAD a", "REMOVE", "MAINS", "SAG", "OVERLOAD", "BYPASS", "ADVANCE"]
+  arguments = words + numbers.map(value => "{value}")
+  _ = parse("{verbs[verb_index % verbs.size]} {arguments.join(" ")}") catch reason {
+    expect reason is :unknown_command | :bad_arguments
+  }
+}
+
+expect parse("ADVANCE 99999999999999999999") fails :bad_arguments
+expect parse([0xff]) fails :unknown_command
