@@ -11,6 +11,11 @@ pub data Outlook { charge: Joules, reserve: Joules, extra_watts: Watts = 0, trip
 // Whether a shutdown that began a second from now would still finish with the reserve intact. The
 // last prudent moment is the first at which it wouldn't.
 pub fn Outlook.can_wait(self, demands: [Demand], now: Int) -> Bool {
+  // It never waits unless the charge would carry every group for longer than its shutdown time.
+  claim if result {
+    @charge >= @reserve + demands.sum(demand => demand.watts * (demand.shutdown + 1))
+  }
+
   later = plan.in_turn(demands, now + 1)
   @charge_after(later, demands, now) >= @reserve and not @would_trip(later, demands)
 }

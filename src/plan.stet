@@ -22,6 +22,11 @@ pub fn in_turn(demands: [Demand], start: Int) -> Plan {
 
 // The earliest cuts that keep the order, if every group that hasn't been warned is warned now.
 pub fn Plan.hurried(self, demands: [Demand], now: Int) -> Plan {
+  claim every stage: Stage { result.cut_at(stage) <= @cut_at(stage) }
+  claim every demand in demands {
+    result.cut_at(demand.stage) >= min(@cut_at(demand.stage), now + demand.shutdown)
+  }
+
   slowest = slowest_by_stage(demands)
   var cuts = @cuts
   for stage in 1..=last_stage {

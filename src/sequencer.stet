@@ -3,6 +3,10 @@ import ./event { Event, Failure }
 import ./group { Demand, Group, Name, Watts }
 import ./outlook { Outlook }
 import ./plan { Plan }
+import ./promises {
+  are_fair_steps, has_had_notice, has_no_spare_notice, is_on_schedule, keeps_events, only_restores,
+  only_warns,
+}
 import ./refusal { Refusal }
 
 const max_groups = 64
@@ -12,6 +16,17 @@ pub type Sequencer {
   pub readonly groups: List<Group> = [],  // In the order of their stages.
   pub readonly committed: Plan? = none,   // The shutdown that is under way.
 }
+  claim every group in @groups { is_on_schedule(group, @committed, @now) }
+  claim if any group in @groups { group.power is :on } {
+    every group in @groups { has_no_spare_notice(group, @now) }
+  }
+
+  // A committed shutdown is never put off, and ends only when every group is off.
+  claim every pub method {
+    if old @committed is some(before) {
+      if @committed is some(after) { after.end() <= before.end() } else { not @is_live() }
+    }
+  }
 
 pub fn Sequencer.new() -> Sequencer { Sequencer {} }
 
@@ -53,6 +68,13 @@ pub fn Sequencer.set_load(edit self, name: Name, watts: Watts) {
 }
 
 pub fn Sequencer.remove(edit self, name: Name, edit events: List<Event>) {
+  // No group gets out of a committed shutdown.
+  claim if @committed is not none {
+    every group in old @groups {
+      if group.has_power() { @groups.has(group) }
+    }
+  }
+
   index = @index_of(name)
   if @committed is not none and @groups[index].has_power() { fail Refusal.committed }
   _ = @groups.remove(index)
@@ -63,6 +85,18 @@ pub fn Sequencer.remove(edit self, name: Name, edit events: List<Event>) {
 
 // Lets one second pass. `failure` is set if the unit couldn't carry its load through that second.
 pub fn Sequencer.tick(edit self, failure: Failure?, edit events: List<Event>) {
+  claim @now == old @now + 1
+  claim are_fair_steps(old @groups, @groups, @now, events)
+
+  // A planned cut comes after its whole notice, and leaves no lower stage with power.
+  claim every index, before in old @groups {
+    if failure is none and before.has_power() and not @groups[index].has_power() {
+      has_had_notice(before, @now) and every other in @groups {
+        if other.has_power() { other.demand.stage > before.demand.stage }
+      }
+    }
+  }
+
   @now += 1
   if failure is some(cause) {
     drop_all(edit @groups, cause, @now, edit events)
@@ -75,6 +109,9 @@ pub fn Sequencer.tick(edit self, failure: Failure?, edit events: List<Event>) {
 
 // Commits to a shutdown at the last prudent moment, and hurries one that would no longer finish.
 pub fn Sequencer.review(edit self, outlook: Outlook, edit events: List<Event>) {
+  claim @now == old @now and keeps_events(old events, events)
+  claim only_warns(old @groups, @groups, @now, events)
+
   demands = @live_demands()
   if @committed is none and @is_live() and not outlook.can_wait(demands, @now) {
     @commit(edit events)
@@ -86,6 +123,10 @@ pub fn Sequencer.review(edit self, outlook: Outlook, edit events: List<Event>) {
 }
 
 fn Sequencer.commit(edit self, edit events: List<Event>) {
+  require @committed is none
+  claim @now == old @now and keeps_events(old events, events)
+  claim only_warns(old @groups, @groups, @now, events)
+
   timetable = plan.in_turn(@live_demands(), @now)
   events.push(:committed(timetable.end()))
   follow(edit @groups, timetable, @now, edit events)
@@ -94,6 +135,9 @@ fn Sequencer.commit(edit self, edit events: List<Event>) {
 
 // Stages that overlap are better than a group that loses power with no warning.
 fn Sequencer.hurry(edit self, edit events: List<Event>) {
+  claim @now == old @now and keeps_events(old events, events)
+  claim only_warns(old @groups, @groups, @now, events)
+
   if not @groups.any(group => group.power is :on) { return }
   timetable = (@committed else return).hurried(@live_demands(), @now)
   events.push(:hurried(timetable.end()))
@@ -130,6 +174,12 @@ fn drop_all(edit groups: List<Group>, failure: Failure, now: Int, edit events: L
 // Switches groups on, from the last stage down, for as long as the charge could cover a shutdown of
 // all that would then have power.
 pub fn Sequencer.restore(edit self, outlook: Outlook, edit events: List<Event>) {
+  claim @now == old @now and keeps_events(old events, events)
+  claim only_restores(old @groups, @groups, @now)
+
+  // If any group came on, the charge covers a shutdown of all that have power.
+  claim @groups == old @groups or (@committed is none and outlook.can_wait(@live_demands(), @now))
+
   if @committed is not none { return }
   for index in reverse 0..@groups.size {
     :off(ready_at) = @groups[index].power else continue

@@ -6,6 +6,7 @@ import ./gauge { Gauge }
 import ./group { Demand, Name, Watts }
 import ./mains { Volts }
 import ./outlook { Outlook, Trip }
+import ./promises { has_had_notice }
 import ./refusal { Refusal }
 import ./sequencer { Sequencer }
 
@@ -113,6 +114,16 @@ fn Unit.panel(self) -> Panel {
 
 // If this fails, discard the unit, since it may have been changed.
 pub fn Unit.apply(edit self, action: Action) -> List<Event> {
+  // Nothing that a caller does, such as bringing the mains back, changes a committed shutdown.
+  claim @outlets.committed == old @outlets.committed
+
+  // Nor does it take away a group's power or its warning, unless it removes that group.
+  claim every was in old @outlets.groups {
+    if was.has_power() and action != :remove(was.name) {
+      any group in @outlets.groups { group.name == was.name and group.power == was.power }
+    }
+  }
+
   // A transfer to bypass is refused exactly when the mains is out of tolerance.
   claim if action is :enter_bypass {
     if 207 <= old @volts() <= 253 { succeeds and @source() is :bypass } else { fails }
@@ -164,8 +175,33 @@ fn Unit.check_groups_fit(self) {
 
 // ## Time
 
+// There's no mains, and the battery can't supply another second or an overload has lasted a minute.
+spec fn Unit.is_giving_out(self) -> Bool {
+  not (207 <= @volts() <= 253)
+    and (@battery.drawn + @load() > @battery.capacity()
+      or (@load() > @rated_watts and @strained_seconds >= 60))
+}
+
+spec fn Unit.estimate_error(self) -> Int { (@gauge.capacity - @battery.capacity()).abs() }
+
 // Lets one second pass.
 pub fn Unit.tick(edit self) -> List<Event> {
+  // A group loses power only after its whole notice, unless the unit gives out.
+  claim every index, was in old @outlets.groups {
+    if was.has_power() and not @outlets.groups[index].has_power() {
+      has_had_notice(was, @now()) or (old self).is_giving_out()
+    }
+  }
+
+  // The notice counts from the second in which the warning is announced.
+  claim every index, group in @outlets.groups {
+    if group.power is :warned(at, cut_at) and group.power != (old @outlets.groups)[index].power {
+      at == @now() and result.has(:group(group.name, :warned(cut_at)))
+    }
+  }
+
+  claim @estimate_error() <= (old self).estimate_error()
+
   before = @panel()
   var events = List<Event>()
   failure = @carry_load()
