@@ -131,6 +131,19 @@ test "a silent watcher stays connected" with scenarios {
   })
 }
 
+test "a watcher that stops reading delays nobody, and is told that it lost events" with scenarios {
+  with_server(() => {
+    expect send("slow", "WATCH") == "OK"
+    for _ in 0..6 {
+      expect send("a", "SAG\nMAINS 230\n".repeat(1000).trim_end()).count("OK") == 2000
+    }
+
+    backlog = write_bytes("slow", "", 1s)
+    expect backlog.bytes().ends_with("\nERR fell_behind events were lost, so connect again\n")
+    expect backlog.is_closed()
+  })
+}
+
 // ## Groups
 
 // Returns the word that says why a request was refused.
