@@ -212,7 +212,7 @@ test "an owner gets its whole shutdown time by the real clock, and its power bac
     given(["REGISTER web 3000 30 1", "OUTAGE", "ADVANCE 540"])
     expect send("owner", "WATCH web").ends_with("state=warned warned_at=540 cut_at=570")
     expect send("a", "STATUS")
-      == "OK time=540 source=battery volts=0 load=3000 rated=3000 "
+      == "OK time=540 source=battery volts=0 load=3000 overload=0 rated=3000 "
         + "charge=10 capacity_wh=500 runtime=60 battery=ok committed=true"
 
     given(["MAINS 230", "SPEED 1"])
@@ -222,6 +222,15 @@ test "an owner gets its whole shutdown time by the real clock, and its power bac
     expect receive("owner") == "EVENT 570 CUT web"
     wait(10s)
     expect receive("owner") == "EVENT 580 ON web"
+  })
+}
+
+test "the status shows an overload that is keeping a group off" with scenarios {
+  with_server(() => {
+    given(["OVERLOAD 1000000", "REGISTER web 600 30 1"])
+    expect status("load") == "0" and status("overload") == "1000000"
+    given(["OVERLOAD 0"])
+    expect status("load") == "600"
   })
 }
 

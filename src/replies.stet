@@ -14,6 +14,7 @@ pub fn status(ups: Unit) -> Text {
     "source={ups.source().name}",
     "volts={ups.volts()}",
     "load={ups.load()}",
+    "overload={ups.extra_watts()}",
     "rated={ups.rated_watts}",
     "charge={ups.estimated_charge() * 100 / ups.gauge.capacity}",
     promise_fields(ups.gauge.capacity, ups.runtime()),

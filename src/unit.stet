@@ -59,7 +59,7 @@ pub fn Unit.source(self) -> Source {
   if @is_bypass_requested or @is_overloaded() { :bypass } else { :mains }
 }
 
-fn Unit.extra_watts(self) -> Watts { @overload?.level else 0 }
+pub fn Unit.extra_watts(self) -> Watts { @overload?.level else 0 }
 
 // An injected overload belongs to no group, and draws for as long as any has power.
 pub fn Unit.load(self) -> Int {
