@@ -122,6 +122,14 @@ test "watchers hear of each transfer, ahead of the reply that caused it" with sc
   })
 }
 
+test "half a request doesn't hold back a watcher's events" with scenarios {
+  with_server(() => {
+    expect write_bytes("a", "WATCH\nSTA", 1s).bytes() == "OK\n"
+    given(["OUTAGE"])
+    expect receive("a") == "EVENT 0 SOURCE battery"
+  })
+}
+
 test "a silent watcher stays connected" with scenarios {
   with_server(() => {
     expect send("a", "WATCH") == "OK"

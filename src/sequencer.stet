@@ -139,7 +139,8 @@ fn Sequencer.hurry(edit self, edit events: List<Event>) {
   claim only_warns(old @groups, @groups, @now, events)
 
   if not @groups.any(group => group.power is :on) { return }
-  timetable = (@committed else return).hurried(@live_demands(), @now)
+  current = @committed else panic("only a committed shutdown is hurried")
+  timetable = current.hurried(@live_demands(), @now)
   events.push(:hurried(timetable.end()))
   warn_all(edit @groups, timetable, @now, edit events)
   @committed = timetable

@@ -200,6 +200,7 @@ pub fn Unit.tick(edit self) -> List<Event> {
     }
   }
 
+  // A discharge never makes the unit's idea of its battery worse.
   claim @estimate_error() <= (old self).estimate_error()
 
   before = @panel()
