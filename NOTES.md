@@ -14,3 +14,18 @@
 5. My group gets power only when the charge could cover another shutdown.
 6. My group isn't warned while the unit could safely wait. If the unit knows its battery and the load doesn't rise, the battery lasts until my cut.
 7. A discharge never makes the unit's idea of its battery worse, and a deep one makes it right.
+
+## Other rules
+- The last prudent moment is the last second at which a whole shutdown would leave 5% of the estimated capacity, and would shed an overload before it trips the unit. The unit doesn't know when a fault will end.
+- Groups in one stage are cut together, and each is warned its own shutdown time before that. A hurried shutdown keeps the order of the cuts, but several stages may be cut in the same second.
+- Warnings are issued only as a second passes, and never by a request itself.
+- A group stays off for at least 10 seconds, and comes on only with good mains and no shutdown under way. One that has to wait holds back those behind it. A new group waits in the same way, apart from the 10 seconds.
+- `REGISTER` and `LOAD` are refused if all groups together would exceed the rating, or need more than a new battery holds. Registering again with a group's current terms does nothing, and with other terms is refused.
+- The unit measures its battery as each quarter of the real capacity is used. The first moves its estimate a quarter of the way to the truth, the second half the way, and the others all the way.
+- The battery charges whenever the mains is good, on bypass too, at a rate that fills a new one in an hour.
+- `HEALTH` is refused if the battery is already further from full than its new capacity.
+- A load over the rating moves the unit to bypass while the mains is good, and `BYPASS OFF` is then refused. Bad mains ends a manual bypass, which doesn't resume.
+- An injected overload draws only while some group has power, but always counts toward the charge that a group needs to come on.
+- A new mains fault or overload replaces the last of its kind, with its timer.
+- The clock never makes up for lost real time, so it runs slightly slow.
+- A watcher that falls over 4,096 events behind gets `ERR fell_behind`, and is disconnected. A connection that isn't watching is closed after an hour of silence.

@@ -1,2 +1,100 @@
 # Backup Power Unit
-A TCP server that plays an uninterruptible power supply, for testing shutdown scripts.
+A TCP server that plays an uninterruptible power supply, so that you can test shutdown scripts without pulling a plug. Owners register outlet groups, and callers inject sags, outages and overloads. The unit learns how tired its battery is, warns each group as late as is prudent, cuts power in order, and restores it when the charge could cover another shutdown.
+
+    stet build
+    tmp/main --port 7000 --speed 0
+
+`--speed` is simulated seconds for each real one, and is 1 by default. At 0, only `ADVANCE` moves the clock. `--rated-watts` (3000) and `--battery-wh` (500) size the unit. The server listens on 127.0.0.1, has no sign-in, and saves nothing.
+
+## An outage on a tired battery
+Lines that begin with `>` are what you send.
+
+    > REGISTER web 900 30 1
+    OK
+    > REGISTER db 600 120 2
+    OK
+    > HEALTH 60
+    OK
+    > WATCH
+    OK
+    > OUTAGE 640
+    EVENT 0 SOURCE battery
+    OK
+    > BYPASS ON
+    ERR out_of_tolerance the mains is out of tolerance
+    > STATUS
+    OK time=0 source=battery volts=0 load=1500 overload=0 rated=3000 charge=100 capacity_wh=500 runtime=1200 battery=ok committed=false
+    > ADVANCE 900
+    EVENT 180 REVISED capacity_wh=450 runtime=900
+    EVENT 360 REVISED capacity_wh=375 runtime=540
+    EVENT 540 REVISED capacity_wh=300 runtime=180
+    EVENT 606 COMMITTED ends_at=756
+    EVENT 606 WARN web cut_at=636
+    EVENT 636 CUT web
+    EVENT 636 WARN db cut_at=756
+    EVENT 640 SOURCE mains
+    EVENT 756 CUT db
+    EVENT 766 ON db
+    EVENT 766 ON web
+    OK time=900
+
+An owner's side can be a few lines of bash. Run the clock at speed 1 if your script should get its notice in real seconds.
+
+    exec 3<>/dev/tcp/127.0.0.1/7000
+    printf 'REGISTER web 900 30 1\nWATCH web\n' >&3
+    while read -r line <&3; do
+      case $line in *" WARN web "* | *state=warned*) echo "shutting down"; break ;; esac
+    done
+
+## Requests
+A request is a line of up to 256 bytes, and its reply is `OK …` or `ERR word explanation`. A refused request changes nothing, and src/refusal.stet lists the reasons. A line that isn't a command closes the connection. Times are simulated seconds.
+
+| Request | What it does |
+|-|-|
+| `REGISTER name watts shutdown stage` | Adds a group, up to 64. It needs `shutdown` seconds of warning (1 to 3600). Stages go from 1 to 9, and the lowest is cut first and restored last. A name is up to 32 of `a-z 0-9 - _ .` |
+| `LOAD name watts` | Changes what a group draws |
+| `REMOVE name` | Unplugs a group, unless a committed shutdown has yet to cut it |
+| `MAINS volts [seconds]` | Sets the mains (0 to 400). It's in tolerance from 207 to 253. After `seconds` (up to 86400) it goes back to 230 |
+| `SAG [seconds]`, `OUTAGE [seconds]` | The same, with 180 and 0 volts |
+| `OVERLOAD watts [seconds]` | Draws that much beside the groups (up to 1000000). 0 ends it |
+| `HEALTH percent` | Sets how much of its nameplate the battery really holds (1 to 100). The unit isn't told |
+| `REPLACE` | Fits a new, full battery, and resets the estimate |
+| `BYPASS ON`, `BYPASS OFF` | Transfers to bypass or back |
+| `ADVANCE seconds` | Lets up to a day pass at once |
+| `SPEED n` | Sets the clock's speed (0 to 100) |
+| `STATUS` | Shows the unit. `charge` (a percent), `capacity_wh` and `runtime` are its estimates. With no load, `runtime` is `none` |
+| `GROUP name`, `GROUPS` | Shows one group, or a count and then a line for each. A `state` is `on`, `warned` or `off` |
+| `WATCH [name]` | Starts sending events. With a name, it replies as `GROUP` does, and leaves out other groups' events |
+| `QUIT` | Closes the connection |
+
+## Events
+Each line begins `EVENT time`. Those that a request causes arrive before its reply.
+
+| Event | What it means |
+|-|-|
+| `SOURCE mains`, `battery` or `bypass` | The unit has transferred |
+| `BYPASS refused` | It's overloaded with bad mains, and trips if that lasts over 60 seconds |
+| `REVISED capacity_wh=… runtime=…` | It has a new estimate of its battery |
+| `BATTERY weak` or `ok` | Whether a full charge would cover a shutdown of every group |
+| `COMMITTED ends_at=…` | Every group that has power will be cut, even if the mains returns. Each stage begins when the one before is cut |
+| `HURRIED ends_at=…` | That shutdown would no longer finish, so the remaining groups are warned at once |
+| `WARN name cut_at=…` | Shut down now |
+| `CUT name` | The planned cut |
+| `DROPPED name reason=…` | Power was lost ahead of any planned cut, to a `flat_battery` or an `overload` |
+| `ON name`, `REMOVED name` | The group has power, or is gone |
+
+## What's proved
+These hold for the simulated unit, in simulated seconds.
+- A group is cut only at the time in its warning, and at least its shutdown time after that warning was issued. Otherwise it loses power only if it's removed, or if the mains is bad and the battery runs flat or an overload trips the unit.
+- A planned cut leaves no group of the same or a lower stage with power.
+- The unit is on its battery exactly when the mains is out of tolerance, and that's exactly when bypass is refused.
+- No request cancels or delays a committed shutdown, and none of its cuts is ever overdue. It ends only when every group is off.
+- A discharge never moves the estimate of the battery further from the truth.
+
+## What's only tested
+- That power comes back after a shutdown, and only with enough charge. Restoring is proved to pass the unit's own test of the charge, but the figures that go into it are only tested.
+- That the first warning comes at the last prudent second, that a deep discharge makes the estimate right, and that a measured battery then lasts until the cuts if the load doesn't rise.
+- The runtime figure, the minute before a trip, the protocol, the delivery of events, and the pace of the real clock.
+
+## The code
+In src/, **unit** joins the **mains**, the real **battery**, the **gauge** that estimates it, and the **sequencer** that switches each **group**. A **plan** is a shutdown's timetable, an **outlook** says whether one can be afforded, and **promises** has the terms of the claims. None of those waits or reads a clock. **talk**, **requests** and **replies** speak the protocol, **state** and **journal** are what connections share, and **pace** runs the clock.
