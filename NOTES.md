@@ -3,6 +3,7 @@
 ## Open questions
 - **What if the battery is too tired ever to cover another shutdown?** SPEC.md says both that the cycle finishes and that power returns when the charge could cover a shutdown. The safer rule wins: the groups that can't be covered stay off until the battery is replaced or their load is lowered.
 - **Is a shutdown committed for one group, or for all?** For all that have power, at the first warning. Later groups are still warned and cut if the mains returns before their turn.
+- **May a group be warned in the second that the mains returns?** Yes, if the unit couldn't afford to wait through another fault. Otherwise a run of one-second sags would empty the battery with no warning.
 - **Does an owner have to sign in?** No. Any caller may act on any group, so the server listens only on its own machine.
 - **Should past discharges outlive the server?** They don't. Each start is a new unit, so that a test run can be repeated.
 
@@ -17,6 +18,7 @@
 
 ## Other rules
 - The last prudent moment is the last second at which a whole shutdown would leave 5% of the estimated capacity, and would shed an overload before it trips the unit. The unit doesn't know when a fault will end.
+- The unit decides after every second on the battery, even if the mains has just come back. In that case it may count on up to one second of its load from the 5%, so an outage that ends at the last prudent moment warns nobody, unless the 5% is too small to make up that second.
 - Groups in one stage are cut together, and each is warned its own shutdown time before that. A hurried shutdown keeps the order of the cuts, but several stages may be cut in the same second.
 - Warnings are issued only as a second passes, and never by a request itself.
 - A group stays off for at least 10 seconds, and comes on only with good mains and no shutdown under way. One that has to wait holds back those behind it. A new group waits in the same way, apart from the 10 seconds.

@@ -22,6 +22,10 @@ type Step =
   | age(Health)
   | replace
 
+// How time passes after a step. In a flicker, each second of a sag is followed by a gap.
+type Gap = Int where 0 <= it <= 2
+type Pause = steady(Brief) | flicker(sags: Brief, gap: Gap)
+
 fn Rack.group_name(self) -> Name { Name.of(@name) else panic("a rack's name is one letter") }
 
 fn Terms.demand(self) -> Demand { Demand { watts: @watts, shutdown: @shutdown, stage: @stage } }
@@ -67,6 +71,16 @@ fn Referee.wait(edit self, seconds: Int) {
   for _ in 0..seconds {
     events = @ups.tick()
     @judge(events)
+  }
+}
+
+fn Referee.pause(edit self, pause: Pause) {
+  match pause {
+    :steady(seconds) => @wait(seconds)
+    :flicker(sags, gap) => for _ in 0..sags {
+      @act(:set_mains(180, 1))
+      @wait(1 + gap)
+    }
   }
 }
 
@@ -139,13 +153,13 @@ fn referee_for(racks: [Terms; 3]) -> Referee {
 
 test "whatever happens, cuts are warned of, in order, and followed by power" (
   racks: [Terms; 3],
-  steps: List<(Step, Brief?)>,
+  steps: List<(Step, Pause?)>,
 ) {
   var referee = referee_for(racks)
   referee.act(:set_mains(0, none))
   for (step, pause) in steps {
     referee.act(step.action())
-    if pause is some(seconds) { referee.wait(seconds) }
+    if pause is some(time) { referee.pause(time) }
   }
 
   referee.act(:set_mains(230, none))
@@ -159,7 +173,7 @@ test "whatever happens, cuts are warned of, in order, and followed by power" (
 test "a battery that the unit has measured never runs out under a group" (
   health: Health,
   racks: [Terms; 3],
-  steps: List<(CalmStep, Brief?)>,
+  steps: List<(CalmStep, Pause?)>,
 ) {
   var referee = Referee { ups: Unit(1000, 20) }
 
@@ -178,7 +192,9 @@ test "a battery that the unit has measured never runs out under a group" (
   referee.act(:set_mains(0, none))
   for (step, pause) in steps {
     referee.act(Step.calm(step).action())
-    if pause is some(seconds) { referee.wait(seconds * 3) }
+    if pause is some(time) {
+      for _ in 0..3 { referee.pause(time) }
+    }
   }
 
   referee.act(:set_mains(0, none))

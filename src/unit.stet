@@ -212,8 +212,18 @@ pub fn Unit.tick(edit self) -> List<Event> {
   @settle(before, edit events)
 
   // An action comes partway through a real second, so a warning from there would be short.
-  if @source() is :battery { @outlets.review(@outlook(), edit events) }
+  if before.source is :battery { @review(edit events) }
   events
+}
+
+// Follows every second on the battery, even the last of a fault, since the next may come at once.
+fn Unit.review(edit self, edit events: List<Event>) {
+  var expected = @outlook()
+
+  // If the mains is back, a shutdown may never be needed, so the reserve lends what it can of one
+  // more second.
+  if @has_good_mains() { expected.reserve = max(expected.reserve - @load(), 0) }
+  @outlets.review(expected, edit events)
 }
 
 // Supplies one second of the load, or says why it couldn't.

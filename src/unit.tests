@@ -109,6 +109,33 @@ test "nobody is warned of an outage that ends just in time" {
   expect ups.story(["OUTAGE 288", "ADVANCE 1000"]) == "0 SOURCE battery\n288 SOURCE mains"
 }
 
+test "a run of one-second sags ends in a warning, and not a flat battery" {
+  var ups = Unit(3000, 20), lines: List<Str> = ["REGISTER web 900 30 1"]
+  for _ in 0..82 { lines.extend(["SAG 1", "ADVANCE 2"]) }
+  expect ups.play(lines).lines().filter(line => line.contains("web"))
+    == ["0 ON web", "95 WARN web cut_at=125", "125 CUT web"]
+}
+
+test "an outage that ends just in time borrows only one second from the reserve" {
+  var ups = three_groups()
+  _ = ups.play(["OUTAGE 288", "ADVANCE 288"])
+  expect ups.story([each("OUTAGE", "OUTAGE 1"), "ADVANCE 1"]).ends_with("289 WARN web cut_at=319")
+  expect ups.story(["OUTAGE", "ADVANCE 100"]).ends_with("379 CUT db")
+  expect ups.estimated_charge() == 17_000
+}
+
+test "the mains coming back doesn't put off a warning if the reserve can't lend a second" {
+  var ups = Unit(1000, 1)  // It holds four seconds of this load, and the reserve is a fifth of one.
+  _ = ups.play(["REGISTER web 900 2 1", "OUTAGE 1", "ADVANCE 1"])
+  expect ups.outlets.committed is none
+  expect ups.story(["OUTAGE 1", "ADVANCE 1"]).ends_with("2 WARN web cut_at=4")
+
+  ups = Unit(1000, 1)
+  _ = ups.play(["REGISTER web 901 2 1"])
+  expect ups.story(["OUTAGE 1", "ADVANCE 1"]).ends_with("1 WARN web cut_at=3")
+  expect ups.story(["OUTAGE", "ADVANCE 10"]).ends_with("3 CUT web")
+}
+
 test "a group can't leave a committed shutdown until it has been cut" {
   var ups = three_groups()
   _ = ups.play(["OUTAGE", "ADVANCE 300"])
@@ -212,6 +239,12 @@ test "a shutdown that would no longer finish is hurried, and nobody's notice is 
     318 CUT ci
     351 CUT db
     """
+}
+
+test "a one-second sag hurries a shutdown as a long one does" {
+  var ups = three_groups()
+  _ = ups.play(["OUTAGE 290", "ADVANCE 290", "OVERLOAD 400"])
+  expect ups.story(["SAG 1", "ADVANCE 1"]).contains("291 HURRIED ends_at=351")
 }
 
 test "a small rise in load comes out of the reserve" {
