@@ -30,4 +30,5 @@
 - An injected overload draws only while some group has power, but always counts toward the charge that a group needs to come on.
 - A new mains fault or overload replaces the last of its kind, with its timer.
 - The clock never makes up for lost real time, so it runs slightly slow.
+- A second `WATCH` replaces the first, once all the events that the first asked for have been sent.
 - A watcher that falls over 4,096 events behind gets `ERR fell_behind`, and is disconnected. A connection that isn't watching is closed after an hour of silence.

@@ -152,6 +152,33 @@ test "a watcher that stops reading delays nobody, and is told that it lost event
   })
 }
 
+test "a second WATCH that races with a warning doesn't lose it" with scenarios {
+  again = each("WATCH web", "WATCH db")
+  with_server(() => {
+    given(["REGISTER web 3000 30 1", "REGISTER db 0 30 1", "OUTAGE"])
+    expect send("owner", "WATCH web").ends_with("state=on")
+    (heard, _) = simulate(
+      only: [],
+      () => tasks.all(
+        () => send("owner", "STATUS\n{again}"),
+        () => send("operator", "ADVANCE 540"),
+      ),
+    )
+
+    // Both groups are warned at once, so the reply shows which came first.
+    if heard.contains("state=warned") { expect heard.count("EVENT 540 WARN web") == 1 }
+  })
+}
+
+test "a second WATCH chooses the events that come after it, unless it's refused" with scenarios {
+  with_server(() => {
+    given(["REGISTER web 1 1 1", "REGISTER db 1 1 1", "REGISTER ci 1 1 1"])
+    _ = send("a", "WATCH web\nWATCH db\nWATCH nobody")
+    given(["REMOVE web", "REMOVE db"])
+    expect send("a", "WATCH\nREMOVE ci") == "EVENT 0 REMOVED db\nOK\nEVENT 0 REMOVED ci\nOK"
+  })
+}
+
 // ## Groups
 
 // Returns the word that says why a request was refused.

@@ -108,8 +108,10 @@ fn Session.begin_watching(edit self, only_group: Name?) -> Text {
     (shown, state.journal.end())
   })
 
+  // What an earlier watch is still owed goes first, since this one might leave it out.
+  owed = @take_news() catch :fell_behind { "" }  // That's reported after the reply.
   @watch = Watch { position: @watch?.position else end, only_group }
-  reply
+  owed + reply
 }
 
 pub fn send_goodbye(socket: net.Conn, reason: listener.EndReason) {
