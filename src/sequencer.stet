@@ -4,8 +4,8 @@ import ./group { Demand, Group, Name, Watts }
 import ./outlook { Outlook }
 import ./plan { Plan }
 import ./promises {
-  are_fair_steps, has_had_notice, has_no_spare_notice, is_on_schedule, keeps_events, only_restores,
-  only_warns,
+  are_fair_steps, has_had_notice, has_no_spare_notice, is_on_schedule, keeps_events, load_of,
+  only_restores, only_warns,
 }
 import ./refusal { Refusal }
 
@@ -46,7 +46,11 @@ fn Sequencer.live_demands(self) -> List<Demand> {
   @groups.filter_map(group => if group.has_power() { group.demand } else { none })
 }
 
-pub fn Sequencer.load(self) -> Int { @live_demands().sum(demand => Int(demand.watts)) }
+pub fn Sequencer.load(self) -> Int {
+  claim result == load_of(@groups)
+
+  @live_demands().sum(demand => Int(demand.watts))
+}
 
 // ## Registration
 
@@ -87,6 +91,8 @@ pub fn Sequencer.remove(edit self, name: Name, edit events: List<Event>) {
 pub fn Sequencer.tick(edit self, failure: Failure?, edit events: List<Event>) {
   claim @now == old @now + 1
   claim are_fair_steps(old @groups, @groups, @now, events)
+  claim load_of(@groups) <= load_of(old @groups)
+  claim if @is_live() { (old self).is_live() and failure is none }
 
   // A planned cut comes after its whole notice, and leaves no lower stage with power.
   claim every index, before in old @groups {
@@ -111,6 +117,7 @@ pub fn Sequencer.tick(edit self, failure: Failure?, edit events: List<Event>) {
 pub fn Sequencer.review(edit self, outlook: Outlook, edit events: List<Event>) {
   claim @now == old @now and keeps_events(old events, events)
   claim only_warns(old @groups, @groups, @now, events)
+  claim load_of(@groups) == load_of(old @groups) and @is_live() == (old self).is_live()
 
   demands = @live_demands()
   if @committed is none and @is_live() and not outlook.can_wait(demands, @now) {

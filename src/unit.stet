@@ -129,6 +129,11 @@ pub fn Unit.apply(edit self, action: Action) -> List<Event> {
     if 207 <= old @volts() <= 253 { succeeds and @source() is :bypass } else { fails }
   }
 
+  // The minute before a trip starts afresh as soon as the overload ends or the mains returns.
+  claim if succeeds {
+    @strained_seconds == if @is_nearing_trip() { old @strained_seconds } else { 0 }
+  }
+
   before = @panel()
   var events = List<Event>()
   match action {
@@ -175,6 +180,10 @@ fn Unit.check_groups_fit(self) {
 
 // ## Time
 
+spec fn Unit.is_nearing_trip(self) -> Bool {
+  not (207 <= @volts() <= 253) and @load() > @rated_watts
+}
+
 // There's no mains, and the battery can't supply another second or an overload has lasted a minute.
 spec fn Unit.is_giving_out(self) -> Bool {
   not (207 <= @volts() <= 253)
@@ -203,12 +212,16 @@ pub fn Unit.tick(edit self) -> List<Event> {
   // A discharge never makes the unit's idea of its battery worse.
   claim @estimate_error() <= (old self).estimate_error()
 
+  // Only an unbroken run of seconds that are overloaded and without mains counts toward a trip.
+  claim @strained_seconds == if @is_nearing_trip() { old @strained_seconds + 1 } else { 0 }
+
   before = @panel()
   var events = List<Event>()
   failure = @carry_load()
   @outlets.tick(failure, edit events)
   fault.expire(edit @mains_fault, @now())
   fault.expire(edit @overload, @now())
+  prove if @is_nearing_trip() { @strained_seconds == old @strained_seconds + 1 }
   @settle(before, edit events)
 
   // An action comes partway through a real second, so a warning from there would be short.
@@ -218,6 +231,9 @@ pub fn Unit.tick(edit self) -> List<Event> {
 
 // Follows every second on the battery, even the last of a fault, since the next may come at once.
 fn Unit.review(edit self, edit events: List<Event>) {
+  claim self == Unit { ..old self, outlets: @outlets }
+  claim @is_nearing_trip() == (old self).is_nearing_trip()
+
   var expected = @outlook()
 
   // If the mains is back, a shutdown may never be needed, so the reserve lends what it can of one
@@ -228,6 +244,10 @@ fn Unit.review(edit self, edit events: List<Event>) {
 
 // Supplies one second of the load, or says why it couldn't.
 fn Unit.carry_load(edit self) -> Failure? {
+  claim if result is none {
+    @strained_seconds == old @strained_seconds + if @is_nearing_trip() { 1 } else { 0 }
+  }
+
   if @has_good_mains() {
     @battery.recharge()
     return none
@@ -245,6 +265,10 @@ fn Unit.carry_load(edit self) -> Failure? {
 
 // Ends every action and every second.
 fn Unit.settle(edit self, before: Panel, edit events: List<Event>) {
+  claim self == Unit { ..old self, outlets: @outlets, strained_seconds: @strained_seconds }
+  claim @has_good_mains() or @outlets == old @outlets
+  claim @strained_seconds == if @is_nearing_trip() { old @strained_seconds } else { 0 }
+
   after = @panel()
   if not after.is_strained { @strained_seconds = 0 }
 

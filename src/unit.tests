@@ -221,6 +221,32 @@ test "an overload that can't be shed in a minute trips the unit" {
   expect ups.story(["OVERLOAD 0", "MAINS 230"]) == "200 SOURCE mains\n200 ON db"
 }
 
+// The group's notice is too long for a cut to come first, and 29 s of the minute are used up.
+fn halfway_to_a_trip() -> Unit {
+  unit_with(["REGISTER db 400 200 1", "OUTAGE", "OVERLOAD 601", "ADVANCE 29"])
+}
+
+test "the minute before a trip starts afresh when the overload ends or the mains returns" {
+  var ups = halfway_to_a_trip()
+  relief = each(
+    "ADVANCE 1,OVERLOAD 0,OVERLOAD 601",
+    "ADVANCE 1,LOAD db 399,LOAD db 400",
+    "ADVANCE 1,MAINS 230,OUTAGE",
+    "OVERLOAD 601 1,ADVANCE 1,OVERLOAD 601",
+    "OUTAGE 1,ADVANCE 1,OUTAGE",
+  )
+  _ = ups.play(relief.split(',').list())
+  expect ups.runtime() == 60
+  expect ups.story(["ADVANCE 100"]) == "91 DROPPED db reason=overload"
+}
+
+test "the minute before a trip runs on when one fault replaces another" {
+  var ups = halfway_to_a_trip()
+  _ = ups.play(["ADVANCE 1", each("SAG", "OVERLOAD 700", "REPLACE")])
+  expect ups.runtime() == 30
+  expect ups.story(["ADVANCE 100"]) == "61 DROPPED db reason=overload"
+}
+
 test "restoring power into an overload is a transfer to bypass" {
   var ups = unit_with(["OVERLOAD 1000"])
   expect ups.story(["REGISTER web 500 30 1"]) == "0 ON web\n0 SOURCE bypass"
