@@ -3,6 +3,7 @@
 import ./battery { Health }
 import ./event { Event }
 import ./group { Demand, Name }
+import ./model { Model, joules_to_shut_down }
 import ./unit { Action, Unit }
 
 // The values are small and few, so that faults, warnings and cuts often coincide.
@@ -50,6 +51,7 @@ data Warning { at: Int, cut_at: Int }
 
 type Referee {
   ups: Unit,
+  model: Model = Model {},
   demands: Map<Text, Demand> = Map(),
   powered: Set<Text> = Set(),
   owed_a_cut: Set<Text> = Set(),
@@ -59,18 +61,78 @@ type Referee {
   drops: Int = 0,
 }
 
+fn Referee.has_mains(self) -> Bool { 207 <= @ups.volts() <= 253 }
+
+fn Referee.load(self) -> Int {
+  if @powered.is_empty() { return 0 }
+  @powered.map(name => Int(@terms_of(name).watts)).sum() + @ups.extra_watts()
+}
+
+fn Referee.is_nearing_trip(self) -> Bool { not @has_mains() and @load() > 1000 }
+
+// The charge to spare for the groups that have power, and any that would join them.
+fn Referee.margin(self, joining: [Demand] = []) -> Int {
+  @model.margin(@powered.map(name => @terms_of(name)) + joining, @ups.extra_watts())
+}
+
+fn Referee.is_next_in_line(self, name: Str) -> Bool {
+  not @powered.has(name)
+    and @demands.all(
+      (other, demand) => @powered.has(other) or demand.stage <= @terms_of(name).stage
+    )
+}
+
+fn Referee.may_come_on(self, name: Str) -> Bool {
+  if @off_since.get(name) is some(since) and @ups.now() - since < 10 { return false }
+  @has_mains() and @owed_a_cut.is_empty() and @margin([@terms_of(name)]) >= 0
+}
+
 fn Referee.act(edit self, action: Action) {
   var draft = copy @ups
   events = draft.apply(action) catch _ { return }
   @ups = draft
-  if action is :register(name, demand) { @demands[name] = demand }
+  match action {
+    :register(name, demand) => @demands[name] = demand
+    :set_load(name, watts) => @demands[name] = Demand { ..@terms_of(name), watts }
+    :set_health(health) => @model.capacity = 720 * health
+    :replace_battery => @model = Model { overloaded_seconds: @model.overloaded_seconds }
+    else => {}
+  }
+
   @judge(events)
 }
 
 fn Referee.wait(edit self, seconds: Int) {
-  for _ in 0..seconds {
-    events = @ups.tick()
-    @judge(events)
+  for _ in 0..seconds { @pass_second() }
+}
+
+fn Referee.pass_second(edit self) {
+  had_mains = @has_mains()
+  failure = @model.supply(@load(), had_mains)
+  expected_drops = @drops + if failure is none { 0 } else { @powered.size }
+
+  events = @ups.tick()
+  @judge(events)
+  expect @drops == expected_drops
+  for event in events {
+    if event is :group(_, :dropped(reason)) { expect failure == reason }
+  }
+
+  @judge_timing(had_mains, events.any(event => event is :committed(_)))
+}
+
+// A shutdown is committed neither early nor late.
+fn Referee.judge_timing(self, had_mains: Bool, has_just_committed: Bool) {
+  if had_mains or @powered.is_empty() {
+    expect not has_just_committed
+    return
+  }
+
+  loan = if @has_mains() { min(@load(), @model.reserve()) } else { 0 }
+  if has_just_committed {
+    expect @margin() + loan < 0 or @is_nearing_trip()
+  } else if @owed_a_cut.is_empty() {
+    expect @margin() + loan >= 0
   }
 }
 
@@ -88,16 +150,23 @@ fn Referee.judge(edit self, events: [Event]) {
   for event in events {
     match event {
       :transferred(source) => @is_on_bypass = source is :bypass
+      :revised(capacity, _) => @model.estimate = capacity
       :committed(_) => @owed_a_cut = @powered
       :group(name, change) => @judge_change(name, change)
       else => {}
     }
   }
 
+  if not @is_nearing_trip() { @model.overloaded_seconds = 0 }
+
   if @is_on_bypass { expect 207 <= @ups.volts() <= 253 }
   expect @is_on_bypass == (@ups.source() is :bypass)
   expect @warnings.all((_, warning) => warning.cut_at > @ups.now())
   expect @ups.outlets.groups.all(group => group.has_power() == @powered.has(group.name))
+
+  // Nobody is kept off without a reason.
+  waiting = @demands.keys().filter(name => @is_next_in_line(name))
+  expect waiting.is_empty() or waiting.any(name => not @may_come_on(name))
 }
 
 fn Referee.terms_of(self, name: Str) -> Demand {
@@ -108,8 +177,7 @@ fn Referee.judge_change(edit self, name: Str, change: event.Change) {
   now = @ups.now()
   match change {
     :powered => {
-      expect @owed_a_cut.is_empty() and 207 <= @ups.volts() <= 253
-      if @off_since.get(name) is some(since) { expect now - since >= 10 }
+      expect @is_next_in_line(name) and @may_come_on(name)
       @powered.add(name)
     }
     :warned(cut_at) => {
@@ -130,6 +198,7 @@ fn Referee.judge_change(edit self, name: Str, change: event.Change) {
       expect not @owed_a_cut.has(name)
       @powered.swap_remove(name)
       _ = @off_since.swap_remove(name)
+      _ = @demands.swap_remove(name)
     }
   }
 }
@@ -170,6 +239,26 @@ test "whatever happens, cuts are warned of, in order, and followed by power" (
   expect referee.ups.outlets.groups.all(group => group.power is :on)
 }
 
+test "power comes back on the same battery, unless it's too weak" (
+  health: Health,
+  racks: [Terms; 3],
+  delay: Brief,
+) {
+  var referee = referee_for(racks)
+  referee.act(:register("base", Demand { watts: 100, shutdown: 1, stage: 9 }))
+  referee.act(:set_health(health))
+  referee.act(:set_mains(0, none))
+  while referee.owed_a_cut.is_empty() and not referee.powered.is_empty() { referee.wait(1) }
+  referee.wait(delay)
+
+  referee.act(:set_mains(230, none))
+  referee.wait(3 * 40 + 11)
+  while referee.model.drawn > 0 and referee.powered.size < referee.demands.size { referee.wait(1) }
+  is_weak = Model { ..referee.model, drawn: 0 }.margin(referee.demands.values(), 0) < 0
+  expect referee.ups.is_battery_weak() == is_weak
+  expect referee.ups.outlets.groups.all(group => group.power is :on) == not is_weak
+}
+
 test "a battery that the unit has measured never runs out under a group" (
   health: Health,
   racks: [Terms; 3],
@@ -200,23 +289,6 @@ test "a battery that the unit has measured never runs out under a group" (
   referee.act(:set_mains(0, none))
   referee.wait(300)
   expect referee.drops == 1
-}
-
-// Acts a shutdown out, a second at a time, and adds up what it draws.
-fn joules_to_shut_down(demands: [Demand]) -> Int {
-  var joules = 0
-  for stage in 1..=9 {
-    var elapsed = 0
-    while demands.any(demand => demand.stage == stage and demand.shutdown > elapsed) {
-      for demand in demands {
-        if demand.stage >= stage { joules += demand.watts }
-      }
-
-      elapsed += 1
-    }
-  }
-
-  joules
 }
 
 test "the unit commits at the last second that leaves a twentieth of the battery" (
