@@ -1,5 +1,6 @@
 // What the unit expects that it can supply without mains. It never counts on a fault ending.
 import ./battery { Joules }
+import ./costs { joules_needed }
 import ./group { Demand, Watts }
 import ./plan { Plan }
 
@@ -8,6 +9,10 @@ pub data Trip { at: Int, rated_watts: Watts }
 
 pub data Outlook { charge: Joules, reserve: Joules, extra_watts: Watts = 0, trip: Trip? = none }
 
+pub spec fn Outlook.covers(self, demands: [Demand]) -> Bool {
+  @charge >= @reserve + joules_needed(demands, @extra_watts)
+}
+
 // Whether a shutdown that began a second from now would still finish with the reserve intact. The
 // last prudent moment is the first at which it wouldn't.
 pub fn Outlook.can_wait(self, demands: [Demand], now: Int) -> Bool {
@@ -15,6 +20,9 @@ pub fn Outlook.can_wait(self, demands: [Demand], now: Int) -> Bool {
   claim if result {
     @charge >= @reserve + demands.sum(demand => demand.watts * (demand.shutdown + 1))
   }
+
+  // It waits exactly when the charge covers the shutdown, unless a trip is coming.
+  claim if @covers(demands) { result or @trip is not none } else { not result }
 
   later = plan.in_turn(demands, now + 1)
   @charge_after(later, demands, now) >= @reserve and not @would_trip(later, demands)

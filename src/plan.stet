@@ -1,4 +1,5 @@
 // The timetable of a shutdown, which says when each stage is cut.
+import ./costs { seconds_until_cut, stage_seconds }
 import ./group { Demand, Stage, last_stage }
 
 // `cuts[0]` is when the shutdown starts.
@@ -13,10 +14,18 @@ pub fn Plan.end(self) -> Int { @cut_at(last_stage) }
 // Each stage begins once the one before it is cut, and lasts as long as its slowest group needs.
 pub fn in_turn(demands: [Demand], start: Int) -> Plan {
   claim every demand in demands { start + demand.shutdown <= result.cut_at(demand.stage) }
+  claim every stage: Stage {
+    result.cut_at(stage) == start + seconds_until_cut(demands, stage)
+  }
 
   slowest = slowest_by_stage(demands)
   var cuts = [start; last_stage + 1]
-  for stage in 1..=last_stage { cuts[stage] = cuts[stage - 1] + slowest[stage] }
+  for stage in 1..=last_stage {
+    invariant every done in 0..stage { cuts[done] == start + seconds_until_cut(demands, done) }
+
+    cuts[stage] = cuts[stage - 1] + slowest[stage]
+  }
+
   Plan { cuts }
 }
 
@@ -38,9 +47,14 @@ pub fn Plan.hurried(self, demands: [Demand], now: Int) -> Plan {
 
 fn slowest_by_stage(demands: [Demand]) -> [Size; last_stage + 1] {
   claim every demand in demands { demand.shutdown <= result[demand.stage] }
+  claim every stage in 1..=last_stage { result[stage] == stage_seconds(demands, stage) }
 
   var slowest: [Size; last_stage + 1] = [0; last_stage + 1]
-  for demand in demands {
+  for index, demand in demands {
+    invariant every stage in 1..=last_stage {
+      slowest[stage] == stage_seconds(demands[..index], stage)
+    }
+
     slowest[demand.stage] = max(slowest[demand.stage], demand.shutdown)
   }
 

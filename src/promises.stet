@@ -64,3 +64,17 @@ pub spec fn only_restores(before: [Group], after: [Group], now: Int) -> Bool {
         and after[index] == Group { ..was, power: :on })
   }
 }
+
+pub spec fn is_in_stage_order(groups: [Group]) -> Bool {
+  every later in 0..groups.size {
+    every earlier in 0..later { groups[earlier].demand.stage <= groups[later].demand.stage }
+  }
+}
+
+// No group has come on while one of a higher stage is still off.
+pub spec fn is_restored_in_order(before: [Group], after: [Group]) -> Bool {
+  after.size == before.size and every index, was in before {
+    after[index] == was
+      or every other in after { other.has_power() or other.demand.stage <= was.demand.stage }
+  }
+}

@@ -1,11 +1,12 @@
 // Keeps the time, and switches the outlet groups. No other module can change a group.
+import ./costs { powered }
 import ./event { Event, Failure }
 import ./group { Demand, Group, Name, Watts }
 import ./outlook { Outlook }
 import ./plan { Plan }
 import ./promises {
-  are_fair_steps, has_had_notice, has_no_spare_notice, is_on_schedule, keeps_events, load_of,
-  only_restores, only_warns,
+  are_fair_steps, has_had_notice, has_no_spare_notice, is_in_stage_order, is_on_schedule,
+  is_restored_in_order, keeps_events, load_of, only_restores, only_warns,
 }
 import ./refusal { Refusal }
 
@@ -13,9 +14,10 @@ const max_groups = 64
 
 pub type Sequencer {
   pub readonly now: Int = 0,
-  pub readonly groups: List<Group> = [],  // In the order of their stages.
-  pub readonly committed: Plan? = none,   // The shutdown that is under way.
+  pub readonly groups: List<Group> = [],
+  pub readonly committed: Plan? = none,  // The shutdown that is under way.
 }
+  claim is_in_stage_order(@groups)
   claim every group in @groups { is_on_schedule(group, @committed, @now) }
   claim if any group in @groups { group.power is :on } {
     every group in @groups { has_no_spare_notice(group, @now) }
@@ -43,6 +45,8 @@ pub fn Sequencer.is_live(self) -> Bool { @groups.any(group => group.has_power())
 pub fn Sequencer.all_demands(self) -> List<Demand> { @groups.map(group => group.demand) }
 
 fn Sequencer.live_demands(self) -> List<Demand> {
+  claim result == powered(@groups)
+
   @groups.filter_map(group => if group.has_power() { group.demand } else { none })
 }
 
@@ -187,9 +191,14 @@ pub fn Sequencer.restore(edit self, outlook: Outlook, edit events: List<Event>) 
 
   // If any group came on, the charge covers a shutdown of all that have power.
   claim @groups == old @groups or (@committed is none and outlook.can_wait(@live_demands(), @now))
+  claim @groups == old @groups or outlook.covers(powered(@groups))
+  claim is_restored_in_order(old @groups, @groups)
 
   if @committed is not none { return }
   for index in reverse 0..@groups.size {
+    invariant every later in index..@groups.size { @groups[later].has_power() }
+    invariant every earlier in 0..index { @groups[earlier] == (old @groups)[earlier] }
+
     :off(ready_at) = @groups[index].power else continue
     if @now < ready_at { return }
 

@@ -1,9 +1,10 @@
 // The whole unit, as a plain value that uses no port.
 import ./battery { Battery, Health, Joules, WattHours }
+import ./costs { joules_needed, powered }
 import ./event { Event, Failure }
 import ./fault { Fault, Span }
 import ./gauge { Gauge }
-import ./group { Demand, Name, Watts }
+import ./group { Demand, Group, Name, Watts }
 import ./mains { Volts }
 import ./outlook { Outlook, Trip }
 import ./promises { has_had_notice }
@@ -110,6 +111,30 @@ fn Unit.panel(self) -> Panel {
   }
 }
 
+// ## Terms for the claims
+
+// By the unit's estimate, the charge covers a shutdown of these groups and leaves a twentieth.
+spec fn Unit.can_afford(self, demands: [Demand]) -> Bool {
+  max(@gauge.capacity - @battery.drawn, 0)
+    >= @gauge.capacity / 20 + joules_needed(demands, @extra_watts())
+}
+
+// Each group that has power had it before, or else it has come on in its turn, with good mains, no
+// shutdown under way and the charge for another.
+spec fn Unit.has_restored_safely(self, before: [Group]) -> Bool {
+  groups = @outlets.groups
+  every group in groups {
+    if group.has_power() and not any was in before { was.name == group.name and was.has_power() } {
+      207 <= @volts() <= 253
+        and @outlets.committed is none
+        and @can_afford(powered(groups))
+        and every other in groups {
+          other.has_power() or other.demand.stage <= group.demand.stage
+        }
+    }
+  }
+}
+
 // ## Actions
 
 // If this fails, discard the unit, since it may have been changed.
@@ -123,6 +148,8 @@ pub fn Unit.apply(edit self, action: Action) -> List<Event> {
       any group in @outlets.groups { group.name == was.name and group.power == was.power }
     }
   }
+
+  claim @has_restored_safely(old @outlets.groups)
 
   // A transfer to bypass is refused exactly when the mains is out of tolerance.
   claim if action is :enter_bypass {
@@ -209,6 +236,8 @@ pub fn Unit.tick(edit self) -> List<Event> {
     }
   }
 
+  claim @has_restored_safely(old @outlets.groups)
+
   // A discharge never makes the unit's idea of its battery worse.
   claim @estimate_error() <= (old self).estimate_error()
 
@@ -267,6 +296,7 @@ fn Unit.carry_load(edit self) -> Failure? {
 fn Unit.settle(edit self, before: Panel, edit events: List<Event>) {
   claim self == Unit { ..old self, outlets: @outlets, strained_seconds: @strained_seconds }
   claim @has_good_mains() or @outlets == old @outlets
+  claim @has_restored_safely(old @outlets.groups)
   claim @strained_seconds == if @is_nearing_trip() { old @strained_seconds } else { 0 }
 
   after = @panel()
