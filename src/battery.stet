@@ -21,7 +21,7 @@ pub type Battery {
   pub readonly drawn: Joules = 0,  // How far it is from full.
   quarter: Joules,
 }
-  claim @quarter > 0 and @drawn <= 4 * @quarter
+  claim @quarter > 0 and @drawn <= 4 * @quarter <= 3600 * @nameplate
 
 pub spec fn Battery.capacity(self) -> Int { 4 * @quarter }
 

@@ -2,6 +2,8 @@
 // of it runs.
 import ./group { Demand, Group, last_stage }
 
+pub spec fn demands_of(groups: [Group]) -> [Demand] { groups.map(group => group.demand) }
+
 pub spec fn powered(groups: [Group]) -> [Demand] {
   groups.filter_map(group => if group.power is :off(_) { none } else { group.demand })
 }
@@ -30,4 +32,53 @@ pub spec fn seconds_until_cut(demands: [Demand], stage: Int) -> Int {
 pub spec fn joules_needed(demands: [Demand], extra_watts: Int) -> Int {
   demands.sum(demand => demand.watts * (1 + seconds_until_cut(demands, demand.stage)))
     + extra_watts * (1 + seconds_until_cut(demands, last_stage))
+}
+
+// ## Fewer groups cost no more
+
+proof fn fewer_are_cut_no_later(few: [Demand], many: [Demand], stage: Int) {
+  require every demand in few { many.has(demand) }
+  claim seconds_until_cut(few, stage) <= seconds_until_cut(many, stage)
+
+  if stage > 0 { fewer_are_cut_no_later(few, many, stage - 1) }
+}
+
+// What `few` would draw if they were cut by the timetable for `many`.
+spec fn joules_among(few: [Demand], many: [Demand]) -> Int {
+  few.sum(demand => demand.watts * (1 + seconds_until_cut(many, demand.stage)))
+}
+
+proof fn fewer_need_no_more(few: [Demand], many: [Demand], extra_watts: Int) {
+  require extra_watts >= 0, every demand in few { many.has(demand) }
+  require joules_among(few, many) <= joules_among(many, many)
+  claim joules_needed(few, extra_watts) <= joules_needed(many, extra_watts)
+
+  prove every stage in 1..=last_stage {
+    seconds_until_cut(few, stage) <= seconds_until_cut(many, stage)
+  } by {
+    fewer_are_cut_no_later(few, many, stage)
+  }
+
+  prove joules_among(few, few) <= joules_among(few, many)
+}
+
+proof fn powered_draw_no_more(groups: [Group], many: [Demand]) {
+  claim joules_among(powered(groups), many) <= joules_among(demands_of(groups), many)
+
+  if groups.last() is some(last) {
+    others = groups[..groups.size - 1]
+    powered_draw_no_more(others, many)
+    prove demands_of(groups) == demands_of(others) + [last.demand]
+    prove powered(groups)
+      == if last.has_power() { powered(others) + [last.demand] } else { powered(others) }
+  }
+}
+
+pub proof fn powered_need_no_more_than_all(groups: [Group], extra_watts: Int) {
+  require extra_watts >= 0
+  claim joules_needed(powered(groups), extra_watts)
+    <= joules_needed(demands_of(groups), extra_watts)
+
+  powered_draw_no_more(groups, demands_of(groups))
+  fewer_need_no_more(powered(groups), demands_of(groups), extra_watts)
 }

@@ -78,3 +78,16 @@ pub spec fn is_restored_in_order(before: [Group], after: [Group]) -> Bool {
       or every other in after { other.has_power() or other.demand.stage <= was.demand.stage }
   }
 }
+
+pub spec fn with_power(groups: [Group], index: Int) -> [Group] {
+  group = groups.get(index) else return groups
+  groups.with_item_at(index, Group { ..group, power: :on })
+}
+
+// The group has been off for long enough, and all that come on before it have power.
+pub spec fn is_next_in_line(groups: [Group], index: Int, now: Int) -> Bool {
+  groups.get(index) is some(group)
+    and group.power is :off(ready_at)
+    and ready_at <= now
+    and every later in index + 1..groups.size { groups[later].has_power() }
+}

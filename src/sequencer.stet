@@ -1,12 +1,13 @@
 // Keeps the time, and switches the outlet groups. No other module can change a group.
-import ./costs { powered }
+import ./costs { demands_of, powered }
 import ./event { Event, Failure }
 import ./group { Demand, Group, Name, Watts }
 import ./outlook { Outlook }
 import ./plan { Plan }
 import ./promises {
-  are_fair_steps, has_had_notice, has_no_spare_notice, is_in_stage_order, is_on_schedule,
-  is_restored_in_order, keeps_events, load_of, only_restores, only_warns,
+  are_fair_steps, has_had_notice, has_no_spare_notice, is_in_stage_order, is_next_in_line,
+  is_on_schedule, is_restored_in_order, keeps_events, load_of, only_restores, only_warns,
+  with_power,
 }
 import ./refusal { Refusal }
 
@@ -21,6 +22,11 @@ pub type Sequencer {
   claim every group in @groups { is_on_schedule(group, @committed, @now) }
   claim if any group in @groups { group.power is :on } {
     every group in @groups { has_no_spare_notice(group, @now) }
+  }
+
+  claim @committed is none or any group in @groups { group.has_power() }
+  claim every group in @groups {
+    if group.power is :off(ready_at) { ready_at <= @now + 10 }
   }
 
   // A committed shutdown is never put off, and ends only when every group is off.
@@ -54,6 +60,14 @@ pub fn Sequencer.load(self) -> Int {
   claim result == load_of(@groups)
 
   @live_demands().sum(demand => Int(demand.watts))
+}
+
+// By then any committed shutdown is over, and every group that's off has been so for long enough.
+pub spec fn Sequencer.is_rested_by(self, time: Int) -> Bool {
+  if @committed is some(timetable) { return timetable.end() + 10 <= time }
+  every group in @groups {
+    if group.power is :off(ready_at) { ready_at <= time }
+  }
 }
 
 // ## Registration
@@ -97,6 +111,10 @@ pub fn Sequencer.tick(edit self, failure: Failure?, edit events: List<Event>) {
   claim are_fair_steps(old @groups, @groups, @now, events)
   claim load_of(@groups) <= load_of(old @groups)
   claim if @is_live() { (old self).is_live() and failure is none }
+  claim demands_of(@groups) == demands_of(old @groups)
+  claim every time: Int {
+    if failure is none and (old self).is_rested_by(time) { @is_rested_by(time) }
+  }
 
   // A planned cut comes after its whole notice, and leaves no lower stage with power.
   claim every index, before in old @groups {
@@ -114,7 +132,7 @@ pub fn Sequencer.tick(edit self, failure: Failure?, edit events: List<Event>) {
     follow(edit @groups, timetable, @now, edit events)
   }
 
-  if not @is_live() { @committed = none }
+  if not @groups.any(group => group.has_power()) { @committed = none }
 }
 
 // Commits to a shutdown at the last prudent moment, and hurries one that would no longer finish.
@@ -134,7 +152,7 @@ pub fn Sequencer.review(edit self, outlook: Outlook, edit events: List<Event>) {
 }
 
 fn Sequencer.commit(edit self, edit events: List<Event>) {
-  require @committed is none
+  require @committed is none and @is_live()
   claim @now == old @now and keeps_events(old events, events)
   claim only_warns(old @groups, @groups, @now, events)
 
@@ -193,6 +211,17 @@ pub fn Sequencer.restore(edit self, outlook: Outlook, edit events: List<Event>) 
   claim @groups == old @groups or (@committed is none and outlook.can_wait(@live_demands(), @now))
   claim @groups == old @groups or outlook.covers(powered(@groups))
   claim is_restored_in_order(old @groups, @groups)
+  claim demands_of(@groups) == demands_of(old @groups)
+  claim every time: Int {
+    if (old self).is_rested_by(time) { @is_rested_by(time) }
+  }
+
+  // Only a lack of charge keeps the next group off.
+  claim every index in 0..@groups.size {
+    if @committed is none and outlook.trip is none and is_next_in_line(@groups, index, @now) {
+      not outlook.covers(powered(with_power(@groups, index)))
+    }
+  }
 
   if @committed is not none { return }
   for index in reverse 0..@groups.size {

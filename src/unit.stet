@@ -1,13 +1,15 @@
 // The whole unit, as a plain value that uses no port.
+part proofs/recovery
+
 import ./battery { Battery, Health, Joules, WattHours }
-import ./costs { joules_needed, powered }
+import ./costs { demands_of, joules_needed, powered }
 import ./event { Event, Failure }
 import ./fault { Fault, Span }
 import ./gauge { Gauge }
 import ./group { Demand, Group, Name, Watts }
 import ./mains { Volts }
 import ./outlook { Outlook, Trip }
-import ./promises { has_had_notice }
+import ./promises { has_had_notice, is_next_in_line, with_power }
 import ./refusal { Refusal }
 import ./sequencer { Sequencer }
 
@@ -97,7 +99,11 @@ fn Unit.would_full_charge_cover(self, gauge: Gauge) -> Bool {
 }
 
 // If so, some groups would stay off after a shutdown, however long it charged.
-pub fn Unit.is_battery_weak(self) -> Bool { not @would_full_charge_cover(@gauge) }
+pub fn Unit.is_battery_weak(self) -> Bool {
+  claim result == not @can_hold_enough()
+
+  not @would_full_charge_cover(@gauge)
+}
 
 // The readings whose changes are announced.
 data Panel { source: Source, is_strained: Bool, capacity: Joules, is_battery_weak: Bool }
@@ -135,6 +141,22 @@ spec fn Unit.has_restored_safely(self, before: [Group]) -> Bool {
   }
 }
 
+// A full charge would cover a shutdown of every group.
+spec fn Unit.can_hold_enough(self) -> Bool {
+  @gauge.capacity >= @gauge.capacity / 20 + joules_needed(demands_of(@outlets.groups), 0)
+}
+
+// With good mains and no shutdown under way, only a lack of charge keeps the next group off.
+spec fn Unit.keeps_nobody_waiting(self) -> Bool {
+  if not (207 <= @volts() <= 253) or @outlets.committed is not none { return true }
+  groups = @outlets.groups
+  every index in 0..groups.size {
+    if is_next_in_line(groups, index, @now()) {
+      not @can_afford(powered(with_power(groups, index)))
+    }
+  }
+}
+
 // ## Actions
 
 // If this fails, discard the unit, since it may have been changed.
@@ -150,6 +172,7 @@ pub fn Unit.apply(edit self, action: Action) -> List<Event> {
   }
 
   claim @has_restored_safely(old @outlets.groups)
+  claim if succeeds { @keeps_nobody_waiting() }
 
   // A transfer to bypass is refused exactly when the mains is out of tolerance.
   claim if action is :enter_bypass {
@@ -237,6 +260,21 @@ pub fn Unit.tick(edit self) -> List<Event> {
   }
 
   claim @has_restored_safely(old @outlets.groups)
+  claim @keeps_nobody_waiting()
+
+  // A second of good mains charges the battery, and puts off nobody's return to power.
+  claim if 207 <= old @volts() <= 253 {
+    @battery.drawn == max(old @battery.drawn - @battery.nameplate, 0)
+      and @gauge == old @gauge
+      and demands_of(@outlets.groups) == demands_of(old @outlets.groups)
+      and every time: Int {
+        if (old @outlets).is_rested_by(time) { @outlets.is_rested_by(time) }
+      }
+  }
+
+  // A fault can end by itself, but can't begin.
+  claim @volts() == old @volts() or @volts() == 230
+  claim @extra_watts() <= old @extra_watts()
 
   // A discharge never makes the unit's idea of its battery worse.
   claim @estimate_error() <= (old self).estimate_error()
@@ -262,6 +300,7 @@ pub fn Unit.tick(edit self) -> List<Event> {
 fn Unit.review(edit self, edit events: List<Event>) {
   claim self == Unit { ..old self, outlets: @outlets }
   claim @is_nearing_trip() == (old self).is_nearing_trip()
+  claim @outlets.committed is not none or self == old self
 
   var expected = @outlook()
 
@@ -273,6 +312,7 @@ fn Unit.review(edit self, edit events: List<Event>) {
 
 // Supplies one second of the load, or says why it couldn't.
 fn Unit.carry_load(edit self) -> Failure? {
+  claim if result is not none { (old self).is_giving_out() }
   claim if result is none {
     @strained_seconds == old @strained_seconds + if @is_nearing_trip() { 1 } else { 0 }
   }
@@ -296,7 +336,7 @@ fn Unit.carry_load(edit self) -> Failure? {
 fn Unit.settle(edit self, before: Panel, edit events: List<Event>) {
   claim self == Unit { ..old self, outlets: @outlets, strained_seconds: @strained_seconds }
   claim @has_good_mains() or @outlets == old @outlets
-  claim @has_restored_safely(old @outlets.groups)
+  claim @has_restored_safely(old @outlets.groups) and @keeps_nobody_waiting()
   claim @strained_seconds == if @is_nearing_trip() { old @strained_seconds } else { 0 }
 
   after = @panel()
