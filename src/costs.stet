@@ -8,6 +8,12 @@ pub spec fn powered(groups: [Group]) -> [Demand] {
   groups.filter_map(group => if group.power is :off(_) { none } else { group.demand })
 }
 
+pub spec fn draw_of(group: Group) -> Int {
+  if group.power is :off(_) { 0 } else { group.demand.watts }
+}
+
+pub spec fn load_of(groups: [Group]) -> Int { groups.sum(group => draw_of(group)) }
+
 // A stage lasts as long as its slowest group needs.
 pub spec fn stage_seconds(demands: [Demand], stage: Int) -> Int {
   claim every demand in demands { demand.stage != stage or demand.shutdown <= result }
@@ -36,15 +42,15 @@ pub spec fn joules_needed(demands: [Demand], extra_watts: Int) -> Int {
 
 // ## Fewer groups cost no more
 
-proof fn fewer_are_cut_no_later(few: [Demand], many: [Demand], stage: Int) {
-  require every demand in few { many.has(demand) }
+pub proof fn fewer_are_cut_no_later(few: [Demand], many: [Demand], stage: Int) {
+  require every demand in few { demand.shutdown <= stage_seconds(many, demand.stage) }
   claim seconds_until_cut(few, stage) <= seconds_until_cut(many, stage)
 
   if stage > 0 { fewer_are_cut_no_later(few, many, stage - 1) }
 }
 
 // What `few` would draw if they were cut by the timetable for `many`.
-spec fn joules_among(few: [Demand], many: [Demand]) -> Int {
+pub spec fn joules_among(few: [Demand], many: [Demand]) -> Int {
   few.sum(demand => demand.watts * (1 + seconds_until_cut(many, demand.stage)))
 }
 
@@ -62,13 +68,13 @@ proof fn fewer_need_no_more(few: [Demand], many: [Demand], extra_watts: Int) {
   prove joules_among(few, few) <= joules_among(few, many)
 }
 
-proof fn powered_draw_no_more(groups: [Group], many: [Demand]) {
-  claim joules_among(powered(groups), many) <= joules_among(demands_of(groups), many)
+pub proof fn sum_over_groups(groups: [Group], many: [Demand]) {
+  claim joules_among(powered(groups), many)
+    == groups.sum(group => draw_of(group) * (1 + seconds_until_cut(many, group.demand.stage)))
 
   if groups.last() is some(last) {
     others = groups[..groups.size - 1]
-    powered_draw_no_more(others, many)
-    prove demands_of(groups) == demands_of(others) + [last.demand]
+    sum_over_groups(others, many)
     prove powered(groups)
       == if last.has_power() { powered(others) + [last.demand] } else { powered(others) }
   }
@@ -79,6 +85,6 @@ pub proof fn powered_need_no_more_than_all(groups: [Group], extra_watts: Int) {
   claim joules_needed(powered(groups), extra_watts)
     <= joules_needed(demands_of(groups), extra_watts)
 
-  powered_draw_no_more(groups, demands_of(groups))
+  sum_over_groups(groups, demands_of(groups))
   fewer_need_no_more(powered(groups), demands_of(groups), extra_watts)
 }

@@ -3,10 +3,6 @@ import ./event { Event }
 import ./group { Group }
 import ./plan { Plan }
 
-pub spec fn load_of(groups: [Group]) -> Int {
-  groups.sum(group => if group.has_power() { Int(group.demand.watts) } else { 0 })
-}
-
 // The group has had its whole notice or can still get it, and its cut isn't overdue.
 pub spec fn is_on_schedule(group: Group, committed: Plan?, now: Int) -> Bool {
   timetable = committed else return group.power is not :warned(_, _)

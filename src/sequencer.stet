@@ -1,13 +1,14 @@
 // Keeps the time, and switches the outlet groups. No other module can change a group.
-import ./costs { demands_of, powered }
+part proofs/sequencer
+
+import ./costs { demands_of, draw_of, joules_needed, load_of, powered, seconds_until_cut }
 import ./event { Event, Failure }
-import ./group { Demand, Group, Name, Watts }
+import ./group { Demand, Group, Name, Stage, Watts, last_stage }
 import ./outlook { Outlook }
 import ./plan { Plan }
 import ./promises {
   are_fair_steps, has_had_notice, has_no_spare_notice, is_in_stage_order, is_next_in_line,
-  is_on_schedule, is_restored_in_order, keeps_events, load_of, only_restores, only_warns,
-  with_power,
+  is_on_schedule, is_restored_in_order, keeps_events, only_restores, only_warns, with_power,
 }
 import ./refusal { Refusal }
 
@@ -70,10 +71,38 @@ pub spec fn Sequencer.is_rested_by(self, time: Int) -> Bool {
   }
 }
 
+// ## What the committed shutdown still needs, or else one that began now
+
+pub spec fn Sequencer.seconds_to_cut(self, stage: Stage) -> Int {
+  timetable = @committed else return seconds_until_cut(powered(@groups), stage)
+  max(timetable.cut_at(stage) - @now, 0)
+}
+
+pub spec fn Sequencer.seconds_to_finish(self) -> Int { @seconds_to_cut(last_stage) }
+
+pub spec fn Sequencer.joules_for(self, group: Group) -> Int {
+  draw_of(group) * @seconds_to_cut(group.demand.stage)
+}
+
+pub spec fn Sequencer.group_joules(self) -> Int { @groups.sum(group => @joules_for(group)) }
+
+pub spec fn Sequencer.joules_to_finish(self, extra_watts: Int) -> Int {
+  @group_joules() + extra_watts * @seconds_to_finish()
+}
+
+pub spec fn Sequencer.needs_no_more_than(self, before: Sequencer) -> Bool {
+  @group_joules() <= before.group_joules()
+    and @seconds_to_finish() <= before.seconds_to_finish()
+    and load_of(@groups) <= load_of(before.groups)
+    and (before.is_live() or not @is_live())
+}
+
 // ## Registration
 
 // A new group starts off. Registering again on the same terms does nothing.
 pub fn Sequencer.register(edit self, name: Name, demand: Demand) {
+  claim @needs_no_more_than(old self)
+
   if @groups.first_where(group => group.name == name) is some(existing) {
     if existing.demand != demand { fail Refusal.name_taken }
     return
@@ -82,14 +111,22 @@ pub fn Sequencer.register(edit self, name: Name, demand: Demand) {
   if @groups.size >= max_groups { fail Refusal.too_many_groups }
   position = @groups.find_where(group => group.demand.stage > demand.stage) else @groups.size
   @groups.insert(position, Group { name, demand, power: :off(@now) })
+  prove powered(@groups) == powered(old @groups)
 }
 
 pub fn Sequencer.set_load(edit self, name: Name, watts: Watts) {
+  claim if load_of(@groups) <= load_of(old @groups) { @needs_no_more_than(old self) }
+
   index = @index_of(name)
   @groups[index].demand.watts = watts
+  prove if load_of(@groups) <= load_of(old @groups) { @needs_no_more_than(old self) } by {
+    less_load_needs_no_more(old self, self)
+  }
 }
 
 pub fn Sequencer.remove(edit self, name: Name, edit events: List<Event>) {
+  claim @needs_no_more_than(old self)
+
   // No group gets out of a committed shutdown.
   claim if @committed is not none {
     every group in old @groups {
@@ -100,6 +137,7 @@ pub fn Sequencer.remove(edit self, name: Name, edit events: List<Event>) {
   index = @index_of(name)
   if @committed is not none and @groups[index].has_power() { fail Refusal.committed }
   _ = @groups.remove(index)
+  proof removal_needs_no_more(old self, self, index)
   events.push(:group(name, :removed))
 }
 
@@ -114,6 +152,15 @@ pub fn Sequencer.tick(edit self, failure: Failure?, edit events: List<Event>) {
   claim demands_of(@groups) == demands_of(old @groups)
   claim every time: Int {
     if failure is none and (old self).is_rested_by(time) { @is_rested_by(time) }
+  }
+
+  claim if failure is none {
+    if old @committed is none {
+      @committed is none and @groups == old @groups
+    } else {
+      @group_joules() <= (old self).group_joules() - load_of(old @groups)
+        and @seconds_to_finish() < (old self).seconds_to_finish()
+    }
   }
 
   // A planned cut comes after its whole notice, and leaves no lower stage with power.
@@ -133,6 +180,7 @@ pub fn Sequencer.tick(edit self, failure: Failure?, edit events: List<Event>) {
   }
 
   if not @groups.any(group => group.has_power()) { @committed = none }
+  proof if old @committed is not none { a_second_pays_its_load(old self, self) }
 }
 
 // Commits to a shutdown at the last prudent moment, and hurries one that would no longer finish.
@@ -140,6 +188,16 @@ pub fn Sequencer.review(edit self, outlook: Outlook, edit events: List<Event>) {
   claim @now == old @now and keeps_events(old events, events)
   claim only_warns(old @groups, @groups, @now, events)
   claim load_of(@groups) == load_of(old @groups) and @is_live() == (old self).is_live()
+  claim @needs_no_more_than(old self)
+
+  // It commits when the charge no longer covers a wait, and otherwise only to beat a trip.
+  claim if old @committed is none and @is_live() {
+    if outlook.covers(powered(old @groups)) {
+      @committed is none or outlook.trip is not none
+    } else {
+      @committed is not none
+    }
+  }
 
   demands = @live_demands()
   if @committed is none and @is_live() and not outlook.can_wait(demands, @now) {
@@ -155,17 +213,22 @@ fn Sequencer.commit(edit self, edit events: List<Event>) {
   require @committed is none and @is_live()
   claim @now == old @now and keeps_events(old events, events)
   claim only_warns(old @groups, @groups, @now, events)
+  claim @group_joules() <= (old self).group_joules()
+    and @seconds_to_finish() <= (old self).seconds_to_finish()
 
   timetable = plan.in_turn(@live_demands(), @now)
   events.push(:committed(timetable.end()))
   follow(edit @groups, timetable, @now, edit events)
   @committed = timetable
+  proof needs_no_more(old self, self)
 }
 
 // Stages that overlap are better than a group that loses power with no warning.
 fn Sequencer.hurry(edit self, edit events: List<Event>) {
   claim @now == old @now and keeps_events(old events, events)
   claim only_warns(old @groups, @groups, @now, events)
+  claim @group_joules() <= (old self).group_joules()
+    and @seconds_to_finish() <= (old self).seconds_to_finish()
 
   if not @groups.any(group => group.power is :on) { return }
   current = @committed else panic("only a committed shutdown is hurried")
@@ -173,6 +236,7 @@ fn Sequencer.hurry(edit self, edit events: List<Event>) {
   events.push(:hurried(timetable.end()))
   warn_all(edit @groups, timetable, @now, edit events)
   @committed = timetable
+  proof needs_no_more(old self, self)
 }
 
 fn warn_all(edit groups: List<Group>, timetable: Plan, now: Int, edit events: List<Event>) {
