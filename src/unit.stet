@@ -1,8 +1,8 @@
 // The whole unit, as a plain value that uses no port.
-part proofs/recovery
+part proofs/lasting, proofs/recovery
 
 import ./battery { Battery, Health, Joules, WattHours }
-import ./costs { demands_of, joules_needed, powered }
+import ./costs { demands_of, joules_needed, load_of, powered }
 import ./event { Event, Failure }
 import ./fault { Fault, Span }
 import ./gauge { Gauge }
@@ -42,6 +42,8 @@ pub type Unit {
 }
 
 pub fn Unit.new(rated_watts: Watts, nameplate: WattHours) -> Unit {
+  claim result.will_last()
+
   Unit { rated_watts, gauge: Gauge(nameplate), battery: Battery(nameplate) }
 }
 
@@ -66,6 +68,8 @@ pub fn Unit.extra_watts(self) -> Watts { @overload?.level else 0 }
 
 // An injected overload belongs to no group, and draws for as long as any has power.
 pub fn Unit.load(self) -> Int {
+  claim result == if @outlets.is_live() { load_of(@outlets.groups) + @extra_watts() } else { 0 }
+
   if @outlets.is_live() { @outlets.load() + @extra_watts() } else { 0 }
 }
 
@@ -157,6 +161,36 @@ spec fn Unit.keeps_nobody_waiting(self) -> Bool {
   }
 }
 
+// The unit doesn't overrate its battery, and the real charge would finish the committed shutdown,
+// or else one that began now.
+spec fn Unit.could_finish(self) -> Bool {
+  @gauge.capacity <= @battery.capacity() and (not @outlets.is_live() or @real_margin() >= 0)
+}
+
+// As `could_finish`, with the charge for one more second if nothing is committed yet.
+spec fn Unit.will_last(self) -> Bool {
+  @could_finish()
+    and (not @outlets.is_live()
+      or @outlets.committed is not none
+      or @real_margin() >= load_of(@outlets.groups) + @extra_watts())
+}
+
+spec fn Unit.real_margin(self) -> Int {
+  @battery.capacity() - @battery.drawn - @outlets.joules_to_finish(@extra_watts())
+}
+
+// The action raises a load, or changes the battery behind the unit's back.
+spec fn Unit.is_surprised_by(self, action: Action) -> Bool {
+  match action {
+    :overload(watts, _) => watts > @extra_watts()
+    :set_load(name, watts) => any group in @outlets.groups {
+      group.name == name and watts > group.demand.watts
+    }
+    :set_health(_) => true
+    else => false
+  }
+}
+
 // ## Actions
 
 // If this fails, discard the unit, since it may have been changed.
@@ -173,6 +207,11 @@ pub fn Unit.apply(edit self, action: Action) -> List<Event> {
 
   claim @has_restored_safely(old @outlets.groups)
   claim if succeeds { @keeps_nobody_waiting() }
+
+  // Only a surprise can leave the battery unable to last until the cuts.
+  claim if succeeds and (old self).will_last() and not (old self).is_surprised_by(action) {
+    @will_last()
+  }
 
   // A transfer to bypass is refused exactly when the mains is out of tolerance.
   claim if action is :enter_bypass {
@@ -214,6 +253,12 @@ pub fn Unit.apply(edit self, action: Action) -> List<Event> {
       @check_groups_fit()
     }
     :remove(name) => @outlets.remove(name, edit events)
+  }
+
+  prove if (old self).will_last() and not (old self).is_surprised_by(action) { @will_last() } by {
+    prove @outlets.needs_no_more_than(old @outlets) and @extra_watts() <= old @extra_watts()
+    prove @outlets.joules_to_finish(@extra_watts())
+      <= (old @outlets).joules_to_finish(old @extra_watts())
   }
 
   @settle(before, edit events)
@@ -262,6 +307,11 @@ pub fn Unit.tick(edit self) -> List<Event> {
   claim @has_restored_safely(old @outlets.groups)
   claim @keeps_nobody_waiting()
 
+  // A battery that will last goes on doing so, and is never asked for more than it has.
+  claim if (old self).will_last() {
+    @will_last() and old @battery.drawn + old @load() <= @battery.capacity()
+  }
+
   // A second of good mains charges the battery, and puts off nobody's return to power.
   claim if 207 <= old @volts() <= 253 {
     @battery.drawn == max(old @battery.drawn - @battery.nameplate, 0)
@@ -284,11 +334,18 @@ pub fn Unit.tick(edit self) -> List<Event> {
 
   before = @panel()
   var events = List<Event>()
+  proof next_second_is_covered(self)
   failure = @carry_load()
   @outlets.tick(failure, edit events)
+  prove if (old self).will_last() {
+    if @has_good_mains() { @will_last() } else { @could_finish() }
+  }
+
+  spec with_faults = self
   fault.expire(edit @mains_fault, @now())
   fault.expire(edit @overload, @now())
   prove if @is_nearing_trip() { @strained_seconds == old @strained_seconds + 1 }
+  proof less_overload_lasts(with_faults, self)
   @settle(before, edit events)
 
   // An action comes partway through a real second, so a warning from there would be short.
@@ -301,6 +358,7 @@ fn Unit.review(edit self, edit events: List<Event>) {
   claim self == Unit { ..old self, outlets: @outlets }
   claim @is_nearing_trip() == (old self).is_nearing_trip()
   claim @outlets.committed is not none or self == old self
+  claim if (old self).could_finish() { @will_last() }
 
   var expected = @outlook()
 
@@ -308,10 +366,26 @@ fn Unit.review(edit self, edit events: List<Event>) {
   // more second.
   if @has_good_mains() { expected.reserve = max(expected.reserve - @load(), 0) }
   @outlets.review(expected, edit events)
+  proof if @outlets.committed is none { sequencer.uncommitted_needs(@outlets, @extra_watts()) }
 }
 
 // Supplies one second of the load, or says why it couldn't.
 fn Unit.carry_load(edit self) -> Failure? {
+  claim self
+    == Unit { ..old self, battery: @battery, gauge: @gauge, strained_seconds: @strained_seconds }
+  claim @battery.capacity() == (old @battery).capacity()
+    and @battery.nameplate == old @battery.nameplate
+  claim min(old @gauge.capacity, @battery.capacity())
+    <= @gauge.capacity
+    <= max(old @gauge.capacity, @battery.capacity())
+  claim if @has_good_mains() {
+    result is none
+      and @gauge == old @gauge
+      and @battery.drawn == max(old @battery.drawn - @battery.nameplate, 0)
+  } else {
+    @battery.drawn <= old @battery.drawn + @load()
+  }
+
   claim if result is not none { (old self).is_giving_out() }
   claim if result is none {
     @strained_seconds == old @strained_seconds + if @is_nearing_trip() { 1 } else { 0 }
@@ -337,6 +411,8 @@ fn Unit.settle(edit self, before: Panel, edit events: List<Event>) {
   claim self == Unit { ..old self, outlets: @outlets, strained_seconds: @strained_seconds }
   claim @has_good_mains() or @outlets == old @outlets
   claim @has_restored_safely(old @outlets.groups) and @keeps_nobody_waiting()
+  claim if (old self).could_finish() { @could_finish() }
+  claim if (old self).will_last() { @will_last() }
   claim @strained_seconds == if @is_nearing_trip() { old @strained_seconds } else { 0 }
 
   after = @panel()
@@ -350,6 +426,7 @@ fn Unit.settle(edit self, before: Panel, edit events: List<Event>) {
   }
 
   if @has_good_mains() { @outlets.restore(@outlook(), edit events) }
+  proof if @outlets.committed is none { sequencer.uncommitted_needs(@outlets, @extra_watts()) }
 
   // A group that has just come on may have brought an overload with it.
   if @source() != after.source { events.push(:transferred(@source())) }
