@@ -1,0 +1,87 @@
+// The terms that the unit's claims use. None of this runs.
+part of unit
+
+spec fn Unit.is_nearing_trip(self) -> Bool {
+  not (207 <= @volts() <= 253) and @load() > @rated_watts
+}
+
+// There's no mains, and the battery can't supply another second or an overload has lasted a minute.
+spec fn Unit.is_giving_out(self) -> Bool {
+  not (207 <= @volts() <= 253)
+    and (@battery.drawn + @load() > @battery.capacity()
+      or (@load() > @rated_watts and @strained_seconds >= 60))
+}
+
+spec fn Unit.estimate_error(self) -> Int { (@gauge.capacity - @battery.capacity()).abs() }
+
+// ## Affording a shutdown
+
+// By the unit's estimate, the charge covers a shutdown of these groups and leaves a twentieth.
+spec fn Unit.can_afford(self, demands: [Demand]) -> Bool {
+  max(@gauge.capacity - @battery.drawn, 0)
+    >= @gauge.capacity / 20 + joules_needed(demands, @extra_watts())
+}
+
+// Each group that has power had it before, or else it has come on in its turn, with good mains, no
+// shutdown under way and the charge for another.
+spec fn Unit.has_restored_safely(self, before: [Group]) -> Bool {
+  groups = @outlets.groups
+  every group in groups {
+    if group.has_power() and not any was in before { was.name == group.name and was.has_power() } {
+      207 <= @volts() <= 253
+        and @outlets.committed is none
+        and @can_afford(powered(groups))
+        and every other in groups {
+          other.has_power() or other.demand.stage <= group.demand.stage
+        }
+    }
+  }
+}
+
+// A full charge would cover a shutdown of every group.
+spec fn Unit.can_hold_enough(self) -> Bool {
+  @gauge.capacity >= @gauge.capacity / 20 + joules_needed(demands_of(@outlets.groups), 0)
+}
+
+// With good mains and no shutdown under way, only a lack of charge keeps the next group off.
+spec fn Unit.keeps_nobody_waiting(self) -> Bool {
+  if not (207 <= @volts() <= 253) or @outlets.committed is not none { return true }
+  groups = @outlets.groups
+  every index in 0..groups.size {
+    if is_next_in_line(groups, index, @now()) {
+      not @can_afford(powered(with_power(groups, index)))
+    }
+  }
+}
+
+// ## Lasting until the cuts
+
+// The unit doesn't overrate its battery, and the real charge would finish the committed shutdown,
+// or else one that began now.
+spec fn Unit.could_finish(self) -> Bool {
+  @gauge.capacity <= @battery.capacity() and (not @outlets.is_live() or @real_margin() >= 0)
+}
+
+// As `could_finish`, with the charge for one more second if nothing is committed yet.
+spec fn Unit.will_last(self) -> Bool {
+  @could_finish()
+    and (not @outlets.is_live()
+      or @outlets.committed is not none
+      or @real_margin() >= load_of(@outlets.groups) + @extra_watts())
+}
+
+spec fn Unit.real_margin(self) -> Int {
+  @battery.capacity() - @battery.drawn - @outlets.joules_to_finish(@extra_watts())
+}
+
+// The action raises a load, or changes the battery behind the unit's back.
+spec fn Unit.is_surprised_by(self, action: Action) -> Bool {
+  match action {
+    :overload(watts, _) => watts > @extra_watts()
+    :set_load(name, watts) => any group in @outlets.groups {
+      group.name == name and watts > group.demand.watts
+    }
+    :set_health(_) => true
+    else => false
+  }
+}
