@@ -45,6 +45,13 @@ pub fn Battery.discharge(edit self, wanted: Joules) -> Discharge {
   claim @drawn == min(old @drawn + wanted, @capacity())
   claim if result.sample is some(sample) { sample.drawn * 4 == sample.quarters * @capacity() }
 
+  // No step of the voltage goes unnoticed.
+  claim every step in 1..=4 {
+    if 4 * old @drawn < step * @capacity() <= 4 * @drawn {
+      result.sample is some(sample) and sample.quarters >= step
+    }
+  }
+
   if wanted > 4 * @quarter - @drawn {
     @drawn = 4 * @quarter
     return Discharge { was_enough: false, sample: Sample { quarters: 4, drawn: @drawn } }

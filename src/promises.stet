@@ -67,6 +67,16 @@ pub spec fn is_in_stage_order(groups: [Group]) -> Bool {
   }
 }
 
+pub spec fn is_cut_in_order(before: [Group], after: [Group]) -> Bool {
+  after.size == before.size and every index, cut in before {
+    if cut.has_power() and not after[index].has_power() {
+      every other, kept in before {
+        if kept.has_power() and after[other].has_power() { kept.demand.stage > cut.demand.stage }
+      }
+    }
+  }
+}
+
 // No group has come on while one of a higher stage is still off.
 pub spec fn is_restored_in_order(before: [Group], after: [Group]) -> Bool {
   after.size == before.size and every index, was in before {

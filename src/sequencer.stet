@@ -188,7 +188,7 @@ pub fn Sequencer.review(edit self, outlook: Outlook, edit events: List<Event>) {
   claim @now == old @now and keeps_events(old events, events)
   claim only_warns(old @groups, @groups, @now, events)
   claim load_of(@groups) == load_of(old @groups) and @is_live() == (old self).is_live()
-  claim @needs_no_more_than(old self)
+  claim @needs_no_more_than(old self) and powered(@groups) == powered(old @groups)
 
   // It commits when the charge no longer covers a wait, and otherwise only to beat a trip.
   claim if old @committed is none and @is_live() {

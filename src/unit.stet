@@ -9,7 +9,7 @@ import ./gauge { Gauge }
 import ./group { Demand, Group, Name, Watts }
 import ./mains { Volts }
 import ./outlook { Outlook, Trip }
-import ./promises { has_had_notice, is_next_in_line, with_power }
+import ./promises { has_had_notice, is_cut_in_order, is_next_in_line, with_power }
 import ./refusal { Refusal }
 import ./sequencer { Sequencer }
 
@@ -214,6 +214,21 @@ pub fn Unit.tick(edit self) -> List<Event> {
     }
   }
 
+  // A group that loses power leaves none of the same or a lower stage still running.
+  claim is_cut_in_order(old @outlets.groups, @outlets.groups)
+
+  // A shutdown is committed only after a second without mains, for want of charge or to beat a
+  // trip.
+  claim if old @outlets.committed is none and @outlets.committed is not none {
+    not (207 <= old @volts() <= 253)
+      and (not @can_afford(powered(@outlets.groups)) or @is_nearing_trip())
+  }
+
+  // While the mains stays bad, it isn't put off into the reserve.
+  claim if not (207 <= @volts() <= 253) and @outlets.is_live() and @outlets.committed is none {
+    @can_afford(powered(@outlets.groups))
+  }
+
   // The notice counts from the second in which the warning is announced.
   claim every index, group in @outlets.groups {
     if group.power is :warned(at, cut_at) and group.power != (old @outlets.groups)[index].power {
@@ -243,8 +258,9 @@ pub fn Unit.tick(edit self) -> List<Event> {
   claim @volts() == old @volts() or @volts() == 230
   claim @extra_watts() <= old @extra_watts()
 
-  // A discharge never makes the unit's idea of its battery worse.
+  // A discharge never makes the unit's idea of its battery worse, and a deep one makes it right.
   claim @estimate_error() <= (old self).estimate_error()
+  claim if @has_gone_deep(old @battery.drawn) { @estimate_error() == 0 }
 
   // Only an unbroken run of seconds that are overloaded and without mains counts toward a trip.
   claim @strained_seconds == if @is_nearing_trip() { old @strained_seconds + 1 } else { 0 }
@@ -276,6 +292,13 @@ fn Unit.review(edit self, edit events: List<Event>) {
   claim @is_nearing_trip() == (old self).is_nearing_trip()
   claim @outlets.committed is not none or self == old self
   claim if (old self).could_finish() { @will_last() }
+  claim if old @outlets.committed is none and @outlets.is_live() {
+    if @can_afford(powered(@outlets.groups)) {
+      @outlets.committed is none or @is_nearing_trip()
+    } else {
+      @outlets.committed is not none or @has_good_mains()
+    }
+  }
 
   var expected = @outlook()
 
@@ -303,6 +326,7 @@ fn Unit.carry_load(edit self) -> Failure? {
     @battery.drawn <= old @battery.drawn + @load()
   }
 
+  claim if @has_gone_deep(old @battery.drawn) { @estimate_error() == 0 }
   claim if result is not none { (old self).is_giving_out() }
   claim if result is none {
     @strained_seconds == old @strained_seconds + if @is_nearing_trip() { 1 } else { 0 }

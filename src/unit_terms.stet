@@ -14,6 +14,12 @@ spec fn Unit.is_giving_out(self) -> Bool {
 
 spec fn Unit.estimate_error(self) -> Int { (@gauge.capacity - @battery.capacity()).abs() }
 
+// The discharge has just reached three quarters of the real capacity, or all of it.
+spec fn Unit.has_gone_deep(self, drawn_before: Int) -> Bool {
+  4 * drawn_before < 3 * @battery.capacity() <= 4 * @battery.drawn
+    or drawn_before < @battery.capacity() <= @battery.drawn
+}
+
 // ## Affording a shutdown
 
 // By the unit's estimate, the charge covers a shutdown of these groups and leaves a twentieth.
