@@ -211,6 +211,12 @@ test "enough stages are cut in time to keep an overload from tripping the unit" 
   expect story.contains("30 WARN web cut_at=60") and story.ends_with("120 CUT db")
 }
 
+test "an overload that's over the rating by itself is carried for its whole minute" {
+  var ups = unit_with(["REGISTER web 100 30 1", "OUTAGE", "OVERLOAD 1001"])
+  expect ups.story(["BYPASS OFF", "ADVANCE 100"])
+    == "30 COMMITTED ends_at=60\n30 WARN web cut_at=60\n60 CUT web"
+}
+
 test "an overload that can't be shed in a minute trips the unit" {
   var ups = unit_with(["REGISTER db 400 100 1", "OUTAGE", "OVERLOAD 601"])
   expect ups.story(["ADVANCE 200"]) == """
@@ -277,6 +283,26 @@ test "a small rise in load comes out of the reserve" {
   var ups = three_groups()
   story = ups.story(["OUTAGE", "ADVANCE 290", "OVERLOAD 200", "ADVANCE 200"])
   expect story.ends_with("318 WARN db cut_at=378\n378 CUT db")
+}
+
+test "a shutdown is hurried only once the whole reserve is too little" {
+  var ups = three_groups()
+  _ = ups.play(["OUTAGE", "ADVANCE 288"])
+  watts = each(200, 201)  // The reserve is 200 W for the 90 s that are left.
+  story = ups.story(["OVERLOAD {watts}", "ADVANCE 200"])
+  expect story.contains("HURRIED") == (watts == 201) and story.ends_with("CUT db")
+}
+
+test "a shutdown is hurried to beat a trip, even with charge to spare" {
+  var ups = Unit(1000, 1000)
+  _ = ups.play(["REGISTER db 400 50 2", "REGISTER web 600 30 1", "OUTAGE", "ADVANCE 3370"])
+  expect ups.story(["OVERLOAD 601", "ADVANCE 100"]) == """
+    3370 BYPASS refused
+    3371 HURRIED ends_at=3421
+    3371 WARN db cut_at=3421
+    3400 CUT web
+    3421 CUT db
+    """
 }
 
 test "a very tired battery takes the unit by surprise only once" {
