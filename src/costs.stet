@@ -40,7 +40,7 @@ pub spec fn joules_needed(demands: [Demand], extra_watts: Int) -> Int {
     + extra_watts * (1 + seconds_until_cut(demands, last_stage))
 }
 
-// ## Fewer groups cost no more
+// ## Lemmas
 
 pub proof fn fewer_are_cut_no_later(few: [Demand], many: [Demand], stage: Int) {
   require every demand in few { demand.shutdown <= stage_seconds(many, demand.stage) }
@@ -66,6 +66,12 @@ proof fn fewer_need_no_more(few: [Demand], many: [Demand], extra_watts: Int) {
   }
 
   prove joules_among(few, few) <= joules_among(few, many)
+}
+
+pub proof fn powered_draw_the_load(groups: [Group]) {
+  claim powered(groups).sum(demand => Int(demand.watts)) == load_of(groups)
+
+  if not groups.is_empty() { powered_draw_the_load(groups[..groups.size - 1]) }
 }
 
 pub proof fn sum_over_groups(groups: [Group], many: [Demand]) {

@@ -60,6 +60,7 @@ fn Sequencer.live_demands(self) -> List<Demand> {
 pub fn Sequencer.load(self) -> Int {
   claim result == load_of(@groups)
 
+  proof costs.powered_draw_the_load(@groups)
   @live_demands().sum(demand => Int(demand.watts))
 }
 
@@ -249,6 +250,12 @@ fn warn_all(edit groups: List<Group>, timetable: Plan, now: Int, edit events: Li
 }
 
 fn follow(edit groups: List<Group>, timetable: Plan, now: Int, edit events: List<Event>) {
+  // A group is cut exactly when it has been warned and its time has come.
+  claim groups.size == old groups.size and every index, was in old groups {
+    groups[index].has_power()
+      == (was.power is :on or (was.has_power() and now < timetable.cut_at(was.demand.stage)))
+  }
+
   for edit group in groups {
     change = group.approach_cut(timetable.cut_at(group.demand.stage), now) else continue
     events.push(:group(group.name, change))
