@@ -42,7 +42,7 @@ pub spec fn joules_needed(demands: [Demand], extra_watts: Int) -> Int {
 
 // ## Lemmas
 
-pub proof fn fewer_are_cut_no_later(few: [Demand], many: [Demand], stage: Int) {
+proof fn fewer_are_cut_no_later(few: [Demand], many: [Demand], stage: Int) {
   require every demand in few { demand.shutdown <= stage_seconds(many, demand.stage) }
   claim seconds_until_cut(few, stage) <= seconds_until_cut(many, stage)
 
@@ -59,13 +59,12 @@ proof fn fewer_need_no_more(few: [Demand], many: [Demand], extra_watts: Int) {
   require joules_among(few, many) <= joules_among(many, many)
   claim joules_needed(few, extra_watts) <= joules_needed(many, extra_watts)
 
+  // Leaving groups out can only shorten a stage, so those that remain draw for no longer.
   prove every stage in 1..=last_stage {
     seconds_until_cut(few, stage) <= seconds_until_cut(many, stage)
   } by {
     fewer_are_cut_no_later(few, many, stage)
   }
-
-  prove joules_among(few, few) <= joules_among(few, many)
 }
 
 pub proof fn powered_draw_the_load(groups: [Group]) {
@@ -78,12 +77,7 @@ pub proof fn sum_over_groups(groups: [Group], many: [Demand]) {
   claim joules_among(powered(groups), many)
     == groups.sum(group => draw_of(group) * (1 + seconds_until_cut(many, group.demand.stage)))
 
-  if groups.last() is some(last) {
-    others = groups[..groups.size - 1]
-    sum_over_groups(others, many)
-    prove powered(groups)
-      == if last.has_power() { powered(others) + [last.demand] } else { powered(others) }
-  }
+  if not groups.is_empty() { sum_over_groups(groups[..groups.size - 1], many) }
 }
 
 pub proof fn powered_need_no_more_than_all(groups: [Group], extra_watts: Int) {

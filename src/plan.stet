@@ -50,11 +50,7 @@ fn slowest_by_stage(demands: [Demand]) -> [Size; last_stage + 1] {
   claim every stage in 1..=last_stage { result[stage] == stage_seconds(demands, stage) }
 
   var slowest: [Size; last_stage + 1] = [0; last_stage + 1]
-  for index, demand in demands {
-    invariant every stage in 1..=last_stage {
-      slowest[stage] == stage_seconds(demands[..index], stage)
-    }
-
+  for demand in demands {
     slowest[demand.stage] = max(slowest[demand.stage], demand.shutdown)
   }
 

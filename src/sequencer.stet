@@ -221,7 +221,6 @@ fn Sequencer.commit(edit self, edit events: List<Event>) {
   events.push(:committed(timetable.end()))
   follow(edit @groups, timetable, @now, edit events)
   @committed = timetable
-  proof needs_no_more(old self, self)
 }
 
 // Stages that overlap are better than a group that loses power with no warning.

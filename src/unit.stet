@@ -135,6 +135,7 @@ pub fn Unit.apply(edit self, action: Action) -> List<Event> {
     }
   }
 
+  // A group comes on when that's safe, and no sooner or later.
   claim @has_restored_safely(old @outlets.groups)
   claim if succeeds { @keeps_nobody_waiting() }
 
@@ -236,6 +237,7 @@ pub fn Unit.tick(edit self) -> List<Event> {
     }
   }
 
+  // A group comes on when that's safe, and no sooner or later.
   claim @has_restored_safely(old @outlets.groups)
   claim @keeps_nobody_waiting()
 

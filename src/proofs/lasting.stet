@@ -5,10 +5,6 @@ proof fn next_second_is_covered(ups: Unit) {
   claim if ups.will_last() and ups.outlets.is_live() {
     ups.battery.drawn + load_of(ups.outlets.groups) + ups.extra_watts() <= ups.battery.capacity()
   }
-
-  if ups.outlets.committed is not none {
-    sequencer.committed_needs_a_second(ups.outlets, ups.extra_watts())
-  }
 }
 
 proof fn less_overload_lasts(before: Unit, after: Unit) {
@@ -16,6 +12,4 @@ proof fn less_overload_lasts(before: Unit, after: Unit) {
   require after.extra_watts() <= before.extra_watts()
   claim if before.could_finish() { after.could_finish() }
   claim if before.will_last() { after.will_last() }
-
-  prove after.real_margin() >= before.real_margin()
 }

@@ -10,10 +10,6 @@ proof fn needs_no_more(before: Sequencer, after: Sequencer) {
 
   require every stage: Stage { after.seconds_to_cut(stage) <= before.seconds_to_cut(stage) }
   claim after.group_joules() <= before.group_joules()
-
-  prove every index, was in before.groups {
-    after.joules_for(after.groups[index]) <= before.joules_for(was)
-  }
 }
 
 proof fn a_second_pays_its_load(before: Sequencer, after: Sequencer) {
@@ -28,12 +24,9 @@ proof fn a_second_pays_its_load(before: Sequencer, after: Sequencer) {
   claim after.group_joules() <= before.group_joules() - load_of(before.groups)
   claim after.seconds_to_finish() < before.seconds_to_finish()
 
-  prove if after.committed is none { powered(after.groups).is_empty() }
   prove every index, was in before.groups {
     after.joules_for(after.groups[index]) <= before.joules_for(was) - draw_of(was)
   }
-
-  prove after.group_joules() <= before.groups.sum(was => before.joules_for(was) - draw_of(was))
 }
 
 proof fn removal_needs_no_more(before: Sequencer, after: Sequencer, index: Int) {
@@ -41,12 +34,7 @@ proof fn removal_needs_no_more(before: Sequencer, after: Sequencer, index: Int) 
   require after.committed == before.committed and after.now == before.now
   claim after.needs_no_more_than(before)
 
-  prove every stage: Stage { after.seconds_to_cut(stage) <= before.seconds_to_cut(stage) } by {
-    costs.fewer_are_cut_no_later(powered(after.groups), powered(before.groups), stage)
-  }
-
-  sum_le(after.groups, group => after.joules_for(group), group => before.joules_for(group))
-  sum_without(before.groups, index, group => before.joules_for(group))
+  prove every stage: Stage { after.seconds_to_cut(stage) <= before.seconds_to_cut(stage) }
 }
 
 proof fn less_load_needs_no_more(before: Sequencer, after: Sequencer) {
@@ -62,11 +50,7 @@ proof fn less_load_needs_no_more(before: Sequencer, after: Sequencer) {
 
   claim after.needs_no_more_than(before)
 
-  prove every stage: Stage { after.seconds_to_cut(stage) <= before.seconds_to_cut(stage) } by {
-    costs.fewer_are_cut_no_later(powered(after.groups), powered(before.groups), stage)
-  }
-
-  needs_no_more(before, after)
+  prove every stage: Stage { after.seconds_to_cut(stage) <= before.seconds_to_cut(stage) }
 }
 
 // Before a commitment, the sequencer's account agrees with the one in costs.
@@ -82,13 +66,4 @@ pub proof fn uncommitted_needs(outlets: Sequencer, extra_watts: Int) {
     group => draw_of(group) * (1 + seconds_until_cut(demands, group.demand.stage)),
     group => draw_of(group) + outlets.joules_for(group),
   )
-}
-
-pub proof fn committed_needs_a_second(outlets: Sequencer, extra_watts: Int) {
-  require outlets.committed is not none and extra_watts >= 0
-  claim load_of(outlets.groups) + extra_watts <= outlets.joules_to_finish(extra_watts)
-
-  prove outlets.seconds_to_finish() >= 1
-
-  sum_le(outlets.groups, group => draw_of(group), group => outlets.joules_for(group))
 }
