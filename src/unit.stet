@@ -128,10 +128,14 @@ pub fn Unit.apply(edit self, action: Action) -> List<Event> {
   // Nothing that a caller does, such as bringing the mains back, changes a committed shutdown.
   claim @outlets.committed == old @outlets.committed
 
-  // Nor does it take away a group's power or its warning, unless it removes that group.
+  // Nor does it take away a group's power or its warning, or restart its 10 seconds off, unless it
+  // removes that group.
   claim every was in old @outlets.groups {
-    if was.has_power() and action != :remove(was.name) {
-      any group in @outlets.groups { group.name == was.name and group.power == was.power }
+    if action != :remove(was.name) {
+      any group in @outlets.groups {
+        group.name == was.name
+          and (group.power == was.power or (not was.has_power() and group.power is :on))
+      }
     }
   }
 
@@ -218,8 +222,7 @@ pub fn Unit.tick(edit self) -> List<Event> {
   // A group that loses power leaves none of the same or a lower stage still running.
   claim is_cut_in_order(old @outlets.groups, @outlets.groups)
 
-  // A shutdown is committed only after a second without mains, for want of charge or to beat a
-  // trip.
+  // It commits only after a second without mains, for lack of charge or to beat a trip.
   claim if old @outlets.committed is none and @outlets.committed is not none {
     not (207 <= old @volts() <= 253)
       and (not @can_afford(powered(@outlets.groups)) or @is_nearing_trip())
