@@ -89,12 +89,23 @@ These hold for the simulated unit, in simulated seconds.
 - A planned cut leaves no group of the same or a lower stage with power.
 - The unit is on its battery exactly when the mains is out of tolerance, and that's exactly when bypass is refused.
 - No request cancels or delays a committed shutdown, and none of its cuts is ever overdue. It ends only when every group is off.
-- A discharge never moves the estimate of the battery further from the truth.
+- The unit commits only after a second on its battery, and only if its estimate can't cover a shutdown or it's overloaded without mains. If a second ends with the mains still bad and the estimate can't cover one, it has committed.
+- A new unit's battery never runs flat under a group, however the mains comes and goes, until a `HEALTH`, or a `LOAD` or `OVERLOAD` that raises the watts. That holds afresh from any moment when every group is off and the unit doesn't overrate its battery.
+- A group comes on only with good mains, no shutdown under way, every higher stage on, and an estimate that covers a shutdown of all that then have power. Given the first two, only a lack of charge keeps the next in line off for over 10 seconds.
+- If the unit is left alone with good mains, no injected overload and a battery that isn't `weak`, every group is on an hour later, or 10 seconds after the committed shutdown ends if that's later.
+- A trip takes over 60 unbroken seconds of overload without mains. The count starts afresh as soon as either ends.
+- A discharge never moves the estimate of the battery further from the truth. The estimate is exact as a discharge reaches three quarters of the real capacity, or all of it.
+
+An estimate *covers* a shutdown if it would carry the groups and any injected overload for one more second and then through every stage in turn, and leave 5% of the estimated capacity. A battery that the unit overrates can still run flat.
 
 ## What's only tested
-- That power comes back after a shutdown, and only with enough charge. Restoring is proved to pass the unit's own test of the charge, but the figures that go into it are only tested.
-- That the first warning comes at the last prudent second, that a deep discharge makes the estimate right, and that a measured battery then lasts until the cuts if the load doesn't rise.
-- The runtime figure, the minute before a trip, the protocol, the delivery of events, and the pace of the real clock.
+- How close to a trip the unit commits, when it hurries a shutdown, and that a trip or a flat battery does drop the groups.
+- How much of the 5% it counts on in the second that the mains returns.
+- That each change is announced. Only a warning is proved to produce its event.
+- The runtime figure, how far a shallow discharge moves the estimate, and when a timed fault ends.
+- All that's outside the simulated unit: the protocol, that a refused request changes nothing, the delivery of events, and the pace of the real clock.
 
 ## The code
-In src/, **unit** joins the **mains**, the real **battery**, the **gauge** that estimates it, and the **sequencer** that switches each **group**. A **plan** is a shutdown's timetable, an **outlook** says whether one can be afforded, and **promises** has the terms of the claims. None of those waits or reads a clock. **talk**, **requests** and **replies** speak the protocol, **state** and **journal** are what connections share, and **pace** runs the clock.
+In src/, **unit** joins the **mains**, the real **battery**, the **gauge** that estimates it, and the **sequencer** that switches each **group**. A **plan** is a shutdown's timetable, and an **outlook** says whether one can be afforded. None of those waits or reads a clock. **talk**, **requests** and **replies** speak the protocol, **state** and **journal** are what connections share, and **pace** runs the clock.
+
+**promises**, **costs** and **unit_terms** have the terms of the claims, and src/proofs/ has the longer arguments. rules.tests judges generated histories against the plain battery in model.tests.
