@@ -184,6 +184,23 @@ test "a battery too weak for every group keeps some off until it's replaced" {
   expect ups.story(["REPLACE"]) == "5100 BATTERY ok\n5100 ON web"
 }
 
+test "a group that can't be covered holds back the lower stages, and not its own" {
+  web = "REGISTER web 100 10 2"
+  batch = "REGISTER batch 800 200 2"
+  var ups = unit_with(each([web, batch], [batch, web]))
+  _ = ups.play(["REGISTER ci 10 10 1", "HEALTH 30", "OUTAGE 200", "ADVANCE 200"])
+
+  // The battery is flat, and holds 108,000 J. Web needs 100 × 11 J above a reserve of 5,400 J.
+  expect ups.story(["ADVANCE 5000"]) == "265 ON web"
+  expect ups.story(["REPLACE"]) == "5200 BATTERY ok\n5200 ON batch\n5200 ON ci"
+}
+
+test "a newcomer that can't be covered doesn't keep its stage from finishing the cycle" {
+  var ups = unit_with(["REGISTER web 100 10 1", "HEALTH 30", "OUTAGE 1020", "ADVANCE 1020"])
+  expect ups.story(["REGISTER batch 800 200 1", "ADVANCE 5000"])
+    == "1020 BATTERY weak\n1026 CUT web\n1036 ON web"
+}
+
 test "a shutdown that no battery could cover isn't accepted" {
   var ups = unit_with(["REGISTER slow 100 3419 1"])
   expect ups.play([each("LOAD slow 101", "REGISTER first 1 1 1")]) fails :over_capacity
