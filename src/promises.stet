@@ -90,10 +90,12 @@ pub spec fn with_power(groups: [Group], index: Int) -> [Group] {
   groups.with_item_at(index, Group { ..group, power: :on })
 }
 
-// The group has been off for long enough, and all that come on before it have power.
+// The group has been off for long enough, and every higher stage has power.
 pub spec fn is_next_in_line(groups: [Group], index: Int, now: Int) -> Bool {
   groups.get(index) is some(group)
     and group.power is :off(ready_at)
     and ready_at <= now
-    and every later in index + 1..groups.size { groups[later].has_power() }
+    and every other in groups {
+      other.has_power() or other.demand.stage <= group.demand.stage
+    }
 }

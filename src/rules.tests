@@ -166,7 +166,7 @@ fn Referee.judge(edit self, events: [Event]) {
 
   // Nobody is kept off without a reason.
   waiting = @demands.keys().filter(name => @is_next_in_line(name))
-  expect waiting.is_empty() or waiting.any(name => not @may_come_on(name))
+  expect waiting.all(name => not @may_come_on(name))
 }
 
 fn Referee.terms_of(self, name: Str) -> Demand {

@@ -286,7 +286,7 @@ pub fn Sequencer.restore(edit self, outlook: Outlook, edit events: List<Event>) 
     if (old self).is_rested_by(time) { @is_rested_by(time) }
   }
 
-  // Only a lack of charge keeps the next group off.
+  // Only a lack of charge keeps a group from its turn.
   claim every index in 0..@groups.size {
     if @committed is none and outlook.trip is none and is_next_in_line(@groups, index, @now) {
       not outlook.covers(powered(with_power(@groups, index)))

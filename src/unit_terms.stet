@@ -49,7 +49,7 @@ spec fn Unit.can_hold_enough(self) -> Bool {
   @gauge.capacity >= @gauge.capacity / 20 + joules_needed(demands_of(@outlets.groups), 0)
 }
 
-// With good mains and no shutdown under way, only a lack of charge keeps the next group off.
+// With good mains and no shutdown under way, only a lack of charge keeps a group from its turn.
 spec fn Unit.keeps_nobody_waiting(self) -> Bool {
   if not (207 <= @volts() <= 253) or @outlets.committed is not none { return true }
   groups = @outlets.groups
