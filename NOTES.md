@@ -1,7 +1,7 @@
 # Notes
 
 ## Open questions
-- **What if the battery is too tired ever to cover another shutdown?** SPEC.md says both that the cycle finishes and that power returns when the charge could cover a shutdown. The safer rule wins: the groups that can't be covered stay off until the battery is replaced or their load is lowered.
+- **What if the battery is too tired ever to cover another shutdown?** SPEC.md says both that the cycle finishes and that power returns when the charge could cover a shutdown. The safer rule wins: a group that can't be covered stays off until the battery is replaced or a load is lowered. So do all the lower stages, which may depend on it, even if it has only just registered. They could instead come on without it.
 - **Is a shutdown committed for one group, or for all?** For all that have power, at the first warning. Later groups are still warned and cut if the mains returns before their turn.
 - **May a group be warned in the second that the mains returns?** Yes, if the unit couldn't afford to wait through another fault. Otherwise a run of one-second sags would empty the battery with no warning.
 - **Does an owner have to sign in?** No. Any caller may act on any group, so the server listens only on its own machine.
@@ -21,7 +21,7 @@
 - The unit decides after every second on the battery, even if the mains has just come back. In that case it may count on up to one second of its load from the 5%, so an outage that ends at the last prudent moment warns nobody, unless the 5% is too small to make up that second.
 - Groups in one stage are cut together, and each is warned its own shutdown time before that. A hurried shutdown keeps the order of the cuts, but several stages may be cut in the same second.
 - Warnings are issued only as a second passes, and never by a request itself.
-- A group stays off for at least 10 seconds, and comes on only with good mains and no shutdown under way. One that has to wait holds back those behind it. A new group waits in the same way, apart from the 10 seconds.
+- A group stays off for at least 10 seconds, and comes on only with good mains and no shutdown under way. One that has to wait holds back the lower stages, but not its own. Within a stage, the charge is offered first to the group that registered last. A new group waits in the same way, apart from the 10 seconds.
 - `REGISTER` and `LOAD` are refused if all groups together would exceed the rating, or need more than a new battery holds. Registering again with a group's current terms does nothing, and with other terms is refused.
 - The unit measures its battery as each quarter of the real capacity is used. The first moves its estimate a quarter of the way to the truth, the second half the way, and the others all the way.
 - The battery charges whenever the mains is good, on bypass too, at a rate that fills a new one in an hour.

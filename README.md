@@ -91,7 +91,7 @@ These hold for the simulated unit, in simulated seconds.
 - No request cancels or delays a committed shutdown, and none of its cuts is ever overdue. It ends only when every group is off.
 - The unit commits only after a second on its battery, and only if its estimate can't cover a shutdown or it's overloaded without mains. If a second ends with the mains still bad and the estimate can't cover one, it has committed.
 - A new unit's battery never runs flat under a group, however the mains comes and goes, until a `HEALTH`, or a `LOAD` or `OVERLOAD` that raises the watts. That holds afresh from any moment when every group is off and the unit doesn't overrate its battery.
-- A group comes on only with good mains, no shutdown under way, every higher stage on, and an estimate that covers a shutdown of all that then have power. Given the first two, only a lack of charge keeps the next in line off for over 10 seconds.
+- A group comes on only with good mains, no shutdown under way, every higher stage on, and an estimate that covers a shutdown of all that then have power. Once it has been off for 10 seconds, it comes on as soon as all four hold.
 - If the unit is left alone with good mains, no injected overload and a battery that isn't `weak`, every group is on an hour later, or 10 seconds after the committed shutdown ends if that's later.
 - A trip takes over 60 unbroken seconds of overload without mains. The count starts afresh as soon as either ends.
 - A discharge never moves the estimate of the battery further from the truth. The estimate is exact as a discharge reaches three quarters of the real capacity, or all of it.

@@ -88,3 +88,16 @@ pub proof fn powered_need_no_more_than_all(groups: [Group], extra_watts: Int) {
   sum_over_groups(groups, demands_of(groups))
   fewer_need_no_more(powered(groups), demands_of(groups), extra_watts)
 }
+
+pub proof fn fewer_powered_need_no_more(few: [Group], many: [Group], extra_watts: Int) {
+  require extra_watts >= 0, few.size == many.size
+  require every index, group in few {
+    many[index].demand == group.demand and (many[index].has_power() or not group.has_power())
+  }
+
+  claim joules_needed(powered(few), extra_watts) <= joules_needed(powered(many), extra_watts)
+
+  sum_over_groups(few, powered(many))
+  sum_over_groups(many, powered(many))
+  fewer_need_no_more(powered(few), powered(many), extra_watts)
+}

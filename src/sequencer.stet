@@ -1,5 +1,5 @@
 // Keeps the time, and switches the outlet groups. No other module can change a group.
-part proofs/sequencer
+part proofs/restoring, proofs/sequencer
 
 import ./costs { demands_of, draw_of, joules_needed, load_of, powered, seconds_until_cut }
 import ./event { Event, Failure }
@@ -272,7 +272,7 @@ fn drop_all(edit groups: List<Group>, failure: Failure, now: Int, edit events: L
 // ## Restoring power
 
 // Switches groups on, from the last stage down, for as long as the charge could cover a shutdown of
-// all that would then have power.
+// all that would then have power. One that has to wait holds back only the lower stages.
 pub fn Sequencer.restore(edit self, outlook: Outlook, edit events: List<Event>) {
   claim @now == old @now and keeps_events(old events, events)
   claim only_restores(old @groups, @groups, @now)
@@ -294,19 +294,34 @@ pub fn Sequencer.restore(edit self, outlook: Outlook, edit events: List<Event>) 
   }
 
   if @committed is not none { return }
+  var waiting_stage = 0
   for index in reverse 0..@groups.size {
-    invariant every later in index..@groups.size { @groups[later].has_power() }
     invariant every earlier in 0..index { @groups[earlier] == (old @groups)[earlier] }
-
-    :off(ready_at) = @groups[index].power else continue
-    if @now < ready_at { return }
-
-    @groups[index].power = :on
-    if not outlook.can_wait(@live_demands(), @now) {
-      @groups[index].power = :off(ready_at)
-      return
+    invariant waiting_stage == 0 or any later in index..@groups.size {
+      not @groups[later].has_power() and @groups[later].demand.stage == waiting_stage
     }
 
-    events.push(:group(@groups[index].name, :powered))
+    invariant every later in index..@groups.size {
+      @groups[later].has_power() or @groups[later].demand.stage == waiting_stage
+    }
+
+    invariant every later in index..@groups.size {
+      if outlook.trip is none and @groups[later].power is :off(ready_at) and ready_at <= @now {
+        not outlook.covers(powered(with_power(@groups, later)))
+      }
+    }
+
+    :off(ready_at) = @groups[index].power else continue
+    stage = @groups[index].demand.stage
+    if stage < waiting_stage { return }
+
+    proof the_uncovered_stay_so(@groups, index, outlook)
+    @groups[index].power = :on
+    if ready_at <= @now and outlook.can_wait(@live_demands(), @now) {
+      events.push(:group(@groups[index].name, :powered))
+    } else {
+      @groups[index].power = :off(ready_at)
+      waiting_stage = stage
+    }
   }
 }
