@@ -125,15 +125,20 @@ fn Unit.panel(self) -> Panel {
 
 // If this fails, discard the unit, since it may have been changed.
 pub fn Unit.apply(edit self, action: Action) -> List<Event> {
+  // The other claims speak of the terms, the mains and the overload that the callers asked for.
+  claim if succeeds { @has_taken_in(action) }
+
   // Nothing that a caller does, such as bringing the mains back, changes a committed shutdown.
   claim @outlets.committed == old @outlets.committed
 
-  // Nor does it take away a group's power or its warning, or restart its 10 seconds off, unless it
-  // removes that group.
+  // Nor does it change a group's shutdown time or stage, take away its power or its warning, or
+  // restart its 10 seconds off, unless it removes that group.
   claim every was in old @outlets.groups {
     if action != :remove(was.name) {
       any group in @outlets.groups {
         group.name == was.name
+          and group.demand.shutdown == was.demand.shutdown
+          and group.demand.stage == was.demand.stage
           and (group.power == was.power or (not was.has_power() and group.power is :on))
       }
     }

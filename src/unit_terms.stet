@@ -1,6 +1,19 @@
 // The terms that the unit's claims use. None of this runs.
 part of unit
 
+spec fn Unit.has_taken_in(self, action: Action) -> Bool {
+  groups = @outlets.groups
+  match action {
+    :register(name, demand) => any group in groups { group.name == name and group.demand == demand }
+    :set_load(name, watts) => any group in groups {
+      group.name == name and group.demand.watts == watts
+    }
+    :set_mains(volts, _) => @volts() == volts
+    :overload(watts, _) => @extra_watts() == watts
+    else => true
+  }
+}
+
 spec fn Unit.is_nearing_trip(self) -> Bool {
   not (207 <= @volts() <= 253) and @load() > @rated_watts
 }
