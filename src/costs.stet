@@ -63,7 +63,7 @@ proof fn fewer_need_no_more(few: [Demand], many: [Demand], extra_watts: Int) {
   prove every stage in 1..=last_stage {
     seconds_until_cut(few, stage) <= seconds_until_cut(many, stage)
   } by {
-    fewer_are_cut_no_later(few, many, stage)
+    fewer_are_cut_no_later(few, many, stage)  // By induction on the stage.
   }
 }
 
