@@ -4,6 +4,12 @@
 - **What if the battery is too tired ever to cover another shutdown?** SPEC.md says both that the cycle finishes and that power returns when the charge could cover a shutdown. The safer rule wins: a group that can't be covered stays off until the battery is replaced or a load is lowered. So do all the lower stages, which may depend on it, even if it has only just registered. They could instead come on without it.
 - **Is a shutdown committed for one group, or for all?** For all that have power, at the first warning. Later groups are still warned and cut if the mains returns before their turn.
 - **May a group be warned in the second that the mains returns?** Yes, if the unit couldn't afford to wait through another fault. Otherwise a run of one-second sags would empty the battery with no warning.
+- **Should a very tired battery be able to drop a group?** It can, since the unit only trusts a discharge of three quarters. README.md's example at `HEALTH 20` drops db 14 seconds before its cut, and a `HEALTH` late in an outage can leave no notice at all. Trusting the first quarter would prevent the former.
+- **Should the unit notice that its battery has got better?** It may never, since it shuts down before it has used a quarter. If it has learned `HEALTH 20`, then after `HEALTH 100` it goes on warning early until `REPLACE`. A self-test would be the alternative.
+- **Should the unit plan for an overload that has just ended?** It doesn't. So `OVERLOAD 1400 1`, sent every second of an outage, can run a known battery flat under a group, where `OVERLOAD 1400` ends in planned cuts. Otherwise a spike that's over could shut everything down.
+- **What if an overload without mains can't be shed in the minute before a trip?** The unit commits after one second, so even a two-second sag then cycles every group. That second also leaves a group that needs exactly 60 to be `DROPPED` at the time of its cut. The unit could instead wait for the mains, and risk a trip with less notice.
+- **Should a hurried shutdown still warn each group as late as it can?** It warns them all at once, in case the power fails early. So a quick group in a high stage may stop before a slow one that depends on it.
+- **Should a watch outlive the end of its client's input?** It doesn't, so a client that closes its sending side after `WATCH` is disconnected, and hears no warning.
 - **Does an owner have to sign in?** No. Any caller may act on any group, so the server listens only on its own machine.
 - **Should past discharges outlive the server?** They don't. Each start is a new unit, so that a test run can be repeated.
 

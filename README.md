@@ -85,8 +85,8 @@ Each line begins `EVENT time`. Those that a request causes arrive before its rep
 
 ## What's proved
 These hold for the simulated unit, in simulated seconds.
-- A group is cut only at the time in its warning, and at least its shutdown time after that warning was issued. Otherwise it loses power only if it's removed, or if the mains is bad and the battery runs flat or an overload trips the unit.
-- A planned cut leaves no group of the same or a lower stage with power.
+- A group is cut only at the time in its warning, and at least its registered shutdown time after that warning was issued. Otherwise it loses power only if it's removed, or if the mains is bad and the battery runs flat or an overload trips the unit.
+- No group keeps its power through the cut of a group in the same or a higher stage.
 - The unit is on its battery exactly when the mains is out of tolerance, and that's exactly when bypass is refused.
 - No request cancels or delays a committed shutdown, and none of its cuts is ever overdue. It ends only when every group is off.
 - The unit commits only after a second on its battery, and only if its estimate can't cover a shutdown or it's overloaded without mains. If a second ends with the mains still bad and the estimate can't cover one, it has committed.
@@ -102,6 +102,7 @@ An estimate *covers* a shutdown if it would carry the groups and any injected ov
 - How close to a trip the unit commits, when it hurries a shutdown, and that a trip or a flat battery does drop the groups.
 - How much of the 5% it counts on in the second that the mains returns.
 - That each change is announced. Only a warning is proved to produce its event.
+- That `HEALTH` and `REPLACE` give the battery that was asked for, and when a bypass ends.
 - The runtime figure, how far a shallow discharge moves the estimate, and when a timed fault ends.
 - All that's outside the simulated unit: the protocol, that a refused request changes nothing, the delivery of events, and the pace of the real clock.
 
