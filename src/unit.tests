@@ -206,6 +206,73 @@ test "a shutdown that no battery could cover isn't accepted" {
   expect ups.play([each("LOAD slow 101", "REGISTER first 1 1 1")]) fails :over_capacity
 }
 
+// ## Groups that have never had power
+
+// A unit of the default size, which has learned that its battery holds 50 Wh. Web is on.
+fn tired() -> Unit {
+  var ups = Unit(3000, 500)
+  _ = ups.play(["REGISTER web 900 30 1", "HEALTH 10", "OUTAGE 300", "ADVANCE 5000"])
+  ups
+}
+
+// Returns the events in which a group's power comes or goes.
+fn Unit.switches(edit self, lines: [Str]) -> Text {
+  @play(lines)
+    .lines()
+    .filter(line => line.words().get(1) is some("ON" | "CUT" | "DROPPED"))
+    .join("\n")
+}
+
+test "a newcomer that a weak battery can't cover doesn't keep a lower stage off" {
+  var ups = tired()
+  expect ups.switches(["REGISTER big 1000 600 9", "OUTAGE 300", "ADVANCE 5000"])
+    == "5190 CUT web\n5356 ON web"
+  expect ups.switches(["REPLACE"]) == "10000 ON big"
+}
+
+test "a newcomer doesn't take the place of a group that has had power" {
+  var ups = tired()
+  expect ups.switches(["REGISTER new 500 290 2", "OUTAGE 300", "ADVANCE 5000"])
+    == "5190 CUT web\n5356 ON web"
+}
+
+test "a newcomer that a weak battery can cover follows the groups that have had power" {
+  var ups = tired()
+  _ = ups.play(["REGISTER big 1000 600 9", "OUTAGE 300"])
+  expect ups.switches(["REGISTER tiny 10 5 9", "ADVANCE 5000"])
+    == "5190 CUT web\n5356 ON web\n5357 ON tiny"
+}
+
+test "a newcomer comes on in its stage's turn while the battery is ok" {
+  var ups = Unit(3000, 500)
+  _ = ups.play(["REGISTER web 900 30 1", "OUTAGE 2000"])
+  expect ups.switches(["REGISTER db 600 120 2", "ADVANCE 5000"])
+    == "1900 CUT web\n2146 ON db\n2237 ON web"
+}
+
+test "a newcomer doesn't slip in while an overload keeps a group off" {
+  var ups = tired()
+  _ = ups.play(["LOAD web 2900", "OUTAGE 300", "ADVANCE 300"])
+
+  // A full charge covers new with this overload, or web without it, but never both groups.
+  expect ups.switches(["OVERLOAD 2700 1000", "REGISTER new 10 60 1", "ADVANCE 5000"])
+    == "6300 ON web"
+}
+
+test "a group that has had power holds back the lower stages, until it's registered again" {
+  var ups = Unit(3000, 500)
+  _ = ups.play(["REGISTER web 900 30 1", "REGISTER big 1000 600 9", "HEALTH 10", "OUTAGE 300"])
+  _ = ups.play(["ADVANCE 300"])
+
+  // Since web can't come back, a newcomer has only the higher stages to wait for.
+  expect ups.switches(["REGISTER low 1 1 8", "REGISTER tiny 10 5 9", "ADVANCE 5000"])
+    == "319 ON tiny"
+
+  // Big is a newcomer by the time that the mains returns.
+  expect ups.switches(["OUTAGE", "REMOVE big", "REGISTER big 1000 600 9", "MAINS 230"])
+    == "5300 ON web"
+}
+
 // ## Overloads
 
 test "an overload moves to bypass while it lasts" {
