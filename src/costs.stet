@@ -5,11 +5,11 @@ import ./group { Demand, Group, last_stage }
 pub spec fn demands_of(groups: [Group]) -> [Demand] { groups.map(group => group.demand) }
 
 pub spec fn powered(groups: [Group]) -> [Demand] {
-  groups.filter_map(group => if group.power is :off(_) { none } else { group.demand })
+  groups.filter_map(group => if group.power is :never_on | :off(_) { none } else { group.demand })
 }
 
 pub spec fn draw_of(group: Group) -> Int {
-  if group.power is :off(_) { 0 } else { group.demand.watts }
+  if group.power is :never_on | :off(_) { 0 } else { group.demand.watts }
 }
 
 pub spec fn load_of(groups: [Group]) -> Int { groups.sum(group => draw_of(group)) }

@@ -16,13 +16,17 @@ pub type Stage = Int where 1 <= it <= last_stage
 pub data Demand { watts: Watts, shutdown: ShutdownTime, stage: Stage }
 
 pub type Power =
+  | never_on  // It has had no power since it was registered.
   | on
   | warned(at: Int, cut_at: Int)
   | off(ready_at: Int)  // It stays off until then at least.
 
+// It needn't stay off any longer.
+pub fn Power.is_ready(self, now: Int) -> Bool { self is not :off(ready_at) or ready_at <= now }
+
 pub data Group { name: Name, demand: Demand, power: Power }
 
-pub fn Group.has_power(self) -> Bool { @power is not :off(_) }
+pub fn Group.has_power(self) -> Bool { @power is :on | :warned(_, _) }
 
 pub fn Group.switch_off(edit self, now: Int) { @power = :off(now + min_off_seconds) }
 

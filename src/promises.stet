@@ -1,4 +1,5 @@
 // What the unit promises each group, in the terms that its claims use. None of this runs.
+import ./costs { demands_of, joules_needed, powered }
 import ./event { Event }
 import ./group { Group }
 import ./plan { Plan }
@@ -10,7 +11,7 @@ pub spec fn is_on_schedule(group: Group, committed: Plan?, now: Int) -> Bool {
   match group.power {
     :on => now + group.demand.shutdown < due
     :warned(at, cut_at) => cut_at == due and at + group.demand.shutdown <= due and now < due
-    :off(_) => true
+    :never_on | :off(_) => true
   }
 }
 
@@ -24,7 +25,7 @@ pub spec fn is_fair_step(before: Group, after: Group, now: Int, events: [Event])
   if after.name != before.name or after.demand != before.demand { return false }
   if after.power == before.power { return true }
   match after.power {
-    :on => false
+    :never_on | :on => false
     :warned(at, cut_at) =>
       before.power is :on and at == now and events.has(:group(after.name, :warned(cut_at)))
     :off(ready_at) => before.has_power() and ready_at == now + 10
@@ -54,11 +55,13 @@ pub spec fn only_warns(before: [Group], after: [Group], now: Int, events: [Event
 // Some groups that have been off for long enough may be on, and nothing else has happened to any.
 pub spec fn only_restores(before: [Group], after: [Group], now: Int) -> Bool {
   after.size == before.size and every index, was in before {
-    after[index] == was
-      or (was.power is :off(ready_at)
-        and ready_at <= now
-        and after[index] == Group { ..was, power: :on })
+    after[index] == was or (is_rested(was, now) and after[index] == Group { ..was, power: :on })
   }
+}
+
+// The group has been off for long enough, or has never been on.
+pub spec fn is_rested(group: Group, now: Int) -> Bool {
+  if group.power is :off(ready_at) { ready_at <= now } else { group.power is :never_on }
 }
 
 pub spec fn is_in_stage_order(groups: [Group]) -> Bool {
@@ -77,25 +80,57 @@ pub spec fn is_cut_in_order(before: [Group], after: [Group]) -> Bool {
   }
 }
 
-// No group has come on while one of a higher stage is still off.
-pub spec fn is_restored_in_order(before: [Group], after: [Group]) -> Bool {
-  after.size == before.size and every index, was in before {
-    after[index] == was
-      or every other in after { other.has_power() or other.demand.stage <= was.demand.stage }
-  }
-}
+// ## Whose turn it is to come on
 
 pub spec fn with_power(groups: [Group], index: Int) -> [Group] {
   group = groups.get(index) else return groups
   groups.with_item_at(index, Group { ..group, power: :on })
 }
 
-// The group has been off for long enough, and every higher stage has power.
-pub spec fn is_next_in_line(groups: [Group], index: Int, now: Int) -> Bool {
-  groups.get(index) is some(group)
-    and group.power is :off(ready_at)
-    and ready_at <= now
-    and every other in groups {
-      other.has_power() or other.demand.stage <= group.demand.stage
-    }
+// Every higher stage has power, apart from any groups that don't count because they've never had
+// it.
+pub spec fn is_next_in_line(groups: [Group], stage: Int, counts_newcomers: Bool) -> Bool {
+  every other in groups {
+    other.has_power()
+      or other.demand.stage <= stage
+      or (other.power is :never_on and not counts_newcomers)
+  }
+}
+
+// Here and below, `room` is the joules that a full charge holds above the reserve.
+pub spec fn could_more_come_back(groups: [Group], room: Int) -> Bool {
+  any index, group in groups {
+    group.power is :off(_)
+      and is_next_in_line(groups, group.demand.stage, false)
+      and joules_needed(powered(with_power(groups, index)), 0) <= room
+  }
+}
+
+// Turns go by stage. But on a weak battery, a newcomer holds back no group that has had power, and
+// waits until no more of those could come back.
+pub spec fn has_turn(groups: [Group], stage: Int, is_newcomer: Bool, room: Int) -> Bool {
+  if joules_needed(demands_of(groups), 0) <= room { return is_next_in_line(groups, stage, true) }
+  if not is_newcomer { return is_next_in_line(groups, stage, false) }
+  is_next_in_line(groups, stage, true) and not could_more_come_back(groups, room)
+}
+
+pub spec fn without_newcomers(before: [Group], after: [Group]) -> [Group] {
+  range_list(0, min(before.size, after.size))
+    .map(index => if before[index].power is :never_on { before[index] } else { after[index] })
+}
+
+// No newcomer has taken a place on a weak battery that another group could have come back to.
+pub spec fn have_newcomers_waited(before: [Group], after: [Group], room: Int) -> Bool {
+  joules_needed(demands_of(after), 0) <= room
+    or (every index, was in before { was.power is not :never_on or after.get(index) == was })
+    or not could_more_come_back(without_newcomers(before, after), room)
+}
+
+pub spec fn all_back(groups: [Group]) -> [Group] {
+  groups.map(group => if group.power is :never_on { group } else { Group { ..group, power: :on } })
+}
+
+// A full charge would cover a shutdown of every group that has ever had power.
+pub spec fn could_all_come_back(groups: [Group], room: Int) -> Bool {
+  joules_needed(powered(all_back(groups)), 0) <= room
 }

@@ -42,7 +42,7 @@ fn group_fields(group: Group) -> Text {
   state: Text = match power {
     :on => "on"
     :warned(at, cut_at) => "warned warned_at={at} cut_at={cut_at}"
-    :off(_) => "off"
+    :never_on | :off(_) => "off"
   }
 
   "name={name} watts={demand.watts} shutdown={demand.shutdown} stage={demand.stage} state={state}"

@@ -75,10 +75,27 @@ fn Referee.margin(self, joining: [Demand] = []) -> Int {
   @model.margin(@powered.map(name => @terms_of(name)) + joining, @ups.extra_watts())
 }
 
+fn Referee.would_full_charge_cover(self, names: [Text]) -> Bool {
+  Model { ..@model, drawn: 0 }.margin(names.map(name => @terms_of(name)), 0) >= 0
+}
+
+// It's one of these groups, and none of them is off in a higher stage.
+fn Referee.is_next_among(self, names: [Text], name: Str) -> Bool {
+  names.any(other => other == name)
+    and names.all(other => @powered.has(other) or @terms_of(other).stage <= @terms_of(name).stage)
+}
+
 fn Referee.is_next_in_line(self, name: Str) -> Bool {
-  not @powered.has(name)
-    and @demands.all(
-      (other, demand) => @powered.has(other) or demand.stage <= @terms_of(name).stage
+  if @powered.has(name) { return false }
+  everyone = @demands.keys()
+  if @would_full_charge_cover(everyone) { return @is_next_among(everyone, name) }
+
+  returning = everyone.filter(other => @off_since.has(other) and not @powered.has(other))
+  if @off_since.has(name) { return @is_next_among(returning, name) }
+  @is_next_among(everyone, name)
+    and not returning.any(
+      other => @is_next_among(returning, other)
+        and @would_full_charge_cover(@powered.keys() + [other])
     )
 }
 
@@ -257,6 +274,35 @@ test "power comes back on the same battery, unless it's too weak" (
   is_weak = Model { ..referee.model, drawn: 0 }.margin(referee.demands.values(), 0) < 0
   expect referee.ups.is_battery_weak() == is_weak
   expect referee.ups.outlets.groups.all(group => group.power is :on) == not is_weak
+}
+
+test "groups come back on a tired battery just as they would with no newcomers" (
+  racks: [Terms; 3],
+  newcomers: [Terms; 3],
+  health: Health,
+) {
+  // One second of a huge overload drops every group, and shows the unit what the battery holds.
+  var alone = referee_for(racks)
+  alone.act(:set_health(health))
+  alone.act(:set_mains(0, none))
+  alone.act(:overload(100_000, 1))
+  alone.wait(1)
+
+  var crowded = copy alone
+  for index, terms in newcomers {
+    crowded.act(:register(Name.of("new-{index}") else panic("that's a name"), terms.demand()))
+  }
+
+  is_weak = crowded.ups.is_battery_weak()
+  alone.act(:set_mains(230, none))
+  crowded.act(:set_mains(230, none))
+  while crowded.model.drawn > 0 and crowded.powered.size < crowded.demands.size {
+    alone.wait(1)
+    crowded.wait(1)
+    if is_weak { expect crowded.powered.has_all(alone.powered) }
+  }
+
+  expect crowded.powered.has_all(alone.powered)
 }
 
 test "a battery that the unit has measured never runs out under a group" (

@@ -8,7 +8,7 @@ import ./outlook { Outlook }
 import ./plan { Plan }
 import ./promises {
   are_fair_steps, has_had_notice, has_no_spare_notice, is_in_stage_order, is_next_in_line,
-  is_on_schedule, is_restored_in_order, keeps_events, only_restores, only_warns, with_power,
+  is_on_schedule, is_rested, keeps_events, only_restores, only_warns, with_power,
 }
 import ./refusal { Refusal }
 
@@ -111,7 +111,7 @@ pub fn Sequencer.register(edit self, name: Name, demand: Demand) {
 
   if @groups.size >= max_groups { fail Refusal.too_many_groups }
   position = @groups.find_where(group => group.demand.stage > demand.stage) else @groups.size
-  @groups.insert(position, Group { name, demand, power: :off(@now) })
+  @groups.insert(position, Group { name, demand, power: :never_on })
   prove powered(@groups) == powered(old @groups)
 }
 
@@ -280,15 +280,21 @@ pub fn Sequencer.restore(edit self, outlook: Outlook, edit events: List<Event>) 
   // If any group came on, the charge covers a shutdown of all that have power.
   claim @groups == old @groups or (@committed is none and outlook.can_wait(@live_demands(), @now))
   claim @groups == old @groups or outlook.covers(powered(@groups))
-  claim is_restored_in_order(old @groups, @groups)
+  claim every index, was in old @groups {
+    @groups[index] == was or is_next_in_line(@groups, was.demand.stage, true)
+  }
+
   claim demands_of(@groups) == demands_of(old @groups)
   claim every time: Int {
     if (old self).is_rested_by(time) { @is_rested_by(time) }
   }
 
   // Only a lack of charge keeps a group from its turn.
-  claim every index in 0..@groups.size {
-    if @committed is none and outlook.trip is none and is_next_in_line(@groups, index, @now) {
+  claim every index, group in @groups {
+    if @committed is none
+        and outlook.trip is none
+        and is_rested(group, @now)
+        and is_next_in_line(@groups, group.demand.stage, true) {
       not outlook.covers(powered(with_power(@groups, index)))
     }
   }
@@ -306,21 +312,22 @@ pub fn Sequencer.restore(edit self, outlook: Outlook, edit events: List<Event>) 
     }
 
     invariant every later in index..@groups.size {
-      if outlook.trip is none and @groups[later].power is :off(ready_at) and ready_at <= @now {
+      if outlook.trip is none and is_rested(@groups[later], @now) {
         not outlook.covers(powered(with_power(@groups, later)))
       }
     }
 
-    :off(ready_at) = @groups[index].power else continue
+    if @groups[index].has_power() { continue }
+    power = @groups[index].power
     stage = @groups[index].demand.stage
     if stage < waiting_stage { return }
 
     proof the_uncovered_stay_so(@groups, index, outlook)
     @groups[index].power = :on
-    if ready_at <= @now and outlook.can_wait(@live_demands(), @now) {
+    if power.is_ready(@now) and outlook.can_wait(@live_demands(), @now) {
       events.push(:group(@groups[index].name, :powered))
     } else {
-      @groups[index].power = :off(ready_at)
+      @groups[index].power = power
       waiting_stage = stage
     }
   }

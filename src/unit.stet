@@ -9,7 +9,11 @@ import ./gauge { Gauge }
 import ./group { Demand, Group, Name, Watts }
 import ./mains { Volts }
 import ./outlook { Outlook, Trip }
-import ./promises { has_had_notice, is_cut_in_order, is_next_in_line, with_power }
+import ./promises {
+  all_back, are_fair_steps, could_all_come_back, could_more_come_back, has_had_notice, has_turn,
+  have_newcomers_waited, is_cut_in_order, is_in_stage_order, is_rested, only_restores, with_power,
+  without_newcomers,
+}
 import ./refusal { Refusal }
 import ./sequencer { Sequencer }
 
@@ -144,6 +148,11 @@ pub fn Unit.apply(edit self, action: Action) -> List<Event> {
     }
   }
 
+  // A group that's registered afresh has never had power, unless it comes on at once.
+  claim every group in @outlets.groups {
+    group.power is :never_on | :on or any was in old @outlets.groups { was.name == group.name }
+  }
+
   // A group comes on when that's safe, and no sooner or later.
   claim @has_restored_safely(old @outlets.groups)
   claim if succeeds { @keeps_nobody_waiting() }
@@ -249,6 +258,12 @@ pub fn Unit.tick(edit self) -> List<Event> {
   claim @has_restored_safely(old @outlets.groups)
   claim @keeps_nobody_waiting()
 
+  // A group is a newcomer until it first gets power, and never again.
+  claim every index, was in old @outlets.groups {
+    group = @outlets.groups[index]
+    (group.power is :never_on) == (was.power is :never_on and not group.has_power())
+  }
+
   // A battery that will last goes on doing so, and is never asked for more than it has.
   claim if (old self).will_last() {
     @will_last() and old @battery.drawn + old @load() <= @battery.capacity()
@@ -259,6 +274,7 @@ pub fn Unit.tick(edit self) -> List<Event> {
     @battery.drawn == max(old @battery.drawn - @battery.nameplate, 0)
       and @gauge == old @gauge
       and demands_of(@outlets.groups) == demands_of(old @outlets.groups)
+      and (@could_bring_all_back() or not (old self).could_bring_all_back())
       and every time: Int {
         if (old @outlets).is_rested_by(time) { @outlets.is_rested_by(time) }
       }
@@ -283,6 +299,8 @@ pub fn Unit.tick(edit self) -> List<Event> {
   prove if (old self).will_last() {
     if @has_good_mains() { @will_last() } else { @could_finish() }
   }
+
+  proof the_same_could_come_back(old @outlets.groups, @outlets.groups, @now(), events)
 
   spec with_faults = self
   fault.expire(edit @mains_fault, @now())
@@ -362,6 +380,8 @@ fn Unit.settle(edit self, before: Panel, edit events: List<Event>) {
   claim self == Unit { ..old self, outlets: @outlets, strained_seconds: @strained_seconds }
   claim @has_good_mains() or @outlets == old @outlets
   claim @has_restored_safely(old @outlets.groups) and @keeps_nobody_waiting()
+  claim have_newcomers_waited(old @outlets.groups, @outlets.groups, @room())
+  claim if (old self).could_bring_all_back() { @could_bring_all_back() }
   claim if (old self).could_finish() { @could_finish() }
   claim if (old self).will_last() { @will_last() }
   claim @strained_seconds == if @is_nearing_trip() { old @strained_seconds } else { 0 }
@@ -378,6 +398,9 @@ fn Unit.settle(edit self, before: Panel, edit events: List<Event>) {
 
   if @has_good_mains() { @outlets.restore(@outlook(), edit events) }
   proof if @outlets.committed is none { sequencer.uncommitted_needs(@outlets, @extra_watts()) }
+  proof if (old self).could_bring_all_back() {
+    newcomers_leave_room(old @outlets.groups, @outlets.groups, @now(), @room())
+  }
 
   // A group that has just come on may have brought an overload with it.
   if @source() != after.source { events.push(:transferred(@source())) }

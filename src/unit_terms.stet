@@ -47,27 +47,33 @@ spec fn Unit.has_restored_safely(self, before: [Group]) -> Bool {
   groups = @outlets.groups
   every group in groups {
     if group.has_power() and not any was in before { was.name == group.name and was.has_power() } {
+      is_newcomer = not any was in before { was.name == group.name and was.power is :off(_) }
       207 <= @volts() <= 253
         and @outlets.committed is none
         and @can_afford(powered(groups))
-        and every other in groups {
-          other.has_power() or other.demand.stage <= group.demand.stage
-        }
+        and has_turn(groups, group.demand.stage, is_newcomer, @room())
     }
   }
 }
 
+// What a full charge could spend on a shutdown.
+spec fn Unit.room(self) -> Int { @gauge.capacity - @gauge.capacity / 20 }
+
 // A full charge would cover a shutdown of every group.
 spec fn Unit.can_hold_enough(self) -> Bool {
-  @gauge.capacity >= @gauge.capacity / 20 + joules_needed(demands_of(@outlets.groups), 0)
+  joules_needed(demands_of(@outlets.groups), 0) <= @room()
 }
+
+// Or at least of every group that has ever had power.
+spec fn Unit.could_bring_all_back(self) -> Bool { could_all_come_back(@outlets.groups, @room()) }
 
 // With good mains and no shutdown under way, only a lack of charge keeps a group from its turn.
 spec fn Unit.keeps_nobody_waiting(self) -> Bool {
   if not (207 <= @volts() <= 253) or @outlets.committed is not none { return true }
   groups = @outlets.groups
-  every index in 0..groups.size {
-    if is_next_in_line(groups, index, @now()) {
+  every index, group in groups {
+    if is_rested(group, @now())
+        and has_turn(groups, group.demand.stage, group.power is :never_on, @room()) {
       not @can_afford(powered(with_power(groups, index)))
     }
   }

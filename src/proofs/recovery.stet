@@ -42,3 +42,93 @@ proof fn nobody_is_left_off(ups: Unit, from: Int) {
     prove demands_of(with_power(groups, from)) == demands_of(groups)
   }
 }
+
+// The same goes for every group that has had power, if a full charge would cover those alone. It
+// doesn't matter what else is registered, or how weak that makes the battery.
+pub fn newcomers_keep_nobody_off(take ups: Unit) -> Bool {
+  proved require 207 <= ups.volts() <= 253 and ups.extra_watts() == 0 and ups.could_bring_all_back()
+  claim result
+
+  ends_at = ups.outlets.committed?.end() else ups.now()
+  charged_at = ups.now() + 3600
+  loop {
+    invariant 207 <= ups.volts() <= 253 and ups.extra_watts() == 0 and ups.could_bring_all_back()
+    invariant ups.battery.drawn <= max(charged_at - ups.now(), 0) * ups.battery.nameplate
+    invariant ups.outlets.is_rested_by(ends_at + 10)
+    decreases max(ends_at + 10, charged_at) - ups.now()
+
+    _ = ups.tick()
+    if ups.now() >= max(ends_at + 10, charged_at) { break }
+  }
+
+  proof if ups.can_hold_enough() {
+    nobody_is_left_off(ups, 0)
+  } else {
+    only_newcomers_are_left_off(ups, 0)
+  }
+
+  ups.outlets.groups.all(group => group.power is :on | :never_on)
+}
+
+proof fn only_newcomers_are_left_off(ups: Unit, from: Int) {
+  spec groups = ups.outlets.groups
+
+  require 0 <= from <= groups.size and not ups.can_hold_enough()
+  require 207 <= ups.volts() <= 253 and ups.extra_watts() == 0 and ups.could_bring_all_back()
+  require ups.battery.drawn == 0 and ups.outlets.is_rested_by(ups.now())
+  require ups.keeps_nobody_waiting()
+
+  claim every index in from..groups.size { groups[index].power is :on | :never_on }
+
+  decreases groups.size - from
+
+  if from < groups.size {
+    only_newcomers_are_left_off(ups, from + 1)
+    if groups[from].power is :off(_) {
+      costs.fewer_powered_need_no_more(with_power(groups, from), all_back(groups), 0)
+    }
+  }
+}
+
+// A newcomer comes on only when there's room for everyone, or when all the others are back.
+proof fn newcomers_leave_room(before: [Group], after: [Group], now: Int, room: Int) {
+  require is_in_stage_order(before) and only_restores(before, after, now)
+  require have_newcomers_waited(before, after, room) and could_all_come_back(before, room)
+  require after == before or joules_needed(powered(after), 0) <= room
+  claim could_all_come_back(after, room)
+
+  if joules_needed(demands_of(after), 0) <= room {
+    costs.powered_need_no_more_than_all(all_back(after), 0)
+    prove demands_of(all_back(after)) == demands_of(after)
+  } else if every index, was in before { was.power is not :never_on or after[index] == was } {
+    prove all_back(after) == all_back(before)
+  } else {
+    prove all_back(without_newcomers(before, after)) == all_back(before)
+    all_have_come_back(without_newcomers(before, after), room, 0)
+    prove every index, group in after {
+      without_newcomers(before, after)[index].power is not :off(_) and group.power is not :off(_)
+    }
+
+    costs.fewer_powered_need_no_more(all_back(after), after, 0)
+  }
+}
+
+proof fn all_have_come_back(groups: [Group], room: Int, from: Int) {
+  require 0 <= from <= groups.size and is_in_stage_order(groups)
+  require could_all_come_back(groups, room) and not could_more_come_back(groups, room)
+  claim every index in from..groups.size { groups[index].power is not :off(_) }
+
+  decreases groups.size - from
+
+  if from < groups.size {
+    all_have_come_back(groups, room, from + 1)
+    if groups[from].power is :off(_) {
+      costs.fewer_powered_need_no_more(with_power(groups, from), all_back(groups), 0)
+    }
+  }
+}
+
+proof fn the_same_could_come_back(before: [Group], after: [Group], now: Int, events: [Event]) {
+  require are_fair_steps(before, after, now, events)
+  claim all_back(after) == all_back(before)
+}
