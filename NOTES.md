@@ -1,7 +1,7 @@
 # Notes
 
 ## Open questions
-- **What if the battery is too tired ever to cover another shutdown?** SPEC.md says both that the cycle finishes and that power returns when the charge could cover a shutdown. The safer rule wins: a group that can't be covered stays off until the battery is replaced or a load is lowered. So do all the lower stages, which may depend on it, even if it has only just registered. They could instead come on without it.
+- **May a group that has never had power keep mine off while the battery is `ok`?** It can, for as long as an injected overload lasts. The order then goes by stage alone, so mine waits if the charge can't cover a new group in a higher stage together with that overload. Such a battery could instead be treated as `weak`.
 - **Is a shutdown committed for one group, or for all?** For all that have power, at the first warning. Later groups are still warned and cut if the mains returns before their turn.
 - **May a group be warned in the second that the mains returns?** Yes, if the unit couldn't afford to wait through another fault. Otherwise a run of one-second sags would empty the battery with no warning.
 - **Should a very tired battery be able to drop a group?** It can, since the unit only trusts a discharge of three quarters. README.md's example at `HEALTH 20` drops db 14 seconds before its cut, and a `HEALTH` late in an outage can leave no notice at all. Trusting the first quarter would prevent the former.
@@ -21,6 +21,7 @@
 5. My group gets power only when the charge could cover another shutdown.
 6. My group isn't warned while the unit could safely wait. If the unit knows its battery and the load doesn't rise, the battery lasts until my cut.
 7. A discharge never makes the unit's idea of its battery worse, and a deep one makes it right.
+8. A group that has never had power never keeps mine from coming back after a shutdown, apart from the open question above.
 
 ## Other rules
 - The last prudent moment is the last second at which a whole shutdown would leave 5% of the estimated capacity, and would shed an overload before it trips the unit. The unit doesn't know when a fault will end.
@@ -28,6 +29,8 @@
 - Groups in one stage are cut together, and each is warned its own shutdown time before that. A hurried shutdown keeps the order of the cuts, but several stages may be cut in the same second.
 - Warnings are issued only as a second passes, and never by a request itself.
 - A group stays off for at least 10 seconds, and comes on only with good mains and no shutdown under way. One that has to wait holds back the lower stages, but not its own. Within a stage, the charge is offered first to the group that registered last. A new group waits in the same way, apart from the 10 seconds.
+- A group that a full charge can't cover stays off until the battery is replaced or a load is lowered, even though its shutdown then doesn't finish its cycle. If it has had power, so do all the lower stages.
+- Whether a full charge could bring a group back is judged without any injected overload, as `weak` is. So on a weak battery, new groups go on waiting while only an overload keeps an old one off.
 - `REGISTER` and `LOAD` are refused if all groups together would exceed the rating, or need more than a new battery holds. Registering again with a group's current terms does nothing, and with other terms is refused.
 - The unit measures its battery as each quarter of the real capacity is used. The first moves its estimate a quarter of the way to the truth, the second half the way, and the others all the way.
 - The battery charges whenever the mains is good, on bypass too, at a rate that fills a new one in an hour.

@@ -83,6 +83,11 @@ Each line begins `EVENT time`. Those that a request causes arrive before its rep
 | `DROPPED name reason=…` | Power was lost ahead of any planned cut, to a `flat_battery` or an `overload` |
 | `ON name`, `REMOVED name` | The group has power, or is gone |
 
+## The order in which power returns
+Groups come on from the highest stage down, each when the charge covers it, and one that has to wait holds back the lower stages.
+
+While the battery is `weak`, the groups that have had power go first, as if the others weren't registered. The others follow once no more of the former could come back even on a full charge. A group that's removed and registered again has never had power.
+
 ## What's proved
 These hold for the simulated unit, in simulated seconds.
 - A group is cut only at the time in its warning, and at least its registered shutdown time after that warning was issued. Otherwise it loses power only if it's removed, or if the mains is bad and the battery runs flat or an overload trips the unit.
@@ -91,8 +96,8 @@ These hold for the simulated unit, in simulated seconds.
 - No request cancels or delays a committed shutdown, and none of its cuts is ever overdue. It ends only when every group is off.
 - The unit commits only after a second on its battery, and only if its estimate can't cover a shutdown or it's overloaded without mains. If a second ends with the mains still bad and the estimate can't cover one, it has committed.
 - A new unit's battery never runs flat under a group, however the mains comes and goes, until a `HEALTH`, or a `LOAD` or `OVERLOAD` that raises the watts. That holds afresh from any moment when every group is off and the unit doesn't overrate its battery.
-- A group comes on only with good mains, no shutdown under way, every higher stage on, and an estimate that covers a shutdown of all that then have power. Once it has been off for 10 seconds, it comes on as soon as all four hold.
-- If the unit is left alone with good mains, no injected overload and a battery that isn't `weak`, every group is on an hour later, or 10 seconds after the committed shutdown ends if that's later.
+- A group comes on only with good mains, no shutdown under way, its turn in the order above, and an estimate that covers a shutdown of all that then have power. Once it has been off for 10 seconds, or if it has never had power, it comes on as soon as all four hold.
+- If the unit is left alone with good mains, no injected overload and a battery that isn't `weak`, every group is on an hour later, or 10 seconds after the committed shutdown ends if that's later. On a weak battery, that still holds for every group that has had power, if a full charge would cover those alone.
 - A trip takes over 60 unbroken seconds of overload without mains. The count starts afresh as soon as either ends.
 - A discharge never moves the estimate of the battery further from the truth. The estimate is exact as a discharge reaches three quarters of the real capacity, or all of it.
 

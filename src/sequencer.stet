@@ -3,12 +3,13 @@ part proofs/restoring, proofs/sequencer
 
 import ./costs { demands_of, draw_of, joules_needed, load_of, powered, seconds_until_cut }
 import ./event { Event, Failure }
-import ./group { Demand, Group, Name, Stage, Watts, last_stage }
+import ./group { Demand, Group, Name, Power, Stage, Watts, last_stage }
 import ./outlook { Outlook }
 import ./plan { Plan }
 import ./promises {
-  are_fair_steps, has_had_notice, has_no_spare_notice, is_in_stage_order, is_next_in_line,
-  is_on_schedule, is_rested, keeps_events, only_restores, only_warns, with_power,
+  are_fair_steps, could_more_come_back, has_had_notice, has_no_spare_notice, has_turn,
+  have_newcomers_waited, is_in_stage_order, is_next_in_line, is_on_schedule, is_rested,
+  keeps_events, only_restores, only_warns, with_power, without_newcomers,
 }
 import ./refusal { Refusal }
 
@@ -271,9 +272,12 @@ fn drop_all(edit groups: List<Group>, failure: Failure, now: Int, edit events: L
 
 // ## Restoring power
 
-// Switches groups on, from the last stage down, for as long as the charge could cover a shutdown of
-// all that would then have power. One that has to wait holds back only the lower stages.
-pub fn Sequencer.restore(edit self, outlook: Outlook, edit events: List<Event>) {
+// Switches on each group whose turn it is. `full` is the outlook on a full charge, with no fault.
+pub fn Sequencer.restore(edit self, outlook: Outlook, full: Outlook, edit events: List<Event>) {
+  spec room = full.charge - full.reserve
+
+  require full.extra_watts == 0 and full.trip is none
+  require outlook.charge <= full.charge and outlook.reserve == full.reserve
   claim @now == old @now and keeps_events(old events, events)
   claim only_restores(old @groups, @groups, @now)
 
@@ -281,9 +285,10 @@ pub fn Sequencer.restore(edit self, outlook: Outlook, edit events: List<Event>) 
   claim @groups == old @groups or (@committed is none and outlook.can_wait(@live_demands(), @now))
   claim @groups == old @groups or outlook.covers(powered(@groups))
   claim every index, was in old @groups {
-    @groups[index] == was or is_next_in_line(@groups, was.demand.stage, true)
+    @groups[index] == was or has_turn(@groups, was.demand.stage, was.power is :never_on, room)
   }
 
+  claim have_newcomers_waited(old @groups, @groups, room)
   claim demands_of(@groups) == demands_of(old @groups)
   claim every time: Int {
     if (old self).is_rested_by(time) { @is_rested_by(time) }
@@ -294,37 +299,134 @@ pub fn Sequencer.restore(edit self, outlook: Outlook, edit events: List<Event>) 
     if @committed is none
         and outlook.trip is none
         and is_rested(group, @now)
-        and is_next_in_line(@groups, group.demand.stage, true) {
+        and has_turn(@groups, group.demand.stage, group.power is :never_on, room) {
       not outlook.covers(powered(with_power(@groups, index)))
     }
   }
 
   if @committed is not none { return }
+  has_newcomer = @groups.any(group => group.power is :never_on)
+  if not has_newcomer or full.can_wait(@all_demands(), @now) {
+    return @switch_on(:everyone, outlook, edit events)
+  }
+
+  // The battery is weak, so the groups that have had power go first.
+  if @could_bring_back(full) {
+    @switch_on(:returning, outlook, edit events)
+    if @could_bring_back(full) { return }
+  }
+
+  spec returned = @groups
+  @switch_on(:newcomers, outlook, edit events)
+  prove without_newcomers(old @groups, @groups) == returned
+  proof newcomers_bring_nobody_back(returned, @groups, room)
+}
+
+// Whether that charge would bring back any of the groups that have had power.
+fn Sequencer.could_bring_back(self, full: Outlook) -> Bool {
+  require full.extra_watts == 0 and full.trip is none
+  claim result == could_more_come_back(@groups, full.charge - full.reserve)
+
+  var waiting_stage = 0
+  for index, group in reverse @groups {
+    invariant waiting_stage == 0 or any later in index..@groups.size {
+      @groups[later].power is :off(_) and @groups[later].demand.stage == waiting_stage
+    }
+
+    invariant every later in index..@groups.size {
+      if @groups[later].power is :off(_) {
+        @groups[later].demand.stage == waiting_stage
+          and not full.covers(powered(with_power(@groups, later)))
+      }
+    }
+
+    if group.power is not :off(_) { continue }
+    if group.demand.stage < waiting_stage { return false }
+    if full.can_wait(@demands_with(index), @now) { return true }
+    waiting_stage = group.demand.stage
+  }
+
+  false
+}
+
+// The demands of the groups that have power, and of the one at that index.
+fn Sequencer.demands_with(self, index: Size) -> List<Demand> {
+  require index < @groups.size
+  claim result == powered(with_power(@groups, index))
+
+  var demands = List<Demand>()
+  for at, group in @groups {
+    invariant demands == powered(with_power(@groups, index)[..at])
+
+    if group.has_power() or at == index { demands.push(group.demand) }
+  }
+
+  demands
+}
+
+// Which of the groups without power are offered it. A newcomer has never had any.
+type Round = everyone | returning | newcomers
+
+table Round.offers(self, power: Power) -> Bool {
+  :everyone or :returning | :off(_)   => true
+  :everyone or :newcomers | :never_on => true
+  _                       | _         => false
+}
+
+// Whether such a group holds back the lower stages.
+fn Round.waits_for(self, power: Power) -> Bool { power is :off(_) or @offers(power) }
+
+// Switches groups on, from the last stage down, for as long as the charge could cover a shutdown of
+// all that would then have power. One that has to wait holds back only the lower stages.
+fn Sequencer.switch_on(edit self, round: Round, outlook: Outlook, edit events: List<Event>) {
+  spec counts_newcomers = round is not :returning
+
+  require @committed is none
+  claim @now == old @now and @committed is none and keeps_events(old events, events)
+  claim only_restores(old @groups, @groups, @now)
+  claim @groups == old @groups or outlook.can_wait(@live_demands(), @now)
+  claim @groups == old @groups or outlook.covers(powered(@groups))
+  claim every index, was in old @groups {
+    @groups[index] == was
+      or (round.offers(was.power) and is_next_in_line(@groups, was.demand.stage, counts_newcomers))
+  }
+
+  claim every index, group in @groups {
+    if outlook.trip is none
+        and round.offers(group.power)
+        and is_rested(group, @now)
+        and is_next_in_line(@groups, group.demand.stage, counts_newcomers) {
+      not outlook.covers(powered(with_power(@groups, index)))
+    }
+  }
+
   var waiting_stage = 0
   for index in reverse 0..@groups.size {
     invariant every earlier in 0..index { @groups[earlier] == (old @groups)[earlier] }
     invariant waiting_stage == 0 or any later in index..@groups.size {
-      not @groups[later].has_power() and @groups[later].demand.stage == waiting_stage
+      round.waits_for(@groups[later].power) and @groups[later].demand.stage == waiting_stage
     }
 
     invariant every later in index..@groups.size {
-      @groups[later].has_power() or @groups[later].demand.stage == waiting_stage
+      not round.waits_for(@groups[later].power) or @groups[later].demand.stage == waiting_stage
     }
 
     invariant every later in index..@groups.size {
-      if outlook.trip is none and is_rested(@groups[later], @now) {
+      if outlook.trip is none
+          and round.offers(@groups[later].power)
+          and is_rested(@groups[later], @now) {
         not outlook.covers(powered(with_power(@groups, later)))
       }
     }
 
-    if @groups[index].has_power() { continue }
     power = @groups[index].power
+    if not round.waits_for(power) { continue }
     stage = @groups[index].demand.stage
     if stage < waiting_stage { return }
 
     proof the_uncovered_stay_so(@groups, index, outlook)
     @groups[index].power = :on
-    if power.is_ready(@now) and outlook.can_wait(@live_demands(), @now) {
+    if round.offers(power) and power.is_ready(@now) and outlook.can_wait(@live_demands(), @now) {
       events.push(:group(@groups[index].name, :powered))
     } else {
       @groups[index].power = power

@@ -396,7 +396,7 @@ fn Unit.settle(edit self, before: Panel, edit events: List<Event>) {
     events.push(if after.is_battery_weak { :battery_weak } else { :battery_ok })
   }
 
-  if @has_good_mains() { @outlets.restore(@outlook(), edit events) }
+  if @has_good_mains() { @outlets.restore(@outlook(), @gauge.outlook(0), edit events) }
   proof if @outlets.committed is none { sequencer.uncommitted_needs(@outlets, @extra_watts()) }
   proof if (old self).could_bring_all_back() {
     newcomers_leave_room(old @outlets.groups, @outlets.groups, @now(), @room())
