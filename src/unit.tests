@@ -311,6 +311,23 @@ test "an overload that can't be shed in a minute trips the unit" {
   expect ups.story(["OVERLOAD 0", "MAINS 230"]) == "200 SOURCE mains\n200 ON db"
 }
 
+test "a group whose cut is due as the unit trips is cut, and the others are dropped" {
+  var ups = Unit(3000, 500)
+  _ = ups.play(["REGISTER web 400 60 1", "REGISTER db 600 120 2", "OUTAGE", "OVERLOAD 2500"])
+  expect ups.story(["ADVANCE 100"]) == """
+    1 COMMITTED ends_at=181
+    1 WARN web cut_at=61
+    1 HURRIED ends_at=121
+    1 WARN db cut_at=121
+    61 CUT web
+    61 DROPPED db reason=overload
+    """
+
+  ups = Unit(3000, 500)
+  expect ups.switches(["REGISTER web 900 60 1", "OUTAGE", "OVERLOAD 2500", "ADVANCE 100"])
+    == "0 ON web\n61 CUT web"
+}
+
 // The group's notice is too long for a cut to come first, and 29 s of the minute are used up.
 fn halfway_to_a_trip() -> Unit {
   unit_with(["REGISTER db 400 200 1", "OUTAGE", "OVERLOAD 601", "ADVANCE 29"])
@@ -387,6 +404,16 @@ test "a shutdown is hurried to beat a trip, even with charge to spare" {
     3400 CUT web
     3421 CUT db
     """
+}
+
+test "a group whose cut is due as the battery runs flat is cut, and a second later is dropped" {
+  (shutdown, ending) = each(
+    (51, "150 WARN web cut_at=201\n201 CUT web"),
+    (52, "150 WARN web cut_at=202\n201 DROPPED web reason=flat_battery"),
+  )
+  var ups = Unit(3000, 500)
+  story = ups.story(["REGISTER web 900 {shutdown} 1", "HEALTH 10", "OUTAGE", "ADVANCE 300"])
+  expect story.ends_with(ending)
 }
 
 test "a very tired battery takes the unit by surprise only once" {
