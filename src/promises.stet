@@ -80,6 +80,38 @@ pub spec fn is_cut_in_order(before: [Group], after: [Group]) -> Bool {
   }
 }
 
+// ## Announcing a loss of power
+
+pub spec fn is_loss(event: Event) -> Bool { event is :group(_, :cut | :dropped(_)) }
+
+pub spec fn adds_no_loss(before: [Event], after: [Event]) -> Bool {
+  every event in after { before.has(event) or not is_loss(event) }
+}
+
+// The group is cut at the time in its warning, and dropped only before that or with no warning.
+pub spec fn is_true_report(event: Event, was: Group, now: Int) -> Bool {
+  :group(name, change) = event else return false
+  name == was.name and match change {
+    :cut => was.power is :warned(_, cut_at) and now == cut_at
+    :dropped(_) => was.power is :on or (was.power is :warned(_, cut_at) and now < cut_at)
+    else => false
+  }
+}
+
+pub spec fn reports_each_loss(before: [Group], after: [Group], now: Int, events: [Event]) -> Bool {
+  after.size == before.size and every index, was in before {
+    if was.has_power() and not after[index].has_power() {
+      any event in events { is_true_report(event, was, now) }
+    }
+  }
+}
+
+pub spec fn is_real_loss(event: Event, before: [Group], after: [Group], now: Int) -> Bool {
+  after.size == before.size and any index, was in before {
+    not after[index].has_power() and is_true_report(event, was, now)
+  }
+}
+
 // ## Whose turn it is to come on
 
 pub spec fn with_power(groups: [Group], index: Int) -> [Group] {

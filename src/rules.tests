@@ -126,7 +126,8 @@ fn Referee.wait(edit self, seconds: Int) {
 fn Referee.pass_second(edit self) {
   had_mains = @has_mains()
   failure = @model.supply(@load(), had_mains)
-  expected_drops = @drops + if failure is none { 0 } else { @powered.size }
+  due = @warnings.count((_, warning) => warning.cut_at == @ups.now() + 1)
+  expected_drops = @drops + if failure is none { 0 } else { @powered.size - due }
 
   events = @ups.tick()
   @judge(events)
@@ -208,6 +209,7 @@ fn Referee.judge_change(edit self, name: Str, change: event.Change) {
       @note_off(name)
     }
     :dropped(_) => {
+      if @warnings.get(name) is some(warning) { expect now < warning.cut_at }
       @drops += 1
       @note_off(name)
     }
@@ -335,6 +337,23 @@ test "a battery that the unit has measured never runs out under a group" (
   referee.act(:set_mains(0, none))
   referee.wait(300)
   expect referee.drops == 1
+}
+
+test "a failure in any second of a shutdown drops only the groups whose cuts weren't due" (
+  racks: [Terms; 3],
+) {
+  var referee = referee_for(racks)
+  referee.act(:register("base", Demand { watts: 100, shutdown: 1, stage: 9 }))
+  referee.act(:set_mains(0, none))
+  while referee.owed_a_cut.is_empty() { referee.wait(1) }
+
+  while not referee.powered.is_empty() {
+    var failing = copy referee
+    failing.act(:overload(100_000, 1))
+    failing.wait(1)
+    expect failing.powered.is_empty()
+    referee.wait(1)
+  }
 }
 
 test "the unit commits at the last second that leaves a twentieth of the battery" (

@@ -7,9 +7,10 @@ import ./group { Demand, Group, Name, Power, Stage, Watts, last_stage }
 import ./outlook { Outlook }
 import ./plan { Plan }
 import ./promises {
-  are_fair_steps, could_more_come_back, has_had_notice, has_no_spare_notice, has_turn,
-  have_newcomers_waited, is_in_stage_order, is_next_in_line, is_on_schedule, is_rested,
-  keeps_events, only_restores, only_warns, with_power, without_newcomers,
+  adds_no_loss, are_fair_steps, could_more_come_back, has_had_notice, has_no_spare_notice, has_turn,
+  have_newcomers_waited, is_in_stage_order, is_loss, is_next_in_line, is_on_schedule, is_real_loss,
+  is_rested, keeps_events, only_restores, only_warns, reports_each_loss, with_power,
+  without_newcomers,
 }
 import ./refusal { Refusal }
 
@@ -149,6 +150,13 @@ pub fn Sequencer.remove(edit self, name: Name, edit events: List<Event>) {
 pub fn Sequencer.tick(edit self, failure: Failure?, edit events: List<Event>) {
   claim @now == old @now + 1
   claim are_fair_steps(old @groups, @groups, @now, events)
+  claim reports_each_loss(old @groups, @groups, @now, events)
+  claim every event in events {
+    if is_loss(event) and not (old events).has(event) {
+      is_real_loss(event, old @groups, @groups, @now)
+    }
+  }
+
   claim load_of(@groups) <= load_of(old @groups)
   claim if @is_live() { (old self).is_live() and failure is none }
   claim demands_of(@groups) == demands_of(old @groups)
@@ -188,6 +196,7 @@ pub fn Sequencer.tick(edit self, failure: Failure?, edit events: List<Event>) {
 // Commits to a shutdown at the last prudent moment, and hurries one that would no longer finish.
 pub fn Sequencer.review(edit self, outlook: Outlook, edit events: List<Event>) {
   claim @now == old @now and keeps_events(old events, events)
+  claim adds_no_loss(old events, events)
   claim only_warns(old @groups, @groups, @now, events)
   claim load_of(@groups) == load_of(old @groups) and @is_live() == (old self).is_live()
   claim @needs_no_more_than(old self) and powered(@groups) == powered(old @groups)
@@ -214,6 +223,7 @@ pub fn Sequencer.review(edit self, outlook: Outlook, edit events: List<Event>) {
 fn Sequencer.commit(edit self, edit events: List<Event>) {
   require @committed is none and @is_live()
   claim @now == old @now and keeps_events(old events, events)
+  claim adds_no_loss(old events, events)
   claim only_warns(old @groups, @groups, @now, events)
   claim @group_joules() <= (old self).group_joules()
     and @seconds_to_finish() <= (old self).seconds_to_finish()
@@ -227,6 +237,7 @@ fn Sequencer.commit(edit self, edit events: List<Event>) {
 // Stages that overlap are better than a group that loses power with no warning.
 fn Sequencer.hurry(edit self, edit events: List<Event>) {
   claim @now == old @now and keeps_events(old events, events)
+  claim adds_no_loss(old events, events)
   claim only_warns(old @groups, @groups, @now, events)
   claim @group_joules() <= (old self).group_joules()
     and @seconds_to_finish() <= (old self).seconds_to_finish()
@@ -279,6 +290,7 @@ pub fn Sequencer.restore(edit self, outlook: Outlook, full: Outlook, edit events
   require full.extra_watts == 0 and full.trip is none
   require outlook.charge <= full.charge and outlook.reserve == full.reserve
   claim @now == old @now and keeps_events(old events, events)
+  claim adds_no_loss(old events, events)
   claim only_restores(old @groups, @groups, @now)
 
   // If any group came on, the charge covers a shutdown of all that have power.
@@ -383,6 +395,7 @@ fn Sequencer.switch_on(edit self, round: Round, outlook: Outlook, edit events: L
 
   require @committed is none
   claim @now == old @now and @committed is none and keeps_events(old events, events)
+  claim adds_no_loss(old events, events)
   claim only_restores(old @groups, @groups, @now)
   claim @groups == old @groups or outlook.can_wait(@live_demands(), @now)
   claim @groups == old @groups or outlook.covers(powered(@groups))

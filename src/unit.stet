@@ -1,5 +1,5 @@
 // The whole unit, as a plain value that uses no port.
-part unit_terms, proofs/lasting, proofs/recovery
+part unit_terms, proofs/lasting, proofs/losses, proofs/recovery
 
 import ./battery { Battery, Health, Joules, WattHours }
 import ./costs { demands_of, joules_needed, load_of, powered }
@@ -10,8 +10,9 @@ import ./group { Demand, Group, Name, Watts }
 import ./mains { Volts }
 import ./outlook { Outlook, Trip }
 import ./promises {
-  all_back, are_fair_steps, could_all_come_back, could_more_come_back, has_had_notice, has_turn,
-  have_newcomers_waited, is_cut_in_order, is_in_stage_order, is_rested, only_restores, with_power,
+  adds_no_loss, all_back, are_fair_steps, could_all_come_back, could_more_come_back, has_had_notice,
+  has_turn, have_newcomers_waited, is_cut_in_order, is_in_stage_order, is_loss, is_real_loss,
+  is_rested, keeps_events, only_restores, only_warns, reports_each_loss, with_power,
   without_newcomers,
 }
 import ./refusal { Refusal }
@@ -148,6 +149,8 @@ pub fn Unit.apply(edit self, action: Action) -> List<Event> {
     }
   }
 
+  claim if succeeds { adds_no_loss([], result) }
+
   // A group that's registered afresh has never had power, unless it comes on at once.
   claim every group in @outlets.groups {
     group.power is :never_on | :on or any was in old @outlets.groups { was.name == group.name }
@@ -233,6 +236,14 @@ pub fn Unit.tick(edit self) -> List<Event> {
     }
   }
 
+  // Each loss of power is announced as what it was, and no other is.
+  claim reports_each_loss(old @outlets.groups, @outlets.groups, @now(), result)
+  claim every event in result {
+    if is_loss(event) {
+      is_real_loss(event, old @outlets.groups, @outlets.groups, @now())
+    }
+  }
+
   // A group that loses power leaves none of the same or a lower stage still running.
   claim is_cut_in_order(old @outlets.groups, @outlets.groups)
 
@@ -302,21 +313,27 @@ pub fn Unit.tick(edit self) -> List<Event> {
 
   proof the_same_could_come_back(old @outlets.groups, @outlets.groups, @now(), events)
 
-  spec with_faults = self
+  spec ticked = self
+  spec reported = events
   fault.expire(edit @mains_fault, @now())
   fault.expire(edit @overload, @now())
   prove if @is_nearing_trip() { @strained_seconds == old @strained_seconds + 1 }
-  proof less_overload_lasts(with_faults, self)
+  proof less_overload_lasts(ticked, self)
   @settle(before, edit events)
 
   // An action comes partway through a real second, so a warning from there would be short.
+  spec settled = self
   if before.source is :battery { @review(edit events) }
+  proof losses_stand(old self, ticked, settled, self, reported, events)
   events
 }
 
 // Follows every second on the battery, even the last of a fault, since the next may come at once.
 fn Unit.review(edit self, edit events: List<Event>) {
   claim self == Unit { ..old self, outlets: @outlets }
+  claim @now() == (old self).now()
+    and only_warns(old @outlets.groups, @outlets.groups, @now(), events)
+  claim keeps_events(old events, events) and adds_no_loss(old events, events)
   claim @is_nearing_trip() == (old self).is_nearing_trip()
   claim @outlets.committed is not none or self == old self
   claim if (old self).could_finish() { @will_last() }
@@ -379,6 +396,8 @@ fn Unit.carry_load(edit self) -> Failure? {
 fn Unit.settle(edit self, before: Panel, edit events: List<Event>) {
   claim self == Unit { ..old self, outlets: @outlets, strained_seconds: @strained_seconds }
   claim @has_good_mains() or @outlets == old @outlets
+  claim only_restores(old @outlets.groups, @outlets.groups, @now())
+  claim keeps_events(old events, events) and adds_no_loss(old events, events)
   claim @has_restored_safely(old @outlets.groups) and @keeps_nobody_waiting()
   claim have_newcomers_waited(old @outlets.groups, @outlets.groups, @room())
   claim if (old self).could_bring_all_back() { @could_bring_all_back() }
