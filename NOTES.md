@@ -7,7 +7,7 @@
 - **Should a very tired battery be able to drop a group?** It can, since the unit only trusts a discharge of three quarters. README.md's example at `HEALTH 20` drops db 14 seconds before its cut, and a `HEALTH` late in an outage can leave no notice at all. Trusting the first quarter would prevent the former.
 - **Should the unit notice that its battery has got better?** It may never, since it shuts down before it has used a quarter. If it has learned `HEALTH 20`, then after `HEALTH 100` it goes on warning early until `REPLACE`. A self-test would be the alternative.
 - **Should the unit plan for an overload that has just ended?** It doesn't. So `OVERLOAD 1400 1`, sent every second of an outage, can run a known battery flat under a group, where `OVERLOAD 1400` ends in planned cuts. Otherwise a spike that's over could shut everything down.
-- **What if an overload without mains can't be shed in the minute before a trip?** The unit commits after one second, so even a two-second sag then cycles every group. That second also leaves a group that needs exactly 60 to be `DROPPED` at the time of its cut. The unit could instead wait for the mains, and risk a trip with less notice.
+- **What if an overload without mains can't be shed in the minute before a trip?** The unit commits after one second, so even a two-second sag then cycles every group. The unit could instead wait for the mains, and risk a trip with less notice.
 - **Should a hurried shutdown still warn each group as late as it can?** It warns them all at once, in case the power fails early. So a quick group in a high stage may stop before a slow one that depends on it.
 - **Should a watch outlive the end of its client's input?** It doesn't, so a client that closes its sending side after `WATCH` is disconnected, and hears no warning.
 - **Does an owner have to sign in?** No. Any caller may act on any group, so the server listens only on its own machine.
@@ -22,6 +22,7 @@
 6. My group isn't warned while the unit could safely wait. If the unit knows its battery and the load doesn't rise, the battery lasts until my cut.
 7. A discharge never makes the unit's idea of its battery worse, and a deep one makes it right.
 8. A group that has never had power never keeps mine from coming back after a shutdown, apart from the open question above.
+9. My group is `CUT` exactly when it loses power at the time in its warning, and `DROPPED` only before that, or with no warning.
 
 ## Other rules
 - The last prudent moment is the last second at which a whole shutdown would leave 5% of the estimated capacity, and would shed an overload before it trips the unit. The unit doesn't know when a fault will end.

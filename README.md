@@ -79,7 +79,7 @@ Each line begins `EVENT time`. Those that a request causes arrive before its rep
 | `COMMITTED ends_at=…` | Every group that has power will be cut, even if the mains returns. Each stage begins when the one before is cut |
 | `HURRIED ends_at=…` | That shutdown would no longer finish, so the remaining groups are warned at once |
 | `WARN name cut_at=…` | Shut down now |
-| `CUT name` | The planned cut |
+| `CUT name` | The planned cut, even if the unit trips or the battery runs flat in that same second |
 | `DROPPED name reason=…` | Power was lost ahead of any planned cut, to a `flat_battery` or an `overload` |
 | `ON name`, `REMOVED name` | The group has power, or is gone |
 
@@ -91,6 +91,7 @@ While the battery is `weak`, the groups that have had power go first, as if the 
 ## What's proved
 These hold for the simulated unit, in simulated seconds.
 - A group is cut only at the time in its warning, and at least its registered shutdown time after that warning was issued. Otherwise it loses power only if it's removed, or if the mains is bad and the battery runs flat or an overload trips the unit.
+- A group that loses power as time passes gets `CUT` if that's at the time in its warning, and `DROPPED` if it's earlier or there was no warning. Neither is announced at any other time.
 - No group keeps its power through the cut of a group in the same or a higher stage.
 - The unit is on its battery exactly when the mains is out of tolerance, and that's exactly when bypass is refused.
 - No request cancels or delays a committed shutdown, and none of its cuts is ever overdue. It ends only when every group is off.
@@ -104,9 +105,9 @@ These hold for the simulated unit, in simulated seconds.
 An estimate *covers* a shutdown if it would carry the groups and any injected overload for one more second and then through every stage in turn, and leave 5% of the estimated capacity. A battery that the unit overrates can still run flat.
 
 ## What's only tested
-- How close to a trip the unit commits, when it hurries a shutdown, and that a trip or a flat battery does drop the groups.
+- How close to a trip the unit commits, when it hurries a shutdown, that a trip or a flat battery does take the groups' power, and the reason that `DROPPED` gives.
 - How much of the 5% it counts on in the second that the mains returns.
-- That each change is announced. Only a warning is proved to produce its event.
+- That each change is announced. Only a warning, a cut and a drop are proved to produce their events.
 - That `HEALTH` and `REPLACE` give the battery that was asked for, and when a bypass ends.
 - The runtime figure, how far a shallow discharge moves the estimate, and when a timed fault ends.
 - All that's outside the simulated unit: the protocol, that a refused request changes nothing, the delivery of events, and the pace of the real clock.

@@ -184,7 +184,7 @@ pub fn Sequencer.tick(edit self, failure: Failure?, edit events: List<Event>) {
 
   @now += 1
   if failure is some(cause) {
-    drop_all(edit @groups, cause, @now, edit events)
+    give_out(edit @groups, cause, @now, edit events)
   } else if @committed is some(timetable) {
     follow(edit @groups, timetable, @now, edit events)
   }
@@ -273,11 +273,13 @@ fn follow(edit groups: List<Group>, timetable: Plan, now: Int, edit events: List
   }
 }
 
-fn drop_all(edit groups: List<Group>, failure: Failure, now: Int, edit events: List<Event>) {
+// Every group loses power. One whose cut was due has had its whole notice, so it isn't dropped.
+fn give_out(edit groups: List<Group>, failure: Failure, now: Int, edit events: List<Event>) {
   for edit group in groups {
     if not group.has_power() { continue }
+    is_due = group.power is :warned(_, cut_at) and cut_at == now
     group.switch_off(now)
-    events.push(:group(group.name, :dropped(failure)))
+    events.push(:group(group.name, if is_due { :cut } else { :dropped(failure) }))
   }
 }
 
