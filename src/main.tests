@@ -1,4 +1,5 @@
 // These tests run the real main on a simulated network and clock.
+import net
 import tasks
 import server/scenarios { checkpoint, send_sigterm, wait, write_bytes }
 
@@ -176,6 +177,50 @@ test "a second WATCH chooses the events that come after it, unless it's refused"
     _ = send("a", "WATCH web\nWATCH db\nWATCH nobody")
     given(["REMOVE web", "REMOVE db"])
     expect send("a", "WATCH\nREMOVE ci") == "EVENT 0 REMOVED db\nOK\nEVENT 0 REMOVED ci\nOK"
+  })
+}
+
+// ## Clients that close their sending side
+
+// Sends that text on a new connection, and then closes its sending side.
+fn send_only(text: Str) -> net.Conn {
+  socket = net.connect("127.0.0.1", scenarios.port)
+  socket.add(text)
+  Net.shutdown(socket)
+  socket
+}
+
+// Returns all that arrives until a second of silence, with "closed" at the end if the server
+// closes.
+fn hear(socket: net.Conn) -> Text {
+  var bytes = List<u8>()
+  loop {
+    match net.read_or_idle(socket, edit bytes, 4096, 1s) {
+      :ok(_) => {}
+      :timed_out => return bytes.utf8_lossy()
+      :closed => return "{bytes.utf8_lossy()}closed"
+      :canceled | :malformed => return "{bytes.utf8_lossy()}reset"
+    }
+  }
+}
+
+test "a watcher that has closed its sending side still hears its warning" with scenarios {
+  with_server(() => {
+    given(["REGISTER web 900 30 1"])
+    watcher = send_only("WATCH web\n")
+    expect hear(watcher) == "OK name=web watts=900 shutdown=30 stage=1 state=on\n"
+
+    given(["OUTAGE", "ADVANCE 2000"])
+    expect hear(watcher) == """
+      EVENT 0 SOURCE battery
+      EVENT 1870 COMMITTED ends_at=1900
+      EVENT 1870 WARN web cut_at=1900
+      EVENT 1900 CUT web
+
+      """
+
+    reply = hear(send_only("STATUS\n"))
+    expect reply.starts_with("OK time=2000 ") and reply.ends_with("\nclosed")
   })
 }
 
