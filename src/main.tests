@@ -224,6 +224,51 @@ test "a watcher that has closed its sending side still hears its warning" with s
   })
 }
 
+table Saying   | line: Str {
+  watch_all    | "WATCH"
+  watch_web    | "WATCH web"
+  watch_nobody | "WATCH nobody"
+  status       | "STATUS"
+  quit         | "QUIT"
+  nonsense     | "HELO"
+}
+
+test "closing its sending side changes nothing that a client hears, and closes only a non-watcher" (
+  sayings: [Saying?; 3],
+  unfinished: Saying?,
+) with scenarios {
+  said = sayings.filter_map(saying => saying)
+  text = said.map(saying => "{saying.line}\n").join("") + (unfinished?.line else "")
+  is_watching = said.any(saying => saying is :watch_all | :watch_web)
+  has_ended = said.any(saying => saying is :quit | :nonsense)
+
+  with_server(() => {
+    given(["REGISTER web 3000 30 1", "REGISTER db 0 30 1"])
+    open = net.connect("127.0.0.1", scenarios.port)
+    open.add(text)
+    half_closed = send_only(text)
+    wait(1s)
+    given(["OUTAGE 600", "ADVANCE 600", "ADVANCE 3600"])
+
+    expect hear(half_closed) == hear(open) + if is_watching or has_ended { "" } else { "closed" }
+  })
+}
+
+test "stopping the server doesn't wait for a watcher that only listens, or has gone"
+    with scenarios {
+  with_server(() => {
+    watcher = send_only("WATCH\n")
+    expect hear(watcher).starts_with("OK\n") and send("gone", "WATCH") == "OK"
+    scenarios.close("gone")
+    wait(100ms)
+
+    since = checkpoint()
+    send_sigterm()
+    expect since.exit_codes() == [0]
+    expect checkpoint().at - since.at < 100
+  })
+}
+
 // ## Groups
 
 // Returns the word that says why a request was refused.
