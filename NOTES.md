@@ -9,7 +9,6 @@
 - **Should the unit plan for an overload that has just ended?** It doesn't. So `OVERLOAD 1400 1`, sent every second of an outage, can run a known battery flat under a group, where `OVERLOAD 1400` ends in planned cuts. Otherwise a spike that's over could shut everything down.
 - **What if an overload without mains can't be shed in the minute before a trip?** The unit commits after one second, so even a two-second sag then cycles every group. The unit could instead wait for the mains, and risk a trip with less notice.
 - **Should a hurried shutdown still warn each group as late as it can?** It warns them all at once, in case the power fails early. So a quick group in a high stage may stop before a slow one that depends on it.
-- **Should a watch outlive the end of its client's input?** It doesn't, so a client that closes its sending side after `WATCH` is disconnected, and hears no warning.
 - **Does an owner have to sign in?** No. Any caller may act on any group, so the server listens only on its own machine.
 - **Should past discharges outlive the server?** They don't. Each start is a new unit, so that a test run can be repeated.
 
@@ -23,6 +22,7 @@
 7. A discharge never makes the unit's idea of its battery worse, and a deep one makes it right.
 8. A group that has never had power never keeps mine from coming back after a shutdown, apart from the open question above.
 9. My group is `CUT` exactly when it loses power at the time in its warning, and `DROPPED` only before that, or with no warning.
+10. Watchers that have gone never keep a new client out, or hold up stopping the server.
 
 ## Other rules
 - The last prudent moment is the last second at which a whole shutdown would leave 5% of the estimated capacity, and would shed an overload before it trips the unit. The unit doesn't know when a fault will end.
@@ -42,3 +42,4 @@
 - The clock never makes up for lost real time, so it runs slightly slow.
 - A second `WATCH` replaces the first, once all the events that the first asked for have been sent.
 - A watcher that falls over 4,096 events behind gets `ERR fell_behind`, and is disconnected. A connection that isn't watching is closed after an hour of silence.
+- A watcher that has gone counts toward the limit on those that only listen until an event or TCP keepalive shows that it has, which takes about two minutes with no events.

@@ -67,6 +67,8 @@ A request is a line of up to 256 bytes, and its reply is `OK …` or `ERR word e
 | `WATCH [name]` | Starts sending events. With a name, it replies as `GROUP` does, and leaves out other groups' events |
 | `QUIT` | Closes the connection |
 
+A client that closes its sending side gets its replies and is closed, unless it's watching. A watcher goes on getting its events, so you can pipe `WATCH web` into a client. The server can't always tell such a watcher from one that has gone, so it keeps **up to 1,000** of them, and fewer once three quarters of its connections are in use. Beyond that, the one that has only listened for longest gets `ERR displaced` and is closed. A watcher that keeps its sending side open is never displaced.
+
 ## Events
 Each line begins `EVENT time`. Those that a request causes arrive before its reply.
 
@@ -110,9 +112,9 @@ An estimate *covers* a shutdown if it would carry the groups and any injected ov
 - That each change is announced. Only a warning, a cut and a drop are proved to produce their events.
 - That `HEALTH` and `REPLACE` give the battery that was asked for, and when a bypass ends.
 - The runtime figure, how far a shallow discharge moves the estimate, and when a timed fault ends.
-- All that's outside the simulated unit: the protocol, that a refused request changes nothing, the delivery of events, and the pace of the real clock.
+- All that's outside the simulated unit: the protocol, that a refused request changes nothing, the delivery of events, the limit on watchers that only listen, and the pace of the real clock.
 
 ## The code
-In src/, **unit** joins the **mains**, the real **battery**, the **gauge** that estimates it, and the **sequencer** that switches each **group**. A **plan** is a shutdown's timetable, and an **outlook** says whether one can be afforded. None of those waits or reads a clock. **talk**, **requests** and **replies** speak the protocol, **state** and **journal** are what connections share, and **pace** runs the clock.
+In src/, **unit** joins the **mains**, the real **battery**, the **gauge** that estimates it, and the **sequencer** that switches each **group**. A **plan** is a shutdown's timetable, and an **outlook** says whether one can be afforded. None of those waits or reads a clock. **talk**, **requests** and **replies** speak the protocol, **state** and **journal** are what connections share, **places** limits the watchers that only listen, and **pace** runs the clock.
 
 **promises**, **costs** and **unit_terms** have the terms of the claims, and src/proofs/ has the longer arguments. rules.tests judges generated histories against the plain battery in model.tests.

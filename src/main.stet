@@ -6,6 +6,7 @@ import server/listener
 import ./battery { WattHours }
 import ./group { Watts }
 import ./pace
+import ./places { Places, Roster }
 import ./state { Shared, Speed }
 import ./talk
 import ./unit { Unit }
@@ -21,7 +22,8 @@ data Options is cli.Cli {
 // The exit code is 2 for a bad option, and 1 for any other failure.
 fn main() {
   options = cli.read<Options>("ups")
-  with Shared = state.new(Unit(options.rated_watts, options.battery_wh), options.speed) {
+  with Shared = state.new(Unit(options.rated_watts, options.battery_wh), options.speed),
+      Places = Roster(talk.options.effective_max_connections()) {
     has_listened = listener.serve(
       "127.0.0.1",
       options.port,

@@ -254,6 +254,50 @@ test "closing its sending side changes nothing that a client hears, and closes o
   })
 }
 
+test "one half-closed watcher too many displaces the oldest, which is told, and nobody else"
+    with scenarios {
+  with_server(() => {
+    expect send("talker", "WATCH") == "OK"
+    oldest = send_only("WATCH\n")
+    expect hear(oldest) == "OK\n"
+    others = tasks.map_index(999, max_tasks: 20, _ => send_only("WATCH\n"))
+    expect hear(oldest) == ""
+
+    newest = send_only("WATCH\n")
+    expect hear(oldest) == "ERR displaced too many watchers only listen, so connect again\nclosed"
+    given(["OUTAGE"])
+    expect receive("talker") == "EVENT 0 SOURCE battery"
+    expect hear(newest) == "OK\nEVENT 0 SOURCE battery\n"
+    expect others.all(socket => hear(socket) == "OK\nEVENT 0 SOURCE battery\n")
+  })
+}
+
+test "watchers that an event has shown to be gone don't displace one that listens" with scenarios {
+  with_server(() => {
+    watcher = send_only("WATCH\n")
+    for request in ["OUTAGE", "MAINS 230"] {
+      wait(2s)
+      for _ in 0..600 { _ = send_only("WATCH\n") }
+      wait(100ms)
+      given([request])
+    }
+
+    expect hear(watcher) == "OK\nEVENT 0 SOURCE battery\nEVENT 0 SOURCE mains\n"
+  })
+}
+
+test "a half-closed watcher that stops reading is told that it lost events" with scenarios {
+  with_server(() => {
+    slow = send_only("WATCH\n")
+    wait(100ms)
+    for _ in 0..6 {
+      expect send("a", "SAG\nMAINS 230\n".repeat(1000).trim_end()).count("OK") == 2000
+    }
+
+    expect hear(slow).ends_with("\nERR fell_behind events were lost, so connect again\nclosed")
+  })
+}
+
 test "stopping the server doesn't wait for a watcher that only listens, or has gone"
     with scenarios {
   with_server(() => {

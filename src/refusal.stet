@@ -4,6 +4,7 @@ pub table Refusal  | explanation: Str {
   unknown_command  | "that isn't a command"
   bad_arguments    | "an argument is missing, extra or out of range"
   fell_behind      | "events were lost, so connect again"
+  displaced        | "too many watchers only listen, so connect again"
   out_of_tolerance | "the mains is out of tolerance"
   overloaded       | "the load is more than the unit's rating"
   no_such_group    | "no group has that name"

@@ -5,6 +5,7 @@ import tasks
 import server/listener
 import ./event { Event }
 import ./group { Name }
+import ./places { Place, Places }
 import ./replies
 import ./requests { Request }
 import ./state { Shared, event_recorded }
@@ -29,22 +30,58 @@ fn Watch.wants(self, event: Event) -> Bool {
 type Session { watch: Watch? = none, is_over: Bool = false }
 
 pub fn handle_connection(edit connection: listener.Connection) {
+  place = Places.arrive()
   var session = Session {}
   while not session.is_over {
     // A watcher may only listen. TCP keepalive drops a dead one.
     if session.watch is not none { connection.idle_timeout = forever }
 
     connection.mark_idle()
-    line = connection.read_line_or(max_line_size, event_recorded, () => session.has_news())
-    reply = if line is some(request) { "{session.answer(request)}\n" } else { "" }
-
-    // Events go first, so a client that has its reply has also seen all that its request caused.
-    news = session.take_news() catch reason {
-      return connection.send("{reply}{replies.refused(reason)}\n")
+    line = connection.read_line_or(
+      max_line_size,
+      event_recorded,
+      () => session.has_news(),
+    ) catch :closed {
+      if session.watch is none { fail listener.EndReason.closed }
+      return session.serve_half_closed(edit connection, place)
     }
 
-    connection.send(news + reply)
+    reply = if line is some(request) { "{session.answer(request)}\n" } else { "" }
+    session.send(edit connection, reply)
   }
+}
+
+// Serves a watcher whose input has ended, until its place is needed or the server stops.
+fn Session.serve_half_closed(edit self, edit connection: listener.Connection, place: Place) {
+  was_displaced = place.hold_while_spare(
+    () => tasks.cancel_when(
+      () => @relay_events(edit connection),
+      () => { _ = Signal.wait_for_term() },  // A shutdown interrupts only reads.
+    )
+  )
+  if was_displaced { @send(edit connection, "{replies.refused(:displaced)}\n") }
+}
+
+fn Session.relay_events(edit self, edit connection: listener.Connection) {
+  while not @is_over and not tasks.is_canceled() {
+    @send(edit connection, "")
+    connection.flush()
+    connection.mark_idle()
+
+    // An event or TCP keepalive shows up a watcher that has gone, but that ends no wait.
+    _ = event_recorded.wait_until(1s, () => @has_news())
+    if Net.peek(connection.socket) is :broken { fail listener.EndReason.aborted }
+  }
+}
+
+// Events go first, so a client that has its reply has also seen all that its request caused.
+fn Session.send(edit self, edit connection: listener.Connection, reply: Str) {
+  news = @take_news() catch reason {
+    @is_over = true
+    return connection.send("{reply}{replies.refused(reason)}\n")
+  }
+
+  connection.send(news + reply)
 }
 
 fn journal_end() -> Int { shared_state.read(Shared, state => state.journal.end()) }
