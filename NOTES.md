@@ -2,20 +2,11 @@
 
 ## Open questions
 - **May a group that has never had power keep mine off while the battery is `ok`?** It can, for as long as an injected overload lasts. The order then goes by stage alone, so mine waits if the charge can't cover a new group in a higher stage together with that overload. Such a battery could instead be treated as `weak`.
-- **Is a shutdown committed for one group, or for all?** For all that have power, at the first warning. Later groups are still warned and cut if the mains returns before their turn.
-- **May a group be warned in the second that the mains returns?** Yes, if the unit couldn't afford to wait through another fault. Otherwise a run of one-second sags would empty the battery with no warning.
-- **Should a very tired battery be able to drop a group?** It can, since the unit only trusts a discharge of three quarters. README.md's example at `HEALTH 20` drops db 14 seconds before its cut, and a `HEALTH` late in an outage can leave no notice at all. Trusting the first quarter would prevent the former.
-- **Should the unit notice that its battery has got better?** It may never, since it shuts down before it has used a quarter. If it has learned `HEALTH 20`, then after `HEALTH 100` it goes on warning early until `REPLACE`. A self-test would be the alternative.
-- **Should the unit plan for an overload that has just ended?** It doesn't. So `OVERLOAD 1400 1`, sent every second of an outage, can run a known battery flat under a group, where `OVERLOAD 1400` ends in planned cuts. Otherwise a spike that's over could shut everything down.
-- **What if an overload without mains can't be shed in the minute before a trip?** The unit commits after one second, so even a two-second sag then cycles every group. The unit could instead wait for the mains, and risk a trip with less notice.
-- **Should a hurried shutdown still warn each group as late as it can?** It warns them all at once, in case the power fails early. So a quick group in a high stage may stop before a slow one that depends on it.
-- **Does an owner have to sign in?** No. Any caller may act on any group, so the server listens only on its own machine.
-- **Should past discharges outlive the server?** They don't. Each start is a new unit, so that a test run can be repeated.
 
 ## Rules that must always hold
 1. My group is warned at least its shutdown time before a planned cut.
 2. The unit is never on bypass while the mains is out of tolerance.
-3. Once a shutdown is committed, my group goes off and comes on again, even if the mains returns.
+3. Once a shutdown is committed, my group goes off and comes on again, even if the mains returns. Where that clashes with rule 5, rule 5 wins.
 4. My group is never cut ahead of one that should go before it.
 5. My group gets power only when the charge could cover another shutdown.
 6. My group isn't warned while the unit could safely wait. If the unit knows its battery and the load doesn't rise, the battery lasts until my cut.
@@ -26,20 +17,27 @@
 
 ## Other rules
 - The last prudent moment is the last second at which a whole shutdown would leave 5% of the estimated capacity, and would shed an overload before it trips the unit. The unit doesn't know when a fault will end.
-- The unit decides after every second on the battery, even if the mains has just come back. In that case it may count on up to one second of its load from the 5%, so an outage that ends at the last prudent moment warns nobody, unless the 5% is too small to make up that second.
-- Groups in one stage are cut together, and each is warned its own shutdown time before that. A hurried shutdown keeps the order of the cuts, but several stages may be cut in the same second.
+- A shutdown is committed for every group that has power, at the first warning. Later groups are still warned and cut if the mains returns before their turn.
+- The unit decides after every second on the battery, even if the mains has just come back. In that case it may count on up to one second of its load from the 5%, so an outage that ends at the last prudent moment warns nobody, unless the 5% is too small to make up that second. A group may still be warned in the second that the mains returns, if the unit couldn't afford to wait through another fault.
+- Groups in one stage are cut together, and each is warned its own shutdown time before that.
+- A hurried shutdown warns everyone at once, so a quick group in a high stage may stop before a slow one that depends on it. It keeps the order of the cuts, but several stages may be cut in the same second.
 - Warnings are issued only as a second passes, and never by a request itself.
 - A group stays off for at least 10 seconds, and comes on only with good mains and no shutdown under way. One that has to wait holds back the lower stages, but not its own. Within a stage, the charge is offered first to the group that registered last. A new group waits in the same way, apart from the 10 seconds.
 - A group that a full charge can't cover stays off until the battery is replaced or a load is lowered, even though its shutdown then doesn't finish its cycle. If it has had power, so do all the lower stages.
 - Whether a full charge could bring a group back is judged without any injected overload, as `weak` is. So on a weak battery, new groups go on waiting while only an overload keeps an old one off.
 - `REGISTER` and `LOAD` are refused if all groups together would exceed the rating, or need more than a new battery holds. Registering again with a group's current terms does nothing, and with other terms is refused.
 - The unit measures its battery as each quarter of the real capacity is used. The first moves its estimate a quarter of the way to the truth, the second half the way, and the others all the way.
+- A battery that the unit overrates can drop a group, and a `HEALTH` late in an outage can leave no notice at all.
+- A battery that has got better may go unnoticed until `REPLACE`, since the unit can shut down before it has used a quarter.
 - The battery charges whenever the mains is good, on bypass too, at a rate that fills a new one in an hour.
 - `HEALTH` is refused if the battery is already further from full than its new capacity.
 - A load over the rating moves the unit to bypass while the mains is good, and `BYPASS OFF` is then refused. Bad mains ends a manual bypass, which doesn't resume.
 - An injected overload draws only while some group has power, but always counts toward the charge that a group needs to come on.
+- An overload that has ended isn't planned for. So `OVERLOAD 1400 1`, sent every second of an outage, can run a known battery flat under a group.
+- If an overload without mains can't be shed in the minute before a trip, the unit commits after one second, so even a two-second sag then cycles every group.
 - A new mains fault or overload replaces the last of its kind, with its timer.
 - The clock never makes up for lost real time, so it runs slightly slow.
+- Nobody signs in, so any caller may act on any group. Nothing is saved, so each start is a new unit.
 - A second `WATCH` replaces the first, once all the events that the first asked for have been sent.
 - A watcher that falls over 4,096 events behind gets `ERR fell_behind`, and is disconnected. A connection that isn't watching is closed after an hour of silence.
 - A watcher that has gone counts toward the limit on those that only listen until an event or TCP keepalive shows that it has, which takes about two minutes with no events.
