@@ -370,8 +370,6 @@ fn Sequencer.demands_with(self, index: Size) -> List<Demand> {
 
   var demands = List<Demand>()
   for at, group in @groups {
-    invariant demands == powered(with_power(@groups, index)[..at])
-
     if group.has_power() or at == index { demands.push(group.demand) }
   }
 
@@ -417,7 +415,6 @@ fn Sequencer.switch_on(edit self, round: Round, outlook: Outlook, edit events: L
 
   var waiting_stage = 0
   for index in reverse 0..@groups.size {
-    invariant every earlier in 0..index { @groups[earlier] == (old @groups)[earlier] }
     invariant waiting_stage == 0 or any later in index..@groups.size {
       round.waits_for(@groups[later].power) and @groups[later].demand.stage == waiting_stage
     }

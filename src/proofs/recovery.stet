@@ -100,15 +100,9 @@ proof fn newcomers_leave_room(before: [Group], after: [Group], now: Int, room: I
   if joules_needed(demands_of(after), 0) <= room {
     costs.powered_need_no_more_than_all(all_back(after), 0)
     prove demands_of(all_back(after)) == demands_of(after)
-  } else if every index, was in before { was.power is not :never_on or after[index] == was } {
-    prove all_back(after) == all_back(before)
-  } else {
+  } else if any index, was in before { was.power is :never_on and after[index] != was } {
     prove all_back(without_newcomers(before, after)) == all_back(before)
     all_have_come_back(without_newcomers(before, after), room, 0)
-    prove every index, group in after {
-      without_newcomers(before, after)[index].power is not :off(_) and group.power is not :off(_)
-    }
-
     costs.fewer_powered_need_no_more(all_back(after), after, 0)
   }
 }
