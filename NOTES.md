@@ -22,7 +22,7 @@
 - Groups in one stage are cut together, and each is warned its own shutdown time before that.
 - A hurried shutdown warns everyone at once, so a quick group in a high stage may stop before a slow one that depends on it. It keeps the order of the cuts, but several stages may be cut in the same second.
 - Warnings are issued only as a second passes, and never by a request itself.
-- A group stays off for at least 10 seconds, and comes on only with good mains and no shutdown under way. One that has to wait holds back the lower stages, but not its own. Within a stage, the charge is offered first to the group that registered last. A new group waits in the same way, apart from the 10 seconds.
+- A group stays off for at least 10 seconds, and comes on only with good mains and no shutdown under way. One that has to wait holds back the lower stages, but not its own. Within a stage, the charge is offered first to the group that registered last. A new group waits in the same way, apart from the 10 seconds, and from the order that README.md gives for a weak battery.
 - A group that a full charge can't cover stays off until the battery is replaced or a load is lowered, even though its shutdown then doesn't finish its cycle. If it has had power, so do all the lower stages.
 - Whether a full charge could bring a group back is judged without any injected overload, as `weak` is. So on a weak battery, new groups go on waiting while only an overload keeps an old one off.
 - `REGISTER` and `LOAD` are refused if all groups together would exceed the rating, or need more than a new battery holds. Registering again with a group's current terms does nothing, and with other terms is refused.

@@ -149,6 +149,7 @@ pub fn Unit.apply(edit self, action: Action) -> List<Event> {
     }
   }
 
+  // No request announces a cut or a drop.
   claim if succeeds { adds_no_loss([], result) }
 
   // A group that's registered afresh has never had power, unless it comes on at once.

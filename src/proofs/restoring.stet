@@ -1,4 +1,4 @@
-// Why one pass over the groups finds all that can come on.
+// Why one pass over the groups finds all that can come on, and newcomers make room for no others.
 part of sequencer
 
 proof fn the_uncovered_stay_so(groups: [Group], joining: Int, outlook: Outlook) {
