@@ -1,7 +1,7 @@
 # Notes
 
 ## Open questions
-- **May a group that has never had power keep mine off while the battery is `ok`?** It can, for as long as an injected overload lasts. The order then goes by stage alone, so mine waits if the charge can't cover a new group in a higher stage together with that overload. Such a battery could instead be treated as `weak`.
+None.
 
 ## Rules that must always hold
 1. My group is warned at least its shutdown time before a planned cut.
@@ -9,21 +9,25 @@
 3. Once a shutdown is committed, my group goes off and comes on again, even if the mains returns. Where that clashes with rule 5, rule 5 wins.
 4. My group is never cut ahead of one that should go before it.
 5. My group gets power only when the charge could cover another shutdown.
-6. My group isn't warned while the unit could safely wait. If the unit knows its battery and the load doesn't rise, the battery lasts until my cut.
+6. Only a drill warns my group while the unit could safely wait. If the unit knows its battery and the load doesn't rise, the battery lasts until my cut.
 7. A discharge never makes the unit's idea of its battery worse, and a deep one makes it right.
-8. A group that has never had power never keeps mine from coming back after a shutdown, apart from the open question above.
+8. A group that has never had power never keeps mine from coming back after a shutdown, unless the battery is `ok` and an injected overload lasts.
 9. My group is `CUT` exactly when it loses power at the time in its warning, and `DROPPED` only before that, or with no warning.
 10. Watchers that have gone never keep a new client out, or hold up stopping the server.
+11. My group is `clean` exactly when it said `DONE` after its warning, in less than its shutdown time, and while it still had power. A report passes only if every group is, and a pass or fail never changes.
+12. A drill gives my group the same notice, order and off-and-on cycle as any other shutdown.
+13. `DONE` never changes when any group is warned, cut or restored.
 
 ## Other rules
 - The last prudent moment is the last second at which a whole shutdown would leave 5% of the estimated capacity, and would shed an overload before it trips the unit. The unit doesn't know when a fault will end.
-- A shutdown is committed for every group that has power, at the first warning. Later groups are still warned and cut if the mains returns before their turn.
+- A shutdown is committed for every group that has power, at the first warning, or a second before it in a drill. Later groups are still warned and cut if the mains returns before their turn.
 - The unit decides after every second on the battery, even if the mains has just come back. In that case it may count on up to one second of its load from the 5%, so an outage that ends at the last prudent moment warns nobody, unless the 5% is too small to make up that second. A group may still be warned in the second that the mains returns, if the unit couldn't afford to wait through another fault.
 - Groups in one stage are cut together, and each is warned its own shutdown time before that.
 - A hurried shutdown warns everyone at once, so a quick group in a high stage may stop before a slow one that depends on it. It keeps the order of the cuts, but several stages may be cut in the same second.
 - Warnings are issued only as a second passes, and never by a request itself.
 - A group stays off for at least 10 seconds, and comes on only with good mains and no shutdown under way. One that has to wait holds back the lower stages, but not its own. Within a stage, the charge is offered first to the group that registered last. A new group waits in the same way, apart from the 10 seconds, and from the order that README.md gives for a weak battery.
-- A group that a full charge can't cover stays off until the battery is replaced or a load is lowered, even though its shutdown then doesn't finish its cycle. If it has had power, so do all the lower stages.
+- While the battery is `ok`, the order goes by stage alone, even during an overload. So my group waits for as long as the charge can't cover a new group in a higher stage together with that overload.
+- A group that a full charge can't cover stays off until the battery is replaced or a load is lowered, even though its shutdown then doesn't finish its cycle. If it has had power, so do all the lower stages. A drill isn't refused for that.
 - Whether a full charge could bring a group back is judged without any injected overload, as `weak` is. So on a weak battery, new groups go on waiting while only an overload keeps an old one off.
 - `REGISTER` and `LOAD` are refused if all groups together would exceed the rating, or need more than a new battery holds. Registering again with a group's current terms does nothing, and with other terms is refused.
 - The unit measures its battery as each quarter of the real capacity is used. The first moves its estimate a quarter of the way to the truth, the second half the way, and the others all the way.
@@ -36,6 +40,9 @@
 - An overload that has ended isn't planned for. So `OVERLOAD 1400 1`, sent every second of an outage, can run a known battery flat under a group.
 - If an overload without mains can't be shed in the minute before a trip, the unit commits after one second, so even a two-second sag then cycles every group.
 - A new mains fault or overload replaces the last of its kind, with its timer.
+- A `DONE` in the second of a cut or a drop comes after it, since power is lost as that second begins.
+- A group that has been removed is an unknown name to `DONE`, though its reports still show it.
+- `REPORT 0` gets `ERR no_such_report`, like any other number that isn't kept.
 - The clock never makes up for lost real time, so it runs slightly slow.
 - Nobody signs in, so any caller may act on any group. Nothing is saved, so each start is a new unit.
 - A second `WATCH` replaces the first, once all the events that the first asked for have been sent.
