@@ -60,6 +60,7 @@ A request is a line of up to 256 bytes, and its reply is `OK …` or `ERR word e
 | `HEALTH percent` | Sets how much of its nameplate the battery really holds (1 to 100). The unit isn't told |
 | `REPLACE` | Fits a new, full battery, and resets the estimate |
 | `BYPASS ON`, `BYPASS OFF` | Transfers to bypass or back |
+| `DRILL` | Commits a shutdown of every group that has power, whatever the source. Its first warning comes a second later, and it's then like any other |
 | `ADVANCE seconds` | Lets up to a day pass at once |
 | `SPEED n` | Sets the clock's speed (0 to 100) |
 | `STATUS` | Shows the unit. `charge` (a percent), `capacity_wh` and `runtime` are its estimates. With no load, `runtime` is `none` |

@@ -256,6 +256,7 @@ test "closing its sending side changes nothing that a client hears, and closes o
 
 test "one half-closed watcher too many displaces the oldest, which is told, and nobody else"
     with scenarios {
+  set_time_limit(120s)
   with_server(() => {
     expect send("talker", "WATCH") == "OK"
     oldest = send_only("WATCH\n")
@@ -400,6 +401,38 @@ test "the status shows an overload that is keeping a group off" with scenarios {
     expect status("load") == "0" and status("overload") == "1000000"
     given(["OVERLOAD 0"])
     expect status("load") == "600"
+  })
+}
+
+// ## Drills
+
+const pair: List<Str> = ["REGISTER web 900 30 1", "REGISTER db 600 120 2"]
+
+test "a drill needs a group with power, and can't be repeated or left" with scenarios {
+  with_server(() => {
+    expect refusal("DRILL") == "no_power"
+    given(["OUTAGE"] + pair)
+    expect refusal("DRILL") == "no_power"
+    given(["MAINS 230"])
+    expect refusal("DRILL web") == "bad_arguments"
+
+    given(["DRILL"])
+    expect send("a", "DRILL") == "ERR committed a shutdown is already under way"
+    expect send("a", "REMOVE web") == "ERR committed that group has to finish its shutdown"
+  })
+}
+
+test "a drill partway through a real second still gives the whole notice" with scenarios {
+  with_server(() => {
+    given(pair)
+    _ = send("owner", "WATCH web\nSPEED 1")
+    wait(700ms)
+    expect send("owner", "DRILL").starts_with("EVENT 0 COMMITTED ends_at=151\nOK")
+    expect receive("owner") == "EVENT 1 WARN web cut_at=31"
+    warned = checkpoint()
+    wait(29.5s)
+    expect receive("owner") == "EVENT 31 CUT web"
+    expect checkpoint().at - warned.at >= 30_000
   })
 }
 

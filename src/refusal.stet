@@ -14,4 +14,11 @@ pub table Refusal  | explanation: Str {
   already_drawn    | "the battery has already given more than that"
   committed        | "that group has to finish its shutdown"
   over_capacity    | "even a new battery couldn't cover the groups' shutdown"
+  under_way        | "a shutdown is already under way"
+  no_power         | "no group has power"
+}
+
+// The word that follows `ERR`.
+pub fn Refusal.word(self) -> Text {
+  if self is :under_way { "committed" } else { @name }
 }

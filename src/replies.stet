@@ -6,7 +6,7 @@ import ./journal { Entry }
 import ./refusal { Refusal }
 import ./unit { Unit }
 
-pub fn refused(reason: Refusal) -> Text { "ERR {reason.name} {reason.explanation}" }
+pub fn refused(reason: Refusal) -> Text { "ERR {reason.word()} {reason.explanation}" }
 
 pub fn status(ups: Unit) -> Text {
   fields: List<Text> = [

@@ -62,6 +62,7 @@ fn parse_arguments(verb: Str, arguments: [Str]) -> Request? {
     }
     "HEALTH" => :act(:set_health(try Health.of(try only_number(arguments))))
     "REPLACE" => without(arguments, :act(:replace_battery))
+    "DRILL" => without(arguments, :act(:drill))
     "ADVANCE" => :advance(try Span.of(try only_number(arguments)))
     "SPEED" => :set_speed(try Speed.of(try only_number(arguments)))
     "WATCH" => if arguments.is_empty() { :watch(none) } else { :watch(try only_name(arguments)) }

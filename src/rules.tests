@@ -14,7 +14,13 @@ type FewStages = Int where 1 <= it <= 3
 data Terms { watts: SmallLoad, shutdown: Brief, stage: FewStages }
 
 // None of these can take the unit by surprise.
-type CalmStep = register(Rack, Terms) | remove(Rack) | outage(Brief?) | mains_back | bypass(Bool)
+type CalmStep =
+  | register(Rack, Terms)
+  | remove(Rack)
+  | outage(Brief?)
+  | mains_back
+  | bypass(Bool)
+  | drill
 
 type Step =
   | calm(CalmStep)
@@ -39,6 +45,7 @@ fn Step.action(self) -> Action {
     :calm(:outage(none)) => :set_mains(180, none)
     :calm(:mains_back) => :set_mains(230, none)
     :calm(:bypass(is_on)) => if is_on { :enter_bypass } else { :leave_bypass }
+    :calm(:drill) => :drill
     :load(rack, watts) => :set_load(rack.group_name(), watts)
     :overload(watts, some(seconds)) => :overload(watts * 3, seconds)
     :overload(watts, none) => :overload(watts * 3, none)
@@ -106,7 +113,14 @@ fn Referee.may_come_on(self, name: Str) -> Bool {
 
 fn Referee.act(edit self, action: Action) {
   var draft = copy @ups
-  events = draft.apply(action) catch _ { return }
+  may_drill = @owed_a_cut.is_empty() and not @powered.is_empty()
+  events = draft.apply(action) catch _ {
+    expect not (action is :drill and may_drill)
+    return
+  }
+
+  expect events.any(event => event is :committed(_)) == (action is :drill)
+  expect action is not :drill or may_drill
   @ups = draft
   match action {
     :register(name, demand) => @demands[name] = demand
@@ -134,6 +148,7 @@ fn Referee.pass_second(edit self) {
   expect @drops == expected_drops
   for event in events {
     if event is :group(_, :dropped(reason)) { expect failure == reason }
+    if event is :hurried(_) { expect not had_mains }
   }
 
   @judge_timing(had_mains, events.any(event => event is :committed(_)))
@@ -372,4 +387,28 @@ test "the unit commits at the last second that leaves a twentieth of the battery
   expect referee.warnings.is_empty()
   referee.wait(1)
   expect not referee.warnings.is_empty()
+}
+
+test "a drill warns and cuts just as an outage does, starting a second after it's asked for" (
+  racks: [Terms; 3],
+  is_on_battery: Bool,
+) {
+  var outage = referee_for(racks)
+  outage.act(:register("base", Demand { watts: 100, shutdown: 1, stage: 9 }))
+  var drill = copy outage
+  outage.act(:set_mains(0, none))
+  if is_on_battery { drill.act(:set_mains(0, none)) }
+  while outage.owed_a_cut.is_empty() { outage.wait(1) }
+
+  drill.wait(outage.ups.now() - 1)
+  drill.act(:drill)
+  expect drill.warnings.is_empty()
+  drill.wait(1)
+  while not outage.powered.is_empty() {
+    expect drill.warnings == outage.warnings and drill.powered == outage.powered
+    outage.wait(1)
+    drill.wait(1)
+  }
+
+  expect drill.off_since == outage.off_since
 }

@@ -220,6 +220,17 @@ pub fn Sequencer.review(edit self, outlook: Outlook, edit events: List<Event>) {
   }
 }
 
+// Commits to a shutdown on request. A request comes partway through a real second, so the timetable
+// starts with the next, or the first warning would be short.
+pub fn Sequencer.drill(edit self, edit events: List<Event>) {
+  if @committed is not none { fail Refusal.under_way }
+  if not @is_live() { fail Refusal.no_power }
+
+  timetable = plan.in_turn(@live_demands(), @now + 1)
+  events.push(:committed(timetable.end()))
+  @committed = timetable
+}
+
 fn Sequencer.commit(edit self, edit events: List<Event>) {
   require @committed is none and @is_live()
   claim @now == old @now and keeps_events(old events, events)

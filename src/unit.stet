@@ -2,11 +2,11 @@
 part unit_terms, proofs/lasting, proofs/losses, proofs/recovery
 
 import ./battery { Battery, Health, Joules, WattHours }
-import ./costs { demands_of, joules_needed, load_of, powered }
+import ./costs { demands_of, joules_needed, load_of, powered, seconds_until_cut }
 import ./event { Event, Failure }
 import ./fault { Fault, Span }
 import ./gauge { Gauge }
-import ./group { Demand, Group, Name, Watts }
+import ./group { Demand, Group, Name, Stage, Watts }
 import ./mains { Volts }
 import ./outlook { Outlook, Trip }
 import ./promises {
@@ -34,6 +34,7 @@ pub type Action =
   | register(Name, Demand)
   | set_load(Name, Watts)
   | remove(Name)
+  | drill
 
 pub type Unit {
   pub readonly rated_watts: Watts,
@@ -134,7 +135,9 @@ pub fn Unit.apply(edit self, action: Action) -> List<Event> {
   claim if succeeds { @has_taken_in(action) }
 
   // Nothing that a caller does, such as bringing the mains back, changes a committed shutdown.
+  // Only a drill commits one.
   claim @outlets.committed == old @outlets.committed
+    or (action is :drill and old @outlets.committed is none)
 
   // Nor does it change a group's shutdown time or stage, take away its power or its warning, or
   // restart its 10 seconds off, unless it removes that group.
@@ -169,6 +172,15 @@ pub fn Unit.apply(edit self, action: Action) -> List<Event> {
   // A transfer to bypass is refused exactly when the mains is out of tolerance.
   claim if action is :enter_bypass {
     if 207 <= old @volts() <= 253 { succeeds and @source() is :bypass } else { fails }
+  }
+
+  // A drill needs only a group with power and no shutdown under way, whatever the source.
+  claim if action is :drill {
+    if old @outlets.committed is none and (old @outlets).is_live() {
+      succeeds and @is_about_to_shut_down() and @outlets.groups == old @outlets.groups
+    } else {
+      fails
+    }
   }
 
   // The minute before a trip starts afresh as soon as the overload ends or the mains returns.
@@ -206,6 +218,7 @@ pub fn Unit.apply(edit self, action: Action) -> List<Event> {
       @check_groups_fit()
     }
     :remove(name) => @outlets.remove(name, edit events)
+    :drill => @outlets.drill(edit events)
   }
 
   prove if (old self).will_last() and not (old self).is_surprised_by(action) { @will_last() } by {
@@ -248,7 +261,7 @@ pub fn Unit.tick(edit self) -> List<Event> {
   // A group that loses power leaves none of the same or a lower stage still running.
   claim is_cut_in_order(old @outlets.groups, @outlets.groups)
 
-  // It commits only after a second without mains, for lack of charge or to beat a trip.
+  // By itself it commits only after a second without mains, for lack of charge or to beat a trip.
   claim if old @outlets.committed is none and @outlets.committed is not none {
     not (207 <= old @volts() <= 253)
       and (not @can_afford(powered(@outlets.groups)) or @is_nearing_trip())

@@ -421,3 +421,47 @@ test "a very tired battery takes the unit by surprise only once" {
   expect ups.story(["OUTAGE 200", "ADVANCE 1000"]).contains("145 DROPPED db reason=flat_battery")
   expect ups.story(["OUTAGE", "ADVANCE 1000"]).ends_with("1076 WARN db cut_at=1136\n1136 CUT db")
 }
+
+// ## Drills
+
+test "a drill starts a second later, and finishes its cycle on good mains or on bypass" {
+  var ups = three_groups()
+  _ = ups.play([each("BYPASS OFF", "BYPASS ON")])
+  expect ups.play(["DRILL", "ADVANCE 200"]) == """
+    0 COMMITTED ends_at=91
+    1 WARN web cut_at=31
+    21 WARN ci cut_at=31
+    31 CUT web
+    31 CUT ci
+    31 WARN db cut_at=91
+    91 CUT db
+    101 ON db
+    101 ON ci
+    101 ON web
+    """
+  expect ups.estimated_charge() == 360_000
+}
+
+test "a drill leaves out a group that has no power" {
+  var ups = unit_with(["REGISTER web 500 30 1", "OUTAGE 5", "REGISTER db 400 60 2"])
+  expect ups.play(["DRILL", "ADVANCE 100"]) == """
+    0 COMMITTED ends_at=31
+    1 WARN web cut_at=31
+    5 SOURCE mains
+    31 CUT web
+    31 ON db
+    41 ON web
+    """
+}
+
+test "a drill is hurried only after a second on the battery" {
+  var ups = three_groups()
+  expect ups.story(["OUTAGE", "OVERLOAD 500", "DRILL"]).ends_with("0 COMMITTED ends_at=91")
+  expect ups.story(["MAINS 230", "OVERLOAD 5000", "ADVANCE 5", "OUTAGE"]) == """
+    0 SOURCE bypass
+    1 WARN web cut_at=31
+    5 SOURCE battery
+    5 BYPASS refused
+    """
+  expect ups.story(["ADVANCE 1"]).starts_with("6 HURRIED ends_at=66")
+}
