@@ -60,11 +60,12 @@ A request is a line of up to 256 bytes, and its reply is `OK …` or `ERR word e
 | `HEALTH percent` | Sets how much of its nameplate the battery really holds (1 to 100). The unit isn't told |
 | `REPLACE` | Fits a new, full battery, and resets the estimate |
 | `BYPASS ON`, `BYPASS OFF` | Transfers to bypass or back |
-| `DRILL` | Commits a shutdown of every group that has power, whatever the source. Its first warning comes a second later, and it's then like any other |
+| `DRILL` | Commits a shutdown of every group that has power, whatever the source. Its first warning comes a second later, and it's then like any other. The reply is `OK report=n` |
 | `ADVANCE seconds` | Lets up to a day pass at once |
 | `SPEED n` | Sets the clock's speed (0 to 100) |
 | `STATUS` | Shows the unit. `charge` (a percent), `capacity_wh` and `runtime` are its estimates. With no load, `runtime` is `none` |
 | `GROUP name`, `GROUPS` | Shows one group, or a count and then a line for each. A `state` is `on`, `warned` or `off` |
+| `REPORT [n]` | Shows that report, or the latest |
 | `WATCH [name]` | Starts sending events. With a name, it replies as `GROUP` does, and leaves out other groups' events |
 | `QUIT` | Closes the connection |
 
@@ -85,6 +86,11 @@ Each line begins `EVENT time`. Those that a request causes arrive before its rep
 | `CUT name` | The planned cut, even if the unit trips or the battery runs flat in that same second |
 | `DROPPED name reason=…` | Power was lost ahead of any planned cut, to a `flat_battery` or an `overload` |
 | `ON name`, `REMOVED name` | The group has power, or is gone |
+
+## Reports
+A report begins whenever a shutdown is committed, or groups are dropped with none committed. It covers the groups that had power just then, in the order of `GROUPS`, even if they're later removed. Reports are numbered from 1, and the latest 100 are kept.
+
+`cause` is `drill` or `fault`, by how it began. `off_at` is when the group was cut or dropped, and what hasn't happened is `none`.
 
 ## The order in which power returns
 Groups come on from the highest stage down, each when the charge covers it, and one that has to wait holds back the lower stages.

@@ -9,9 +9,12 @@ pub type Event =
   | revised(capacity: Joules, runtime: Int?)
   | battery_weak
   | battery_ok
-  | committed(ends_at: Int)
+  | committed(cause: Cause, ends_at: Int)
   | hurried(ends_at: Int)
   | group(Name, Change)
+
+// What began a shutdown, or a loss of power.
+pub type Cause = drill | fault
 
 // What can happen to a group.
 pub type Change = powered | warned(cut_at: Int) | cut | dropped(Failure) | removed

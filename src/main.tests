@@ -427,12 +427,87 @@ test "a drill partway through a real second still gives the whole notice" with s
     given(pair)
     _ = send("owner", "WATCH web\nSPEED 1")
     wait(700ms)
-    expect send("owner", "DRILL").starts_with("EVENT 0 COMMITTED ends_at=151\nOK")
+    expect send("owner", "DRILL") == "EVENT 0 COMMITTED ends_at=151\nOK report=1"
     expect receive("owner") == "EVENT 1 WARN web cut_at=31"
     warned = checkpoint()
     wait(29.5s)
     expect receive("owner") == "EVENT 31 CUT web"
     expect checkpoint().at - warned.at >= 30_000
+  })
+}
+
+test "of several drills at once, just one is run" with scenarios {
+  with_server(() => {
+    given(pair)
+    replies = simulate(only: [], () => tasks.map_index(3, i => send("client-{i}", "DRILL")))
+    expect replies.filter(reply => not reply.starts_with("ERR committed ")) == ["OK report=1"]
+    expect refusal("REPORT 2") == "no_such_report"
+  })
+}
+
+// ## Reports
+
+test "a report is there only once it has begun" with scenarios {
+  with_server(() => {
+    expect refusal("REPORT") == "no_such_report"
+    given(pair + ["DRILL"])
+    for number in [0, 2, Int.max_value()] { expect refusal("REPORT {number}") == "no_such_report" }
+    for wrong in ["web", "-1", "1 1"] { expect refusal("REPORT {wrong}") == "bad_arguments" }
+    expect send("a", "REPORT 1") == """
+      OK report=1 cause=drill began=0 result=pending groups=2
+      RESULT name=web shutdown=30 warned_at=none off_at=none took=none verdict=pending
+      RESULT name=db shutdown=120 warned_at=none off_at=none took=none verdict=pending
+      """
+  })
+}
+
+test "a drill that an overload hurries and then trips stays one report" with scenarios {
+  with_server(() => {
+    given(pair + ["DRILL", "ADVANCE 5", "OUTAGE", "OVERLOAD 2500"])
+    expect send("a", "WATCH\nADVANCE 100") == """
+      OK
+      EVENT 6 HURRIED ends_at=126
+      EVENT 6 WARN db cut_at=126
+      EVENT 31 CUT web
+      EVENT 66 DROPPED db reason=overload
+      OK time=105
+      """
+    expect send("a", "REPORT") == """
+      OK report=1 cause=drill began=0 result=fail groups=2
+      RESULT name=web shutdown=30 warned_at=1 off_at=31 took=none verdict=silent
+      RESULT name=db shutdown=120 warned_at=6 off_at=66 took=none verdict=dropped
+      """
+  })
+}
+
+test "a drop with no shutdown committed begins a report of the groups that had power"
+    with scenarios {
+  fault = each("OUTAGE", "OUTAGE 21")  // With the second, the newcomer comes on as web is dropped.
+  with_server(() => {
+    given(["REGISTER web 900 30 1", fault, "REGISTER new 0 1 2"])
+    given(["ADVANCE 20", "HEALTH 1", "ADVANCE 1"])
+    expect send("a", "REPORT") == """
+      OK report=1 cause=fault began=21 result=fail groups=1
+      RESULT name=web shutdown=30 warned_at=none off_at=21 took=none verdict=dropped
+      """
+  })
+}
+
+test "a report outlives its groups, until a hundred more have begun" with scenarios {
+  with_server(() => {
+    given(pair + ["DRILL", "ADVANCE 40", "REMOVE web", "REGISTER web 900 45 1", "ADVANCE 200"])
+    expect send("a", "WATCH\nDRILL") == "OK\nEVENT 240 COMMITTED ends_at=406\nOK report=2"
+    given(["ADVANCE 200\nDRILL\n".repeat(98).trim_end()])
+    expect send("b", "REPORT 1") == """
+      OK report=1 cause=drill began=0 result=fail groups=2
+      RESULT name=web shutdown=30 warned_at=1 off_at=31 took=none verdict=silent
+      RESULT name=db shutdown=120 warned_at=31 off_at=151 took=none verdict=silent
+      """
+
+    given(["ADVANCE 200", "DRILL"])
+    expect refusal("REPORT 1") == "no_such_report"
+    expect send("b", "REPORT 2").starts_with("OK report=2 cause=drill began=240 result=fail ")
+    expect send("b", "REPORT").starts_with("OK report=101 cause=drill began=20040 result=pending ")
   })
 }
 

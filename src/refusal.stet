@@ -16,6 +16,7 @@ pub table Refusal  | explanation: Str {
   over_capacity    | "even a new battery couldn't cover the groups' shutdown"
   under_way        | "a shutdown is already under way"
   no_power         | "no group has power"
+  no_such_report   | "no report with that number is kept"
 }
 
 // The word that follows `ERR`.

@@ -4,6 +4,7 @@ import ./event { Event }
 import ./group { Group }
 import ./journal { Entry }
 import ./refusal { Refusal }
+import ./report { Report, Row }
 import ./unit { Unit }
 
 pub fn refused(reason: Refusal) -> Text { "ERR {reason.word()} {reason.explanation}" }
@@ -25,8 +26,11 @@ pub fn status(ups: Unit) -> Text {
 }
 
 fn promise_fields(capacity: Joules, runtime: Int?) -> Text {
-  seconds: Text = if runtime is some(limit) { "{limit}" } else { "none" }
-  "capacity_wh={capacity / battery.joules_per_watt_hour} runtime={seconds}"
+  "capacity_wh={capacity / battery.joules_per_watt_hour} runtime={or_none(runtime)}"
+}
+
+fn or_none(seconds: Int?) -> Text {
+  if seconds is some(known) { "{known}" } else { "none" }
 }
 
 pub fn one_group(group: Group) -> Text { "OK {group_fields(group)}" }
@@ -48,6 +52,18 @@ fn group_fields(group: Group) -> Text {
   "name={name} watts={demand.watts} shutdown={demand.shutdown} stage={demand.stage} state={state}"
 }
 
+pub fn whole_report(shown: Report) -> Text {
+  var reply = "OK report={shown.number} cause={shown.cause.name} began={shown.began} "
+    + "result={shown.outcome().word} groups={shown.rows.size}"
+  for row in shown.rows { reply.add("\nRESULT {row_fields(row)}") }
+  reply
+}
+
+fn row_fields(row: Row) -> Text {
+  "name={row.name} shutdown={row.shutdown} warned_at={or_none(row.warned_at)} "
+    + "off_at={or_none(row.off_at)} took=none verdict={row.verdict.name}"
+}
+
 pub fn event_line(entry: Entry) -> Text { "EVENT {entry.time} {describe(entry.event)}" }
 
 fn describe(event: Event) -> Text {
@@ -56,7 +72,7 @@ fn describe(event: Event) -> Text {
     :bypass_refused => "BYPASS refused"
     :battery_weak => "BATTERY weak"
     :battery_ok => "BATTERY ok"
-    :committed(ends_at) => "COMMITTED ends_at={ends_at}"
+    :committed(_, ends_at) => "COMMITTED ends_at={ends_at}"
     :hurried(ends_at) => "HURRIED ends_at={ends_at}"
     :revised(capacity, runtime) => "REVISED {promise_fields(capacity, runtime)}"
     :group(name, :powered) => "ON {name}"

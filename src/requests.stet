@@ -15,6 +15,7 @@ pub type Request =
   | status
   | show_group(Name)
   | list_groups
+  | show_report(Int?)
   | quit
 
 pub fn parse(line: [u8]) -> Request {
@@ -68,6 +69,7 @@ fn parse_arguments(verb: Str, arguments: [Str]) -> Request? {
     "WATCH" => if arguments.is_empty() { :watch(none) } else { :watch(try only_name(arguments)) }
     "GROUP" => :show_group(try only_name(arguments))
     "GROUPS" => without(arguments, :list_groups)
+    "REPORT" => :show_report(if arguments.is_empty() { none } else { try only_number(arguments) })
     "STATUS" => without(arguments, :status)
     "QUIT" => without(arguments, :quit)
     else => fail Refusal.unknown_command

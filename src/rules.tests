@@ -119,7 +119,7 @@ fn Referee.act(edit self, action: Action) {
     return
   }
 
-  expect events.any(event => event is :committed(_)) == (action is :drill)
+  expect events.any(event => event is :committed(_, _)) == (action is :drill)
   expect action is not :drill or may_drill
   @ups = draft
   match action {
@@ -151,7 +151,7 @@ fn Referee.pass_second(edit self) {
     if event is :hurried(_) { expect not had_mains }
   }
 
-  @judge_timing(had_mains, events.any(event => event is :committed(_)))
+  @judge_timing(had_mains, events.any(event => event is :committed(_, _)))
 }
 
 // A shutdown is committed neither early nor late.
@@ -184,7 +184,7 @@ fn Referee.judge(edit self, events: [Event]) {
     match event {
       :transferred(source) => @is_on_bypass = source is :bypass
       :revised(capacity, _) => @model.estimate = capacity
-      :committed(_) => @owed_a_cut = @powered
+      :committed(_, _) => @owed_a_cut = @powered
       :group(name, change) => @judge_change(name, change)
       else => {}
     }

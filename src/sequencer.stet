@@ -227,7 +227,7 @@ pub fn Sequencer.drill(edit self, edit events: List<Event>) {
   if not @is_live() { fail Refusal.no_power }
 
   timetable = plan.in_turn(@live_demands(), @now + 1)
-  events.push(:committed(timetable.end()))
+  events.push(:committed(:drill, timetable.end()))
   @committed = timetable
 }
 
@@ -240,7 +240,7 @@ fn Sequencer.commit(edit self, edit events: List<Event>) {
     and @seconds_to_finish() <= (old self).seconds_to_finish()
 
   timetable = plan.in_turn(@live_demands(), @now)
-  events.push(:committed(timetable.end()))
+  events.push(:committed(:fault, timetable.end()))
   follow(edit @groups, timetable, @now, edit events)
   @committed = timetable
 }

@@ -5,6 +5,7 @@ import tasks
 import ./event { Event }
 import ./fault { Span }
 import ./journal { Entry, Journal }
+import ./logbook { Logbook }
 import ./unit { Action, Unit }
 
 pub const clock_changed = tasks.Notify.new()
@@ -19,9 +20,13 @@ pub type State {
   pub readonly ups: Unit,
   pub readonly speed: Speed,
   pub readonly journal: Journal = Journal(),
+  pub readonly logbook: Logbook = Logbook(),
 }
 
-fn State.visit_tables(edit self, edit visitor: Visitor) { @journal.visit(edit visitor) }
+fn State.visit_tables(edit self, edit visitor: Visitor) {
+  @journal.visit(edit visitor)
+  @logbook.visit(edit visitor)
+}
 
 pub fn new(take ups: Unit, speed: Speed) -> SharedState<State> {
   shared_state.new(State { ups, speed }, State.visit_tables)
@@ -50,5 +55,6 @@ pub fn State.advance(edit self, edit tx: Tx, seconds: Span) -> Int {
 
 fn State.record(edit self, edit tx: Tx, take events: List<Event>) {
   if not events.is_empty() { tx.wake_all(event_recorded) }
+  @logbook.follow(events, @ups.outlets)
   for event in take events { @journal.record(Entry { time: @ups.now(), event }) }
 }

@@ -108,10 +108,10 @@ fn Session.answer(edit self, line: [u8]) -> Text {
 
 fn Session.carry_out(edit self, request: Request) -> Text {
   match request {
-    :act(action) => {
-      shared_state.change(Shared, (state, tx) => state.apply(edit tx, action))
-      "OK"
-    }
+    :act(action) => shared_state.change(Shared, (state, tx) => {
+      state.apply(edit tx, action)
+      if action is :drill { "OK report={state.logbook.latest_number}" } else { "OK" }
+    })
     :advance(seconds) => {
       now = shared_state.change(Shared, (state, tx) => state.advance(edit tx, seconds))
       "OK time={now}"
@@ -124,6 +124,8 @@ fn Session.carry_out(edit self, request: Request) -> Text {
     :show_group(name) =>
       shared_state.read(Shared, state => replies.one_group(state.ups.outlets.group(name)))
     :list_groups => shared_state.read(Shared, state => replies.all_groups(state.ups.outlets.groups))
+    :show_report(number) =>
+      shared_state.read(Shared, state => replies.whole_report(state.logbook.report(number)))
     :status => shared_state.read(Shared, state => replies.status(state.ups))
     :quit => {
       @is_over = true
