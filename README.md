@@ -61,6 +61,7 @@ A request is a line of up to 256 bytes, and its reply is `OK …` or `ERR word e
 | `REPLACE` | Fits a new, full battery, and resets the estimate |
 | `BYPASS ON`, `BYPASS OFF` | Transfers to bypass or back |
 | `DRILL` | Commits a shutdown of every group that has power, whatever the source. Its first warning comes a second later, and it's then like any other. The reply is `OK report=n` |
+| `DONE name` | Says that the group's script has finished |
 | `ADVANCE seconds` | Lets up to a day pass at once |
 | `SPEED n` | Sets the clock's speed (0 to 100) |
 | `STATUS` | Shows the unit. `charge` (a percent), `capacity_wh` and `runtime` are its estimates. With no load, `runtime` is `none` |
@@ -83,6 +84,7 @@ Each line begins `EVENT time`. Those that a request causes arrive before its rep
 | `COMMITTED ends_at=…` | Every group that has power will be cut, even if the mains returns. Each stage begins when the one before is cut |
 | `HURRIED ends_at=…` | That shutdown would no longer finish, so the remaining groups are warned at once |
 | `WARN name cut_at=…` | Shut down now |
+| `DONE name took=… verdict=…` | Its script has finished, that many seconds after its warning |
 | `CUT name` | The planned cut, even if the unit trips or the battery runs flat in that same second |
 | `DROPPED name reason=…` | Power was lost ahead of any planned cut, to a `flat_battery` or an `overload` |
 | `ON name`, `REMOVED name` | The group has power, or is gone |
@@ -90,7 +92,22 @@ Each line begins `EVENT time`. Those that a request causes arrive before its rep
 ## Reports
 A report begins whenever a shutdown is committed, or groups are dropped with none committed. It covers the groups that had power just then, in the order of `GROUPS`, even if they're later removed. Reports are numbered from 1, and the latest 100 are kept.
 
-`cause` is `drill` or `fault`, by how it began. `off_at` is when the group was cut or dropped, and what hasn't happened is `none`.
+`cause` is `drill` or `fault`, by how it began. `off_at` is when the group was cut or dropped, and what hasn't happened is `none`. `result` is `pending` until all its groups have lost power. It's then `pass` if they're all `clean`, and otherwise `fail`.
+
+    > REPORT
+    OK report=1 cause=drill began=0 result=pending groups=2
+    RESULT name=web shutdown=30 warned_at=1 off_at=31 took=12 verdict=clean
+    RESULT name=db shutdown=120 warned_at=31 off_at=none took=none verdict=pending
+
+| Verdict | The first that fits |
+|-|-|
+| `dropped` | It was dropped before any `DONE` |
+| `clean` | `took` is less than its shutdown time |
+| `late` | `took` is its shutdown time or more, even if a hurried shutdown left it power for longer |
+| `silent` | It was cut, and hasn't said `DONE` |
+| `pending` | Otherwise |
+
+`DONE` counts for the latest report alone, even after the group has lost power or come on again. A repeat changes nothing. It gets `ERR not_warned` if the group hasn't been warned in that report, or has since been removed and registered again.
 
 ## The order in which power returns
 Groups come on from the highest stage down, each when the charge covers it, and one that has to wait holds back the lower stages.

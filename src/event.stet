@@ -1,6 +1,7 @@
 // What the unit tells those who watch it.
 import ./battery { Joules }
 import ./group { Name }
+import ./report { Verdict }
 import ./unit { Source }
 
 pub type Event =
@@ -17,7 +18,13 @@ pub type Event =
 pub type Cause = drill | fault
 
 // What can happen to a group.
-pub type Change = powered | warned(cut_at: Int) | cut | dropped(Failure) | removed
+pub type Change =
+  | powered
+  | warned(cut_at: Int)
+  | done(took: Int, verdict: Verdict)
+  | cut
+  | dropped(Failure)
+  | removed
 
 // Why power was lost when no cut was due.
 pub type Failure = flat_battery | overload

@@ -1,6 +1,6 @@
 // The latest reports. They're written from the unit's events, and the unit never reads them.
 import shared_state { Queue, Visitor }
-import ./event { Cause, Event }
+import ./event { Cause, Change, Event }
 import ./group { Group }
 import ./refusal { Refusal }
 import ./report { Report }
@@ -37,6 +37,12 @@ pub fn Logbook.follow(edit self, events: [Event], outlets: Sequencer) {
       latest.note(name, change, outlets.now)
     }
   }
+}
+
+// A script that has finished counts for the latest report alone.
+pub fn Logbook.finish(edit self, name: Str, now: Int) -> Change? {
+  edit latest = @reports.get_to_edit(@reports.size() - 1) else fail Refusal.not_warned
+  latest.finish(name, now)
 }
 
 fn Logbook.is_awaiting_cuts(self) -> Bool {

@@ -486,6 +486,7 @@ test "a drop with no shutdown committed begins a report of the groups that had p
   with_server(() => {
     given(["REGISTER web 900 30 1", fault, "REGISTER new 0 1 2"])
     given(["ADVANCE 20", "HEALTH 1", "ADVANCE 1"])
+    expect refusal("DONE web") == "not_warned"
     expect send("a", "REPORT") == """
       OK report=1 cause=fault began=21 result=fail groups=1
       RESULT name=web shutdown=30 warned_at=none off_at=21 took=none verdict=dropped
@@ -495,8 +496,11 @@ test "a drop with no shutdown committed begins a report of the groups that had p
 
 test "a report outlives its groups, until a hundred more have begun" with scenarios {
   with_server(() => {
-    given(pair + ["DRILL", "ADVANCE 40", "REMOVE web", "REGISTER web 900 45 1", "ADVANCE 200"])
+    given(pair + ["DRILL", "ADVANCE 40", "REMOVE web", "REGISTER web 900 45 1"])
+    expect refusal("DONE web") == "not_warned"
+    given(["ADVANCE 200"])
     expect send("a", "WATCH\nDRILL") == "OK\nEVENT 240 COMMITTED ends_at=406\nOK report=2"
+    expect refusal("DONE db") == "not_warned"
     given(["ADVANCE 200\nDRILL\n".repeat(98).trim_end()])
     expect send("b", "REPORT 1") == """
       OK report=1 cause=drill began=0 result=fail groups=2
@@ -508,6 +512,140 @@ test "a report outlives its groups, until a hundred more have begun" with scenar
     expect refusal("REPORT 1") == "no_such_report"
     expect send("b", "REPORT 2").starts_with("OK report=2 cause=drill began=240 result=fail ")
     expect send("b", "REPORT").starts_with("OK report=101 cause=drill began=20040 result=pending ")
+  })
+}
+
+// ## Scripts that finish
+
+// Returns the events that a successful request causes.
+fn events_of(line: Str) -> Text {
+  reply = send("watcher", line).lines()
+  expect reply.last()?.starts_with("OK") == true
+  reply[..reply.size - 1].join("\n")
+}
+
+fn with_watcher(setup: [Str], scenario: fn()) {
+  with_server(() => {
+    given(setup)
+    expect send("watcher", "WATCH") == "OK"
+    scenario()
+  })
+}
+
+fn report_line(index: Int) -> Text { send("operator", "REPORT").lines()[index] }
+
+test "a drill passes once every group has finished in time and been cut" with scenarios {
+  with_watcher(pair, () => {
+    expect send("watcher", "DRILL") == "EVENT 0 COMMITTED ends_at=151\nOK report=1"
+    expect events_of("ADVANCE 13") == "EVENT 1 WARN web cut_at=31"
+    expect send("watcher", "DONE web") == "EVENT 13 DONE web took=12 verdict=clean\nOK"
+    _ = events_of("ADVANCE 118")
+    expect send("a", "REPORT") == """
+      OK report=1 cause=drill began=0 result=pending groups=2
+      RESULT name=web shutdown=30 warned_at=1 off_at=31 took=12 verdict=clean
+      RESULT name=db shutdown=120 warned_at=31 off_at=none took=none verdict=pending
+      """
+
+    expect events_of("DONE db") == "EVENT 131 DONE db took=100 verdict=clean"
+    expect report_line(0).contains(" result=pending ")
+    expect events_of("ADVANCE 100") == "EVENT 151 CUT db\nEVENT 161 ON db\nEVENT 161 ON web"
+    expect report_line(0).contains(" result=pass ")
+    expect status("source") == "mains" and status("charge") == "100"
+  })
+}
+
+test "a script that finishes at its cut is late, as is one that finishes with power back"
+    with scenarios {
+  with_watcher(pair + ["DRILL", "ADVANCE 31"], () => {
+    expect events_of("DONE web") == "EVENT 31 DONE web took=30 verdict=late"
+    expect events_of("ADVANCE 140").ends_with("EVENT 161 ON db\nEVENT 161 ON web")
+    expect report_line(0).contains(" result=fail ")
+    expect report_line(2).ends_with(" warned_at=31 off_at=151 took=none verdict=silent")
+
+    _ = send("web", "WATCH web")
+    _ = send("db", "WATCH db")
+    expect events_of("DONE db") == "EVENT 171 DONE db took=140 verdict=late"
+    expect receive("db") == "EVENT 171 DONE db took=140 verdict=late" and receive("web") == ""
+    expect send("watcher", "DONE db") == "OK"
+  })
+}
+
+test "DONE needs a group that has been warned, and hasn't been removed since" with scenarios {
+  with_server(() => {
+    given(pair)
+    expect refusal("DONE nobody") == "no_such_group" and refusal("DONE") == "bad_arguments"
+    expect refusal("DONE web") == "not_warned"
+    given(["DRILL"])
+    expect refusal("DONE web") == "not_warned"
+    given(["ADVANCE 1"])
+    expect refusal("DONE db") == "not_warned"
+
+    given(["DONE web", "ADVANCE 30", "REMOVE web"])
+    expect refusal("DONE web") == "no_such_group"
+    given(["REGISTER web 900 30 1"])
+    expect refusal("DONE web") == "not_warned"
+    expect report_line(1).ends_with(" took=0 verdict=clean")
+  })
+}
+
+test "a hurried shutdown that leaves a group power for longer gives its script no more time"
+    with scenarios {
+  groups: List<Str> = ["REGISTER web 400 20 1", "REGISTER api 400 10 2", "REGISTER db 600 40 3"]
+  with_watcher(groups + ["OUTAGE", "OVERLOAD 3000"], () => {
+    expect events_of("ADVANCE 16").lines().filter(line => line.contains("WARN"))
+      == ["EVENT 1 WARN web cut_at=21", "EVENT 1 WARN api cut_at=21", "EVENT 1 WARN db cut_at=41"]
+    expect events_of("DONE web") == "EVENT 16 DONE web took=15 verdict=clean"
+    expect events_of("DONE api") == "EVENT 16 DONE api took=15 verdict=late"
+    expect events_of("DONE db") == "EVENT 16 DONE db took=15 verdict=clean"
+    given(["ADVANCE 30"])
+    expect report_line(0) == "OK report=1 cause=fault began=1 result=fail groups=3"
+  })
+}
+
+const tired_outage: List<Str> = ["HEALTH 21", "OUTAGE 900", "ADVANCE 200"]
+
+test "a group that's dropped before its script finishes fails, however quick it was"
+    with scenarios {
+  with_watcher(pair + tired_outage, () => {
+    expect events_of("DONE web") == "EVENT 200 DONE web took=11 verdict=clean"
+    _ = events_of("ADVANCE 105")
+    expect events_of("DONE db") == "EVENT 305 DONE db took=116 verdict=dropped"
+    expect report_line(2).ends_with(" warned_at=189 off_at=302 took=116 verdict=dropped")
+    expect report_line(0).contains(" result=fail ")
+  })
+}
+
+test "a group that's dropped after its script has finished is still clean" with scenarios {
+  with_server(() => {
+    given(pair + tired_outage + ["DONE web", "ADVANCE 100", "DONE db", "ADVANCE 5"])
+    expect report_line(2).ends_with(" off_at=302 took=111 verdict=clean")
+    expect report_line(0).contains(" result=pass ")
+  })
+}
+
+test "DONEs that race with each other and the cut give one verdict, by which came first"
+    with scenarios {
+  with_watcher(pair + ["DRILL", "ADVANCE 30"], () => {
+    lines = ["DONE web", "DONE web", "ADVANCE 1"]
+    _ = simulate(only: [], () => tasks.map_index(3, i => send("client-{i}", lines[i])))
+
+    heard = receive("watcher").lines().filter(line => line.contains(" web"))
+    if report_line(1).ends_with(" took=29 verdict=clean") {
+      expect heard == ["EVENT 30 DONE web took=29 verdict=clean", "EVENT 31 CUT web"]
+    } else {
+      expect report_line(1).ends_with(" took=30 verdict=late")
+      expect heard == ["EVENT 31 CUT web", "EVENT 31 DONE web took=30 verdict=late"]
+    }
+  })
+}
+
+test "DONE doesn't hold up the real clock" with scenarios {
+  with_server(() => {
+    given(pair + ["DRILL", "ADVANCE 1", "SPEED 1"])
+    wait(600ms)
+    given(["DONE web"])
+    wait(400ms)
+    expect status("time") == "2"
   })
 }
 

@@ -17,6 +17,7 @@ pub table Refusal  | explanation: Str {
   under_way        | "a shutdown is already under way"
   no_power         | "no group has power"
   no_such_report   | "no report with that number is kept"
+  not_warned       | "that group hasn't been warned in the latest report"
 }
 
 // The word that follows `ERR`.

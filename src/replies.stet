@@ -61,7 +61,7 @@ pub fn whole_report(shown: Report) -> Text {
 
 fn row_fields(row: Row) -> Text {
   "name={row.name} shutdown={row.shutdown} warned_at={or_none(row.warned_at)} "
-    + "off_at={or_none(row.off_at)} took=none verdict={row.verdict.name}"
+    + "off_at={or_none(row.off_at)} took={or_none(row.took)} verdict={row.verdict.name}"
 }
 
 pub fn event_line(entry: Entry) -> Text { "EVENT {entry.time} {describe(entry.event)}" }
@@ -77,6 +77,7 @@ fn describe(event: Event) -> Text {
     :revised(capacity, runtime) => "REVISED {promise_fields(capacity, runtime)}"
     :group(name, :powered) => "ON {name}"
     :group(name, :warned(cut_at)) => "WARN {name} cut_at={cut_at}"
+    :group(name, :done(took, verdict)) => "DONE {name} took={took} verdict={verdict.name}"
     :group(name, :cut) => "CUT {name}"
     :group(name, :dropped(failure)) => "DROPPED {name} reason={failure.name}"
     :group(name, :removed) => "REMOVED {name}"

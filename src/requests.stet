@@ -9,6 +9,7 @@ import ./unit { Action }
 
 pub type Request =
   | act(Action)
+  | finish(Name)
   | advance(Span)
   | set_speed(Speed)
   | watch(Name?)
@@ -64,6 +65,7 @@ fn parse_arguments(verb: Str, arguments: [Str]) -> Request? {
     "HEALTH" => :act(:set_health(try Health.of(try only_number(arguments))))
     "REPLACE" => without(arguments, :act(:replace_battery))
     "DRILL" => without(arguments, :act(:drill))
+    "DONE" => :finish(try only_name(arguments))
     "ADVANCE" => :advance(try Span.of(try only_number(arguments)))
     "SPEED" => :set_speed(try Speed.of(try only_number(arguments)))
     "WATCH" => if arguments.is_empty() { :watch(none) } else { :watch(try only_name(arguments)) }

@@ -217,6 +217,7 @@ fn Referee.judge_change(edit self, name: Str, change: event.Change) {
       expect @owed_a_cut.has(name) and not @warnings.has(name)
       @warnings[name] = Warning { at: now, cut_at }
     }
+    :done(_, _) => panic("the unit doesn't know of scripts")
     :cut => {
       warning = @warnings.get(name) else panic("a cut with no warning")
       expect now == warning.cut_at and now - warning.at >= @terms_of(name).shutdown

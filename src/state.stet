@@ -4,6 +4,7 @@ import shared_state { SharedState, Tx, Visitor }
 import tasks
 import ./event { Event }
 import ./fault { Span }
+import ./group { Name }
 import ./journal { Entry, Journal }
 import ./logbook { Logbook }
 import ./unit { Action, Unit }
@@ -35,6 +36,15 @@ pub fn new(take ups: Unit, speed: Speed) -> SharedState<State> {
 pub fn State.apply(edit self, edit tx: Tx, action: Action) {
   events = @ups.apply(action)
   @record(edit tx, events)
+}
+
+pub fn State.finish(edit self, edit tx: Tx, name: Name) {
+  // Saying DONE never changes when any group is warned, cut or restored.
+  claim @ups == old @ups and @speed == old @speed
+
+  _ = @ups.outlets.group(name)  // This refuses an unknown name.
+  change = @logbook.finish(name, @ups.now()) else return
+  @record(edit tx, [:group(name, change)])
 }
 
 pub fn State.set_speed(edit self, edit tx: Tx, speed: Speed) {

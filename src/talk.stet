@@ -112,6 +112,10 @@ fn Session.carry_out(edit self, request: Request) -> Text {
       state.apply(edit tx, action)
       if action is :drill { "OK report={state.logbook.latest_number}" } else { "OK" }
     })
+    :finish(name) => {
+      shared_state.change(Shared, (state, tx) => state.finish(edit tx, name))
+      "OK"
+    }
     :advance(seconds) => {
       now = shared_state.change(Shared, (state, tx) => state.advance(edit tx, seconds))
       "OK time={now}"
