@@ -74,6 +74,13 @@ pub spec fn Sequencer.is_rested_by(self, time: Int) -> Bool {
   }
 }
 
+// A shutdown is committed that starts in one second, and takes each stage in turn.
+pub spec fn Sequencer.starts_next_second(self) -> Bool {
+  @committed is some(timetable) and every stage: Stage {
+    timetable.cut_at(stage) == @now + 1 + seconds_until_cut(powered(@groups), stage)
+  }
+}
+
 // ## What the committed shutdown still needs, or else one that began now
 
 pub spec fn Sequencer.seconds_to_cut(self, stage: Stage) -> Int {
@@ -223,6 +230,17 @@ pub fn Sequencer.review(edit self, outlook: Outlook, edit events: List<Event>) {
 // Commits to a shutdown on request. A request comes partway through a real second, so the timetable
 // starts with the next, or the first warning would be short.
 pub fn Sequencer.drill(edit self, edit events: List<Event>) {
+  claim @now == old @now and @groups == old @groups and adds_no_loss(old events, events)
+  claim succeeds == (old @committed is none and @is_live())
+  claim if fails { self == old self }
+  claim if succeeds { @starts_next_second() }
+
+  // It costs one more second of the load than a shutdown that began now.
+  claim if succeeds {
+    @group_joules() <= (old self).group_joules() + load_of(@groups)
+      and @seconds_to_finish() == (old self).seconds_to_finish() + 1
+  }
+
   if @committed is not none { fail Refusal.under_way }
   if not @is_live() { fail Refusal.no_power }
 

@@ -2,11 +2,11 @@
 part unit_terms, proofs/lasting, proofs/losses, proofs/recovery
 
 import ./battery { Battery, Health, Joules, WattHours }
-import ./costs { demands_of, joules_needed, load_of, powered, seconds_until_cut }
+import ./costs { demands_of, joules_needed, load_of, powered }
 import ./event { Event, Failure }
 import ./fault { Fault, Span }
 import ./gauge { Gauge }
-import ./group { Demand, Group, Name, Stage, Watts }
+import ./group { Demand, Group, Name, Watts }
 import ./mains { Volts }
 import ./outlook { Outlook, Trip }
 import ./promises {
@@ -177,7 +177,7 @@ pub fn Unit.apply(edit self, action: Action) -> List<Event> {
   // A drill needs only a group with power and no shutdown under way, whatever the source.
   claim if action is :drill {
     if old @outlets.committed is none and (old @outlets).is_live() {
-      succeeds and @is_about_to_shut_down() and @outlets.groups == old @outlets.groups
+      succeeds and @outlets.starts_next_second() and @outlets.groups == old @outlets.groups
     } else {
       fails
     }
@@ -222,9 +222,15 @@ pub fn Unit.apply(edit self, action: Action) -> List<Event> {
   }
 
   prove if (old self).will_last() and not (old self).is_surprised_by(action) { @will_last() } by {
-    prove @outlets.needs_no_more_than(old @outlets) and @extra_watts() <= old @extra_watts()
-    prove @outlets.joules_to_finish(@extra_watts())
-      <= (old @outlets).joules_to_finish(old @extra_watts())
+    if action is :drill {
+      // The charge for one more second, which is kept while nothing is committed, pays for its
+      // delay.
+      prove @real_margin() >= (old self).real_margin() - load_of(@outlets.groups) - @extra_watts()
+    } else {
+      prove @outlets.needs_no_more_than(old @outlets) and @extra_watts() <= old @extra_watts()
+      prove @outlets.joules_to_finish(@extra_watts())
+        <= (old @outlets).joules_to_finish(old @extra_watts())
+    }
   }
 
   @settle(before, edit events)

@@ -14,13 +14,6 @@ spec fn Unit.has_taken_in(self, action: Action) -> Bool {
   }
 }
 
-// A shutdown is committed that starts in one second, and takes each stage in turn.
-spec fn Unit.is_about_to_shut_down(self) -> Bool {
-  @outlets.committed is some(timetable) and every stage: Stage {
-    timetable.cut_at(stage) == @now() + 1 + seconds_until_cut(powered(@outlets.groups), stage)
-  }
-}
-
 spec fn Unit.is_nearing_trip(self) -> Bool {
   not (207 <= @volts() <= 253) and @load() > @rated_watts
 }
