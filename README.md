@@ -115,18 +115,22 @@ Groups come on from the highest stage down, each when the charge covers it, and 
 While the battery is `weak`, the groups that have had power go first, as if the others weren't registered. The others follow once no more of the former could come back even on a full charge. A group that's removed and registered again has never had power.
 
 ## What's proved
-These hold for the simulated unit, in simulated seconds.
+These hold for the simulated unit and its reports, in simulated seconds.
 - A group is cut only at the time in its warning, and at least its registered shutdown time after that warning was issued. Otherwise it loses power only if it's removed, or if the mains is bad and the battery runs flat or an overload trips the unit.
 - A group that loses power as time passes gets `CUT` if that's at the time in its warning, and `DROPPED` if it's earlier or there was no warning. Neither is announced at any other time.
 - No group keeps its power through the cut of a group in the same or a higher stage.
 - The unit is on its battery exactly when the mains is out of tolerance, and that's exactly when bypass is refused.
+- `DRILL` is accepted exactly when a group has power and no shutdown is under way. It warns nobody itself, and its timetable starts a second later and takes each stage in turn. What's said here of any shutdown holds for it too.
 - No request cancels or delays a committed shutdown, and none of its cuts is ever overdue. It ends only when every group is off.
-- The unit commits only after a second on its battery, and only if its estimate can't cover a shutdown or it's overloaded without mains. If a second ends with the mains still bad and the estimate can't cover one, it has committed.
+- Apart from a drill, the unit commits only after a second on its battery, and only if its estimate can't cover a shutdown or it's overloaded without mains. If a second ends with the mains still bad and the estimate can't cover one, it has committed.
 - A new unit's battery never runs flat under a group, however the mains comes and goes, until a `HEALTH`, or a `LOAD` or `OVERLOAD` that raises the watts. That holds afresh from any moment when every group is off and the unit doesn't overrate its battery.
 - A group comes on only with good mains, no shutdown under way, its turn in the order above, and an estimate that covers a shutdown of all that then have power. Once it has been off for 10 seconds, or if it has never had power, it comes on as soon as all four hold.
 - If the unit is left alone with good mains, no injected overload and a battery that isn't `weak`, every group is on an hour later, or 10 seconds after the committed shutdown ends if that's later. On a weak battery, that still holds for every group that has had power, if a full charge would cover those alone.
 - A trip takes over 60 unbroken seconds of overload without mains. The count starts afresh as soon as either ends.
 - A discharge never moves the estimate of the battery further from the truth. The estimate is exact as a discharge reaches three quarters of the real capacity, or all of it.
+- Going by the warnings and losses of power that a report has recorded, a group is `clean` exactly when its first `DONE` came after its warning, in less than its shutdown time, and while it still had power. Recording them is only tested.
+- A report is `pending` until it has recorded a loss of power for each of its groups, and then passes exactly when all are `clean`. A pass or fail never changes.
+- `DONE` changes nothing in the unit, nor the clock's speed.
 
 An estimate *covers* a shutdown if it would carry the groups and any injected overload for one more second and then through every stage in turn, and leave 5% of the estimated capacity. A battery that the unit overrates can still run flat.
 
@@ -136,9 +140,10 @@ An estimate *covers* a shutdown if it would carry the groups and any injected ov
 - That each change is announced. Only a warning, a cut and a drop are proved to produce their events.
 - That `HEALTH` and `REPLACE` give the battery that was asked for, and when a bypass ends.
 - The runtime figure, how far a shallow discharge moves the estimate, and when a timed fault ends.
-- All that's outside the simulated unit: the protocol, that a refused request changes nothing, the delivery of events, the limit on watchers that only listen, and the pace of the real clock.
+- When a report begins, whom it covers, the times that it records, its verdicts other than `clean`, which report a `DONE` goes to, and which reports are kept.
+- The rest of what's outside the simulated unit: the protocol, that a refused request changes nothing, the delivery of events, the limit on watchers that only listen, and the pace of the real clock.
 
 ## The code
-In src/, **unit** joins the **mains**, the real **battery**, the **gauge** that estimates it, and the **sequencer** that switches each **group**. A **plan** is a shutdown's timetable, and an **outlook** says whether one can be afforded. None of those waits or reads a clock. **talk**, **requests** and **replies** speak the protocol, **state** and **journal** are what connections share, **places** limits the watchers that only listen, and **pace** runs the clock.
+In src/, **unit** joins the **mains**, the real **battery**, the **gauge** that estimates it, and the **sequencer** that switches each **group**. A **plan** is a shutdown's timetable, and an **outlook** says whether one can be afforded. The **logbook** writes each **report** from the unit's events. None of those waits or reads a clock. **talk**, **requests** and **replies** speak the protocol, **state** and **journal** are what connections share, **places** limits the watchers that only listen, and **pace** runs the clock.
 
-**promises**, **costs** and **unit_terms** have the terms of the claims, and src/proofs/ has the longer arguments. rules.tests judges generated histories against the plain battery in model.tests.
+**promises**, **costs** and **unit_terms** have the terms of the claims, and src/proofs/ has the longer arguments. rules.tests judges generated histories against the plain battery in model.tests, and state.tests judges their reports.

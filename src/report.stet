@@ -21,6 +21,17 @@ pub type Row {
   pub readonly verdict: Verdict = :pending,
   was_removed: Bool = false,
 }
+  claim (@verdict is :pending) == (@took is none and @off_at is none)
+  claim if @verdict is :clean { @took is some(seconds) and seconds < @shutdown }
+
+// A DONE now would be the group's first: after its warning, in time, and while it has power.
+spec fn Row.would_be_in_time(self, now: Int) -> Bool {
+  @warned_at is some(warned_at)
+    and now - warned_at < @shutdown
+    and @off_at is none
+    and @took is none
+    and not @was_removed
+}
 
 fn Row.note(edit self, change: Change, now: Int) {
   if change is :removed { @was_removed = true }
@@ -29,15 +40,14 @@ fn Row.note(edit self, change: Change, now: Int) {
   if @off_at is not none { return }
   match change {
     :warned(_) => @warned_at = now
-    :cut => @lose_power(now, :silent)
-    :dropped(_) => @lose_power(now, :dropped)
+    :cut | :dropped(_) => {
+      @off_at = now
+      if @took is none {
+        @verdict = if change is :cut { :silent } else { :dropped }
+      }
+    }
     :powered | :done(_, _) | :removed => {}
   }
-}
-
-fn Row.lose_power(edit self, now: Int, verdict: Verdict) {
-  @off_at = now
-  if @took is none { @verdict = verdict }
 }
 
 // Returns what to announce, or none for a repeat.
@@ -63,25 +73,48 @@ pub type Report {
   pub readonly began: Int,
   pub readonly rows: List<Row>,
 }
+  // A pass or a fail never changes.
+  claim every pub method {
+    if (old self).outcome() is not :pending { @outcome() == (old self).outcome() }
+  }
 
 pub fn Report.new(number: Int, cause: Cause, began: Int, groups: [Group]) -> Report {
+  claim every row in result.rows { row.verdict is :pending and row.warned_at is none }
+
   rows = groups.map(group => Row { name: group.name, shutdown: group.demand.shutdown })
   Report { number, cause, began, rows }
 }
 
 pub fn Report.outcome(self) -> Outcome {
+  claim (result is :pending) == any row in @rows { row.off_at is none }
+  claim (result is :passed)
+    == every row in @rows { row.off_at is not none and row.verdict is :clean }
+
   if @rows.any(row => row.off_at is none) { return :pending }
   if @rows.all(row => row.verdict is :clean) { :passed } else { :failed }
 }
 
 // Takes in what has just happened to a group, if the report covers it.
 pub fn Report.note(edit self, name: Str, change: Change, now: Int) {
+  // Nothing that the unit does makes a group clean, or stops it from being so.
+  claim @rows.size == old @rows.size and every index, was in old @rows {
+    (@rows[index].verdict is :clean) == (was.verdict is :clean)
+  }
+
   edit row = @rows.first_where(row => row.name == name) else return
   row.note(change, now)
 }
 
 // The group's script has finished. Returns what to announce, or none for a repeat.
 pub fn Report.finish(edit self, name: Str, now: Int) -> Change? {
+  spec own = (old @rows).find_where(row => row.name == name)
+
+  // A group becomes clean exactly by its own DONE in time, and then stays so.
+  claim @rows.size == old @rows.size and every index, was in old @rows {
+    (@rows[index].verdict is :clean)
+      == (was.verdict is :clean or (own == index and was.would_be_in_time(now)))
+  }
+
   edit row = @rows.first_where(row => row.name == name) else fail Refusal.not_warned
   row.finish(now)
 }
