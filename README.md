@@ -38,13 +38,32 @@ Lines that begin with `>` are what you send.
     EVENT 766 ON web
     OK time=900
 
+## An owner's script
 An owner's side can be a few lines of bash. Run the clock at speed 1 if your script should get its notice in real seconds.
 
     exec 3<>/dev/tcp/127.0.0.1/7000
     printf 'REGISTER web 900 30 1\nWATCH web\n' >&3
     while read -r line <&3; do
-      case $line in *" WARN web "* | *state=warned*) echo "shutting down"; break ;; esac
+      case $line in *" WARN web "* | *state=warned*) break ;; esac
     done
+    echo "shutting down"  # Your own work goes here.
+    printf 'DONE web\nQUIT\n' >&3
+    cat <&3  # This shows the verdict.
+
+## A drill
+This starts a shutdown now, and exits with 0 only if every group's script finishes in time. Start the owners' scripts first, and leave the clock running.
+
+    exec 3<>/dev/tcp/127.0.0.1/7000 || exit 2
+    echo DRILL >&3
+    read -r ok report <&3 && [ "$ok" = OK ] || exit 2
+    while sleep 1; do
+      echo "REPORT ${report#report=}" >&3
+      read -r ok _ _ _ result groups <&3 && [ "$ok" = OK ] || exit 2
+      rows=$(head -n "${groups#groups=}" <&3)
+      [ "$result" = result=pending ] || break
+    done
+    echo "$rows"
+    [ "$result" = result=pass ]
 
 ## Requests
 A request is a line of up to 256 bytes, and its reply is `OK …` or `ERR word explanation`. A refused request changes nothing, and src/refusal.stet lists the reasons. A line that isn't a command closes the connection. Times are simulated seconds.
