@@ -1,5 +1,5 @@
 // Runs the built server at its largest sizes: every outlet group in use, each with a watcher on a
-// real socket, through days of simulated time.
+// real socket, through days of simulated time and more drills than there are reports.
 import exec
 import net
 import settings
@@ -30,6 +30,31 @@ fn time_of(edit connection: Connection, kind: Str, name: Str) -> Int {
 }
 
 fn shutdown_time(rack: Int) -> Int { 3600 - rack }
+
+// Every script says that it has finished 100 seconds into its stage.
+fn run_drill(edit operator: Connection, number: Int) {
+  ask(edit operator, "DRILL", "OK report={number}")
+  ask(edit operator, "ADVANCE 1")
+  for stage in 0..9 {
+    // A stage's first rack is its slowest, and the others are warned within a minute of it.
+    ask(edit operator, "ADVANCE 100")
+    for rack in stage..groups by 9 { ask(edit operator, "DONE rack-{rack}") }
+    ask(edit operator, "ADVANCE {shutdown_time(stage) - 100}")
+  }
+
+  ask(edit operator, "ADVANCE 10")
+}
+
+fn check_passed(edit operator: Connection, number: Int) {
+  operator.send("REPORT {number}\n")
+  if not read_line(edit operator).ends_with(" result=pass groups={groups}") {
+    panic("a drill didn't pass")
+  }
+
+  for _ in 0..groups {
+    if not read_line(edit operator).ends_with(" verdict=clean") { panic("a group wasn't clean") }
+  }
+}
 
 fn main() {
   program = Env.get("PROGRAM") else panic("PROGRAM isn't set")
@@ -68,6 +93,12 @@ fn main() {
     if cut_at - warned_at != shutdown_time(rack) { panic("a group got the wrong notice") }
     if on_at <= 86_400 { panic("a group came on before the battery had charged") }
   }
+
+  // The outage was report 1. The owners leave, since they'd read none of these events.
+  sockets.remove_range(0, groups)
+  for number in 2..=101 { run_drill(edit operator, number) }
+  ask(edit operator, "REPORT 1", "ERR no_such_report")
+  for number in 2..=101 { check_passed(edit operator, number) }
 
   if exec.stop(server, :term, 10s) is not :exited(0) { panic("the server didn't stop cleanly") }
 }
