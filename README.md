@@ -44,11 +44,13 @@ An owner's side can be a few lines of bash. Run the clock at speed 1 if your scr
     exec 3<>/dev/tcp/127.0.0.1/7000
     printf 'REGISTER web 900 30 1\nWATCH web\n' >&3
     while read -r line <&3; do
-      case $line in *" WARN web "* | *state=warned*) break ;; esac
+      case $line in
+        *" WARN web "* | *state=warned*)
+          echo "shutting down"  # Your own work goes here.
+          printf 'DONE web\nQUIT\n' >&3 ;;
+        *" DONE web "*) echo "$line" ;;
+      esac
     done
-    echo "shutting down"  # Your own work goes here.
-    printf 'DONE web\nQUIT\n' >&3
-    cat <&3  # This shows the verdict.
 
 ## A drill
 This starts a shutdown now, and exits with 0 only if every group's script finishes in time. Start the owners' scripts first, and leave the clock running.
