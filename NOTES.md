@@ -1,7 +1,8 @@
 # Notes
 
 ## Open questions
-None.
+- Is it right to refuse a `NOTICE` that can't be honored? The ticket lists no such refusal, but a longer time could break rule 1 during a committed shutdown, and rule 6 on a low or weak battery. Those get `ERR committed` and `ERR low_charge`. Putting the change off instead would break rule 14.
+- Which time should the report that's under way judge by? The ticket speaks only of the next report. For now it's the time that the group had when it was warned, since otherwise a script that finished within the notice it was given could be `late`, against rule 11.
 
 ## Rules that must always hold
 1. My group is warned at least its shutdown time before a planned cut.
@@ -17,6 +18,8 @@ None.
 11. My group is `clean` exactly when it said `DONE` after its warning, in less than its shutdown time, and while it still had power. A report passes only if every group is, and a pass or fail never changes.
 12. A drill gives my group the same notice, order and off-and-on cycle as any other shutdown.
 13. `DONE` never changes when any group is warned, cut or restored.
+14. After `NOTICE` replies `OK`, my group has the shutdown time that I asked for, and nothing else in any group's terms has changed.
+15. `NOTICE` itself never takes power from a group.
 
 ## Other rules
 - The last prudent moment is the last second at which a whole shutdown would leave 5% of the estimated capacity, and would shed an overload before it trips the unit. The unit doesn't know when a fault will end.
@@ -27,9 +30,14 @@ None.
 - Warnings are issued only as a second passes, and never by a request itself.
 - A group stays off for at least 10 seconds, and comes on only with good mains and no shutdown under way. One that has to wait holds back the lower stages, but not its own. Within a stage, the charge is offered first to the group that registered last. A new group waits in the same way, apart from the 10 seconds, and from the order that README.md gives for a weak battery.
 - While the battery is `ok`, the order goes by stage alone, even during an overload. So my group waits for as long as the charge can't cover a new group in a higher stage together with that overload.
-- A group that a full charge can't cover stays off until the battery is replaced or a load is lowered, even though its shutdown then doesn't finish its cycle. If it has had power, so do all the lower stages. A drill isn't refused for that.
+- A group that a full charge can't cover stays off until the battery is replaced or a load or a shutdown time is lowered, even though its shutdown then doesn't finish its cycle. If it has had power, so do all the lower stages. A drill isn't refused for that.
 - Whether a full charge could bring a group back is judged without any injected overload, as `weak` is. So on a weak battery, new groups go on waiting while only an overload keeps an old one off.
-- `REGISTER` and `LOAD` are refused if all groups together would exceed the rating, or need more than a new battery holds. Registering again with a group's current terms does nothing, and with other terms is refused.
+- `REGISTER`, `LOAD` and `NOTICE` are refused if all groups together would exceed the rating, or need more than a new battery holds. Registering again with a group's current terms does nothing, and with other terms is refused.
+- `NOTICE` moves no committed cut and no warning that has been issued. A group that's yet to be warned is warned its new time before its cut, even if a lower stage is still running then.
+- During a committed shutdown, `NOTICE` gets `ERR committed` if the new time wouldn't fit between the group's warning and its cut. A warning that's yet to come is at least a second away.
+- `NOTICE` gets `ERR low_charge` if it adds to what one more second and then a hurried shutdown would draw, with any injected overload, and the estimated charge is less than that. This holds on good mains too, since they could fail at once. `over_capacity` comes ahead of both refusals.
+- So a `NOTICE` that's accepted can use up the 5%, or have the next shutdown hurried. Like `LOAD`, it can also leave too little time to shed an overload before a trip.
+- The report that's under way takes a group's new time only if the group still has power and hasn't been warned.
 - The unit measures its battery as each quarter of the real capacity is used. The first moves its estimate a quarter of the way to the truth, the second half the way, and the others all the way.
 - A battery that the unit overrates can drop a group, and a `HEALTH` late in an outage can leave no notice at all.
 - A battery that has got better may go unnoticed until `REPLACE`, since the unit can shut down before it has used a quarter.
