@@ -1,6 +1,6 @@
 // The timetable of a shutdown, which says when each stage is cut.
 import ./costs { seconds_until_cut, stage_seconds }
-import ./group { Demand, Stage, last_stage }
+import ./group { Demand, Group, Stage, last_stage }
 
 // `cuts[0]` is when the shutdown starts.
 pub type Plan { cuts: [Int; last_stage + 1] }
@@ -29,17 +29,23 @@ pub fn in_turn(demands: [Demand], start: Int) -> Plan {
   Plan { cuts }
 }
 
-// The earliest cuts that keep the order, if every group that hasn't been warned is warned now.
-pub fn Plan.hurried(self, demands: [Demand], now: Int) -> Plan {
-  claim every stage: Stage { result.cut_at(stage) <= @cut_at(stage) }
-  claim every demand in demands {
-    result.cut_at(demand.stage) >= min(@cut_at(demand.stage), now + demand.shutdown)
+// The earliest cuts that keep the order and every warning, if the other groups are warned now.
+pub fn hurried(groups: [Group], now: Int) -> Plan {
+  claim every group in groups {
+    if group.power is :on {
+      now + group.demand.shutdown <= result.cut_at(group.demand.stage)
+    }
   }
 
-  slowest = slowest_by_stage(demands)
-  var cuts = @cuts
-  for stage in 1..=last_stage {
-    cuts[stage] = min(@cuts[stage], max(cuts[stage - 1], now + slowest[stage]))
+  var cuts = [now; last_stage + 1]
+  for group in groups {
+    due = match group.power {
+      :on => now + group.demand.shutdown
+      :warned(_, cut_at) => cut_at
+      :never_on | :off(_) => continue
+    }
+
+    for stage in group.demand.stage..=last_stage { cuts[stage] = max(cuts[stage], due) }
   }
 
   Plan { cuts }
@@ -65,4 +71,19 @@ pub fn Plan.energy(self, demands: [Demand], now: Int) -> Int {
 // The watts of the groups that still have power after that time.
 pub fn Plan.load_after(self, demands: [Demand], time: Int) -> Int {
   demands.sum(demand => if @cut_at(demand.stage) > time { Int(demand.watts) } else { 0 })
+}
+
+test "a hurried shutdown keeps a warning that's longer than its group needs" {
+  groups = [
+    Group {
+      name: "web",
+      demand: Demand { watts: 1, shutdown: 5, stage: 1 },
+      power: :warned(1, 31),
+    },
+    Group { name: "db", demand: Demand { watts: 1, shutdown: 10, stage: 2 }, power: :on },
+    Group { name: "new", demand: Demand { watts: 1, shutdown: 99, stage: 2 }, power: :never_on },
+    Group { name: "nas", demand: Demand { watts: 1, shutdown: 40, stage: 3 }, power: :on },
+  ]
+  timetable = hurried(groups, 3)
+  expect (timetable.cut_at(1), timetable.cut_at(2), timetable.end()) == (31, 31, 43)
 }

@@ -265,6 +265,11 @@ fn Sequencer.commit(edit self, edit events: List<Event>) {
 
 // Stages that overlap are better than a group that loses power with no warning.
 fn Sequencer.hurry(edit self, edit events: List<Event>) {
+  require @committed is not none
+  claim @committed is some(after)
+    and old @committed is some(before)
+    and every stage: Stage { after.cut_at(stage) <= max(before.cut_at(stage), @now) }
+
   claim @now == old @now and keeps_events(old events, events)
   claim adds_no_loss(old events, events)
   claim only_warns(old @groups, @groups, @now, events)
@@ -272,8 +277,7 @@ fn Sequencer.hurry(edit self, edit events: List<Event>) {
     and @seconds_to_finish() <= (old self).seconds_to_finish()
 
   if not @groups.any(group => group.power is :on) { return }
-  current = @committed else panic("only a committed shutdown is hurried")
-  timetable = current.hurried(@live_demands(), @now)
+  timetable = plan.hurried(@groups, @now)
   events.push(:hurried(timetable.end()))
   warn_all(edit @groups, timetable, @now, edit events)
   @committed = timetable
