@@ -28,6 +28,16 @@ pub data Group { name: Name, demand: Demand, power: Power }
 
 pub fn Group.has_power(self) -> Bool { @power is :on | :warned(_, _) }
 
+// The most notice that it can have of a cut at that time, or none if it has no power to lose. No
+// warning comes before the next second.
+pub fn Group.most_notice(self, cut_at: Int, now: Int) -> Int? {
+  match @power {
+    :on => cut_at - (now + 1)
+    :warned(at, _) => cut_at - at
+    :never_on | :off(_) => none
+  }
+}
+
 pub fn Group.switch_off(edit self, now: Int) { @power = :off(now + min_off_seconds) }
 
 // Warns the group or cuts it, if the time has come for either.

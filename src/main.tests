@@ -649,6 +649,94 @@ test "DONE doesn't hold up the real clock" with scenarios {
   })
 }
 
+// ## Changing a shutdown time
+
+test "the next drill gives a group its new time, and judges it by that" with scenarios {
+  with_watcher(pair, () => {
+    expect send("watcher", "NOTICE web 45") == "OK"
+    expect send("a", "GROUP web") == "OK name=web watts=900 shutdown=45 stage=1 state=on"
+    expect events_of("DRILL") == "EVENT 0 COMMITTED ends_at=166"
+    expect events_of("ADVANCE 41") == "EVENT 1 WARN web cut_at=46"
+    given(["DONE web", "ADVANCE 10", "DONE db", "ADVANCE 130"])
+    expect report_line(0).contains(" result=pass ")
+    expect report_line(1)
+      == "RESULT name=web shutdown=45 warned_at=1 off_at=46 took=40 verdict=clean"
+  })
+}
+
+test "a group with a new time keeps its place, and registers again with that time" with scenarios {
+  with_watcher(pair + ["REGISTER api 100 10 1", "NOTICE web 45"], () => {
+    expect send("a", "GROUPS") == """
+      OK groups=3
+      GROUP name=web watts=900 shutdown=45 stage=1 state=on
+      GROUP name=api watts=100 shutdown=10 stage=1 state=on
+      GROUP name=db watts=600 shutdown=120 stage=2 state=on
+      """
+    expect send("watcher", "NOTICE web 45\nREGISTER web 900 45 1") == "OK\nOK"
+    expect refusal("REGISTER web 900 30 1") == "name_taken"
+  })
+}
+
+test "a refused NOTICE changes nothing" with scenarios {
+  with_server(() => {
+    given(pair)
+    expect refusal("NOTICE nobody 10") == "no_such_group"
+    for wrong in ["web 0", "web 3601", "web", "web 1 1"] {
+      expect refusal("NOTICE {wrong}") == "bad_arguments"
+    }
+
+    expect refusal("NOTICE web 1092") == "over_capacity"
+    expect send("a", "GROUP web").contains(" shutdown=30 ")
+    expect send("a", "NOTICE web 1091") == "OK"
+  })
+}
+
+test "a new time in an outage moves the last prudent moment" with scenarios {
+  (seconds, start) = each(
+    (
+      200,
+      "EVENT 1030 COMMITTED ends_at=1260\nEVENT 1030 WARN web cut_at=1060\n"
+        + "EVENT 1060 CUT web\nEVENT 1060 WARN db cut_at=1260",
+    ),
+    (60, "EVENT 1086 COMMITTED ends_at=1176"),
+    (120, "EVENT 1062 COMMITTED ends_at=1212"),
+  )
+  with_watcher(pair + ["OUTAGE", "ADVANCE 100"], () => {
+    expect send("watcher", "NOTICE db {seconds}") == "OK"
+    expect events_of("ADVANCE 1000").starts_with(start)
+  })
+}
+
+test "a shorter time can make a weak battery ok, and let a group come on" with scenarios {
+  with_watcher(pair + ["HEALTH 5", "OUTAGE 100", "ADVANCE 4000"], () => {
+    expect status("battery") == "weak" and status("load") == "600"
+    expect send("watcher", "NOTICE db 20") == "EVENT 4000 BATTERY ok\nEVENT 4000 ON web\nOK"
+  })
+}
+
+test "a group that's off can have a new time" with scenarios {
+  with_watcher(["OUTAGE", "REGISTER web 900 30 1"], () => {
+    expect send("watcher", "NOTICE web 60") == "OK"
+    expect send("a", "GROUP web") == "OK name=web watts=900 shutdown=60 stage=1 state=off"
+    expect events_of("MAINS 230") == "EVENT 0 SOURCE mains\nEVENT 0 ON web"
+  })
+}
+
+test "a NOTICE that races with a drill is either honored or refused" with scenarios {
+  with_watcher(pair, () => {
+    (reply, _) = simulate(
+      only: [],
+      () => tasks.all(() => send("owner", "NOTICE web 45"), () => send("a", "DRILL")),
+    )
+    if reply == "OK" {
+      expect events_of("ADVANCE 1").ends_with("EVENT 1 WARN web cut_at=46")
+    } else {
+      expect reply == "ERR committed the committed shutdown leaves that group less notice than that"
+      expect events_of("ADVANCE 1").ends_with("EVENT 1 WARN web cut_at=31")
+    }
+  })
+}
+
 // ## Connections
 
 test "bad arguments leave a connection open" with scenarios {

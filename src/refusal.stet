@@ -15,6 +15,7 @@ pub table Refusal  | explanation: Str {
   committed        | "that group has to finish its shutdown"
   over_capacity    | "even a new battery couldn't cover the groups' shutdown"
   under_way        | "a shutdown is already under way"
+  too_late         | "the committed shutdown leaves that group less notice than that"
   no_power         | "no group has power"
   no_such_report   | "no report with that number is kept"
   not_warned       | "that group hasn't been warned in the latest report"
@@ -22,5 +23,5 @@ pub table Refusal  | explanation: Str {
 
 // The word that follows `ERR`.
 pub fn Refusal.word(self) -> Text {
-  if self is :under_way { "committed" } else { @name }
+  if self is :under_way | :too_late { "committed" } else { @name }
 }

@@ -43,6 +43,10 @@ fn parse_arguments(verb: Str, arguments: [Str]) -> Request? {
       [name, watts] = arguments else return none
       :act(:set_load(try Name.of(name), try Watts.of(try number(watts))))
     }
+    "NOTICE" => {
+      [name, shutdown] = arguments else return none
+      :act(:set_shutdown(try Name.of(name), try ShutdownTime.of(try number(shutdown))))
+    }
     "REMOVE" => :act(:remove(try only_name(arguments)))
     "MAINS" => {
       volts = try Volts.of(try number(try arguments.first()))
@@ -101,7 +105,10 @@ fn only_number(arguments: [Str]) -> Int? {
 fn number(word: Str) -> Int? { word.parse_digits(10) }
 
 test "any line is parsed or refused" (verb_index: u8, words: List<Text>, numbers: List<Int>) {
-  verbs = ["", "REGISTER a", "LOAD a", "REMOVE", "MAINS", "SAG", "OVERLOAD", "BYPASS", "ADVANCE"]
+  verbs = [
+    "", "REGISTER a", "LOAD a", "NOTICE a", "REMOVE", "MAINS", "SAG", "OVERLOAD", "BYPASS",
+    "ADVANCE",
+  ]
   arguments = words + numbers.map(value => "{value}")
   _ = parse("{verbs[verb_index % verbs.size]} {arguments.join(" ")}") catch reason {
     expect reason is :unknown_command | :bad_arguments

@@ -3,7 +3,7 @@ part proofs/restoring, proofs/sequencer
 
 import ./costs { demands_of, draw_of, joules_needed, load_of, powered, seconds_until_cut }
 import ./event { Event, Failure }
-import ./group { Demand, Group, Name, Power, Stage, Watts, last_stage }
+import ./group { Demand, Group, Name, Power, ShutdownTime, Stage, Watts, last_stage }
 import ./outlook { Outlook }
 import ./plan { Plan }
 import ./promises {
@@ -132,6 +132,19 @@ pub fn Sequencer.set_load(edit self, name: Name, watts: Watts) {
   prove if load_of(@groups) <= load_of(old @groups) { @needs_no_more_than(old self) } by {
     less_load_needs_no_more(old self, self)
   }
+}
+
+// A committed cut never moves, so the new time has to fit ahead of it.
+pub fn Sequencer.set_shutdown(edit self, name: Name, shutdown: ShutdownTime) {
+  index = @index_of(name)
+  group = @groups[index]
+  if @committed is some(timetable)
+      and group.most_notice(timetable.cut_at(group.demand.stage), @now) is some(most)
+      and shutdown > most {
+    fail Refusal.too_late
+  }
+
+  @groups[index].demand.shutdown = shutdown
 }
 
 pub fn Sequencer.remove(edit self, name: Name, edit events: List<Event>) {

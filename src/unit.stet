@@ -6,7 +6,7 @@ import ./costs { demands_of, joules_needed, load_of, powered }
 import ./event { Event, Failure }
 import ./fault { Fault, Span }
 import ./gauge { Gauge }
-import ./group { Demand, Group, Name, Watts }
+import ./group { Demand, Group, Name, ShutdownTime, Watts }
 import ./mains { Volts }
 import ./outlook { Outlook, Trip }
 import ./promises {
@@ -33,6 +33,7 @@ pub type Action =
   | replace_battery
   | register(Name, Demand)
   | set_load(Name, Watts)
+  | set_shutdown(Name, ShutdownTime)
   | remove(Name)
   | drill
 
@@ -104,15 +105,15 @@ fn Unit.outlook(self) -> Outlook {
   expected
 }
 
-fn Unit.would_full_charge_cover(self, gauge: Gauge) -> Bool {
-  gauge.outlook(0).can_wait(@outlets.all_demands(), @now())
+fn Unit.would_full_charge_cover(self, gauge: Gauge, demands: [Demand]) -> Bool {
+  gauge.outlook(0).can_wait(demands, @now())
 }
 
 // If so, some groups would stay off after a shutdown, however long it charged.
 pub fn Unit.is_battery_weak(self) -> Bool {
   claim result == not @can_hold_enough()
 
-  not @would_full_charge_cover(@gauge)
+  not @would_full_charge_cover(@gauge, @outlets.all_demands())
 }
 
 // The readings whose changes are announced.
@@ -211,12 +212,13 @@ pub fn Unit.apply(edit self, action: Action) -> List<Event> {
     }
     :register(name, demand) => {
       @outlets.register(name, demand)
-      @check_groups_fit()
+      @check_fit(@outlets.all_demands())
     }
     :set_load(name, watts) => {
       @outlets.set_load(name, watts)
-      @check_groups_fit()
+      @check_fit(@outlets.all_demands())
     }
+    :set_shutdown(name, shutdown) => @set_shutdown(name, shutdown)
     :remove(name) => @outlets.remove(name, edit events)
     :drill => @outlets.drill(edit events)
   }
@@ -237,12 +239,23 @@ pub fn Unit.apply(edit self, action: Action) -> List<Event> {
   events
 }
 
-fn Unit.check_groups_fit(self) {
-  total_watts = @outlets.all_demands().sum(demand => Int(demand.watts))
+fn Unit.set_shutdown(edit self, name: Name, shutdown: ShutdownTime) {
+  // A time that could never be accepted is refused for that first.
+  @check_fit(@outlets.groups.map(group => if group.name == name {
+    Demand { ..group.demand, shutdown }
+  } else {
+    group.demand
+  }))
+
+  @outlets.set_shutdown(name, shutdown)
+}
+
+fn Unit.check_fit(self, demands: [Demand]) {
+  total_watts = demands.sum(demand => Int(demand.watts))
   if total_watts > @rated_watts { fail Refusal.over_rating }
 
   // So replacing the battery is always enough to bring every group back.
-  if not @would_full_charge_cover(Gauge(@battery.nameplate)) { fail Refusal.over_capacity }
+  if not @would_full_charge_cover(Gauge(@battery.nameplate), demands) { fail Refusal.over_capacity }
 }
 
 // ## Time

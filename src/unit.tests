@@ -465,3 +465,52 @@ test "a drill is hurried only after a second on the battery" {
     """
   expect ups.story(["ADVANCE 1"]).starts_with("6 HURRIED ends_at=66")
 }
+
+// ## Changing a shutdown time
+
+test "during a shutdown, a time has to fit between the group's warning and its cut" {
+  var ups = three_groups()
+  _ = ups.play(["DRILL", "ADVANCE 5"])
+  expect ups.play([each("NOTICE web 31", "NOTICE ci 26", "NOTICE db 86")]) fails :too_late
+  expect ups.play(["NOTICE web 3600"]) fails :over_capacity
+
+  expect ups.play(["NOTICE web 1", "NOTICE web 30", "NOTICE ci 25", "NOTICE db 85"]) == ""
+  expect ups.play(["ADVANCE 86"]) == """
+    6 WARN ci cut_at=31
+    6 WARN db cut_at=91
+    31 CUT web
+    31 CUT ci
+    91 CUT db
+    """
+}
+
+test "a shorter time puts off a warning, and brings no committed cut forward" {
+  var ups = three_groups()
+  _ = ups.play(["DRILL", "ADVANCE 5"])
+  expect ups.play(["NOTICE web 5", "NOTICE ci 1", "NOTICE db 20", "ADVANCE 86"]) == """
+    30 WARN ci cut_at=31
+    31 CUT web
+    31 CUT ci
+    71 WARN db cut_at=91
+    91 CUT db
+    """
+}
+
+test "a warning stands if the group's time is shortened and the shutdown is then hurried" {
+  var ups = three_groups()
+  _ = ups.play(["OUTAGE", "ADVANCE 290", "NOTICE web 1", "OVERLOAD 400"])
+  expect ups.story(["ADVANCE 200"]) == """
+    291 HURRIED ends_at=351
+    291 WARN ci cut_at=318
+    291 WARN db cut_at=351
+    318 CUT web
+    318 CUT ci
+    351 CUT db
+    """
+}
+
+test "a group that has been cut can have any time that fits, and still counts as having had power" {
+  var ups = tired()
+  _ = ups.play(["REGISTER db 100 60 2", "DRILL", "ADVANCE 31", "REGISTER big 1000 600 9"])
+  expect ups.switches(["NOTICE web 100", "ADVANCE 100"]) == "5091 CUT db\n5101 ON db\n5101 ON web"
+}
