@@ -74,7 +74,7 @@ A request is a line of up to 256 bytes, and its reply is `OK …` or `ERR word e
 |-|-|
 | `REGISTER name watts shutdown stage` | Adds a group, up to 64. It needs `shutdown` seconds of warning (1 to 3600). Stages go from 1 to 9, and the lowest is cut first and restored last. A name is up to 32 of `a-z 0-9 - _ .` |
 | `LOAD name watts` | Changes what a group draws |
-| `NOTICE name seconds` | Changes a group's shutdown time (1 to 3600), and leaves its power alone. It gets `ERR committed` if a committed cut is too near for that much warning |
+| `NOTICE name seconds` | Changes a group's shutdown time (1 to 3600), and leaves its power alone. It gets `ERR committed` if a committed cut is too near for that much warning, and `ERR low_charge` if the charge wouldn't last through even a hurried shutdown |
 | `REMOVE name` | Unplugs a group, unless a committed shutdown has yet to cut it |
 | `MAINS volts [seconds]` | Sets the mains (0 to 400). It's in tolerance from 207 to 253. After `seconds` (up to 86400) it goes back to 230 |
 | `SAG [seconds]`, `OUTAGE [seconds]` | The same, with 180 and 0 volts |

@@ -688,6 +688,11 @@ test "a refused NOTICE changes nothing" with scenarios {
     expect refusal("NOTICE web 1092") == "over_capacity"
     expect send("a", "GROUP web").contains(" shutdown=30 ")
     expect send("a", "NOTICE web 1091") == "OK"
+
+    given(["NOTICE web 30", "OUTAGE", "ADVANCE 1000"])
+    before = send("a", "GROUPS\nSTATUS")
+    expect refusal("NOTICE db 1000") == "low_charge"
+    expect send("a", "GROUPS\nSTATUS") == before
   })
 }
 

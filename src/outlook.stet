@@ -33,7 +33,7 @@ pub fn Outlook.can_finish(self, timetable: Plan, demands: [Demand], now: Int) ->
   @charge_after(timetable, demands, now) >= 0 and not @would_trip(timetable, demands)
 }
 
-fn Outlook.charge_after(self, timetable: Plan, demands: [Demand], now: Int) -> Int {
+pub fn Outlook.charge_after(self, timetable: Plan, demands: [Demand], now: Int) -> Int {
   @charge - timetable.energy(demands, now) - @extra_watts * (timetable.end() - now)
 }
 

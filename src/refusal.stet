@@ -16,6 +16,7 @@ pub table Refusal  | explanation: Str {
   over_capacity    | "even a new battery couldn't cover the groups' shutdown"
   under_way        | "a shutdown is already under way"
   too_late         | "the committed shutdown leaves that group less notice than that"
+  low_charge       | "the charge wouldn't last through so long a shutdown"
   no_power         | "no group has power"
   no_such_report   | "no report with that number is kept"
   not_warned       | "that group hasn't been warned in the latest report"

@@ -66,6 +66,12 @@ pub fn Sequencer.load(self) -> Int {
   @live_demands().sum(demand => Int(demand.watts))
 }
 
+// The charge that would be left after one more second and then a hurried shutdown, which is the
+// least that the groups can draw if each is to have its notice.
+pub fn Sequencer.spare_charge(self, outlook: Outlook) -> Int {
+  outlook.charge_after(plan.hurried(@groups, @now + 1), @live_demands(), @now)
+}
+
 // By then any committed shutdown is over, and every group that's off has been so for long enough.
 pub spec fn Sequencer.is_rested_by(self, time: Int) -> Bool {
   if @committed is some(timetable) { return timetable.end() + 10 <= time }

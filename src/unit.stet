@@ -247,7 +247,11 @@ fn Unit.set_shutdown(edit self, name: Name, shutdown: ShutdownTime) {
     group.demand
   }))
 
+  // The battery has to last until the cuts, even if the mains fails now. If it already wouldn't, a
+  // time that costs no more is still accepted.
+  least_spare = min(@outlets.spare_charge(@outlook()), 0)
   @outlets.set_shutdown(name, shutdown)
+  if @outlets.spare_charge(@outlook()) < least_spare { fail Refusal.low_charge }
 }
 
 fn Unit.check_fit(self, demands: [Demand]) {

@@ -514,3 +514,38 @@ test "a group that has been cut can have any time that fits, and still counts as
   _ = ups.play(["REGISTER db 100 60 2", "DRILL", "ADVANCE 31", "REGISTER big 1000 600 9"])
   expect ups.switches(["NOTICE web 100", "ADVANCE 100"]) == "5091 CUT db\n5101 ON db\n5101 ON web"
 }
+
+test "a longer time is refused only if the battery wouldn't last, whatever the source" {
+  var ups = three_groups()
+  _ = ups.play(["OUTAGE", "ADVANCE 281", each("OUTAGE", "MAINS 230")])
+
+  // Of the 79,000 J that are left, one more second takes 1,000, and web and ci take 18,000.
+  expect (copy ups).play(["NOTICE db 151"]) fails :low_charge
+  expect ups.play(["NOTICE db 150"]) == ""
+  expect ups.switches(["OUTAGE", "ADVANCE 200"]) == "312 CUT web\n312 CUT ci\n432 CUT db"
+  expect ups.estimated_charge() == 0
+}
+
+test "a longer time can make the battery weak, so long as it would still last" {
+  var ups = tired()  // It holds 200 seconds of web's load.
+  expect (copy ups).play(["NOTICE web 200"]) fails :low_charge
+  expect ups.play(["NOTICE web 199"]) == "5000 BATTERY weak"
+  expect ups.switches(["OUTAGE 300", "ADVANCE 5000"]) == "5200 CUT web"
+
+  // A group that's off draws nothing, so its time is limited only by a new battery.
+  expect ups.play(["NOTICE web 1000"]) == ""
+  expect ups.play(["NOTICE web 30"]) == "10000 BATTERY ok\n10000 ON web"
+}
+
+test "a drill that would have to be hurried in an outage is left the charge for that" {
+  var ups = three_groups()
+  _ = ups.play(["OUTAGE 281", "ADVANCE 281", "NOTICE db 150", "DRILL"])
+  expect ups.play(["NOTICE db 151"]) fails :low_charge
+}
+
+test "when the charge is already too low, only a time that would draw more is refused" {
+  var ups = three_groups()
+  _ = ups.play(["OUTAGE", "ADVANCE 280", "OVERLOAD 5000"])
+  expect ups.play(["NOTICE db 60", "NOTICE db 59", "NOTICE ci 30"]) == ""
+  expect ups.play([each("NOTICE db 60", "NOTICE ci 31")]) fails :low_charge
+}
