@@ -114,7 +114,7 @@ Each line begins `EVENT time`. Those that a request causes arrive before its rep
 ## Reports
 A report begins whenever a shutdown is committed, or groups are dropped with none committed. It covers the groups that had power just then, in the order of `GROUPS`, even if they're later removed. Reports are numbered from 1, and the latest 100 are kept.
 
-`cause` is `drill` or `fault`, by how it began. `off_at` is when the group was cut or dropped, and what hasn't happened is `none`. `result` is `pending` until all its groups have lost power. It's then `pass` if they're all `clean`, and otherwise `fail`.
+`cause` is `drill` or `fault`, by how it began. `shutdown` is the time that the group had when it was warned, so a later `NOTICE` counts from the next report. `off_at` is when the group was cut or dropped, and what hasn't happened is `none`. `result` is `pending` until all its groups have lost power. It's then `pass` if they're all `clean`, and otherwise `fail`.
 
     > REPORT
     OK report=1 cause=drill began=0 result=pending groups=2

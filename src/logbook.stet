@@ -1,7 +1,7 @@
 // The latest reports. They're written from the unit's events, and the unit never reads them.
 import shared_state { Queue, Visitor }
 import ./event { Cause, Change, Event }
-import ./group { Group }
+import ./group { Group, ShutdownTime }
 import ./refusal { Refusal }
 import ./report { Report }
 import ./sequencer { Sequencer }
@@ -37,6 +37,11 @@ pub fn Logbook.follow(edit self, events: [Event], outlets: Sequencer) {
       latest.note(name, change, outlets.now)
     }
   }
+}
+
+pub fn Logbook.set_shutdown(edit self, name: Str, shutdown: ShutdownTime) {
+  edit latest = @reports.get_to_edit(@reports.size() - 1) else return
+  latest.set_shutdown(name, shutdown)
 }
 
 // A script that has finished counts for the latest report alone.

@@ -105,6 +105,12 @@ pub fn Report.note(edit self, name: Str, change: Change, now: Int) {
   row.note(change, now)
 }
 
+// A group is judged by the shutdown time that it had when it was warned.
+pub fn Report.set_shutdown(edit self, name: Str, shutdown: ShutdownTime) {
+  edit row = @rows.first_where(row => row.name == name) else return
+  if row.verdict is :pending and row.warned_at is none { row.shutdown = shutdown }
+}
+
 // The group's script has finished. Returns what to announce, or none for a repeat.
 pub fn Report.finish(edit self, name: Str, now: Int) -> Change? {
   spec own = (old @rows).find_where(row => row.name == name)

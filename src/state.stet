@@ -35,6 +35,7 @@ pub fn new(take ups: Unit, speed: Speed) -> SharedState<State> {
 
 pub fn State.apply(edit self, edit tx: Tx, action: Action) {
   events = @ups.apply(action)
+  if action is :set_shutdown(name, shutdown) { @logbook.set_shutdown(name, shutdown) }
   @record(edit tx, events)
 }
 

@@ -16,6 +16,7 @@ type Step =
   | all_done
   | remove(Rack)
   | register(Rack, Terms)
+  | notice(Rack, Brief)
   | mains_back
   | outage
   | heavy_outage
@@ -89,6 +90,8 @@ fn Examiner.observe(edit self, before: State, cause: Cause) {
     for edit facts in latest.groups {
       match @state.power_of(facts.name) {
         none => facts.was_removed = true
+        some(:on) if facts.off_at is none =>
+          facts.shutdown = @state.ups.outlets.group(facts.name).demand.shutdown
         some(:warned(at, _)) => facts.warned_at = at
         some(:off(_)) if facts.off_at is none => {
           facts.off_at = now
@@ -160,6 +163,7 @@ fn Examiner.take_step(edit self, step: Step) {
     :remove(rack) => @act(:remove(rack.group_name()))
     :register(rack, Terms { shutdown, stage }) =>
       @act(:register(rack.group_name(), Demand { watts: 100, shutdown, stage }))
+    :notice(rack, shutdown) => @act(:set_shutdown(rack.group_name(), shutdown))
     :mains_back => @act(:set_mains(230, none))
     :outage => @act(:set_mains(0, none))
     :heavy_outage => @overload_on_battery(1000, 3)  // This hurries a shutdown.
