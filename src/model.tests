@@ -51,3 +51,26 @@ pub fn joules_to_shut_down(demands: [Demand], extra_watts: Int = 0) -> Int {
 
   joules
 }
+
+// A group that has power, and the seconds until it has had its notice.
+pub data Running { demand: Demand, seconds_left: Int }
+
+// Acts out a hurried shutdown, in which a group stays on until it and all that go before it or with
+// it have had their notice.
+pub fn joules_to_hurry(groups: [Running], extra_watts: Int) -> Int {
+  var joules = 0, elapsed = 0
+  while groups.any(group => group.seconds_left > elapsed) {
+    for group in groups {
+      if groups.any(
+        other => other.demand.stage <= group.demand.stage and other.seconds_left > elapsed
+      ) {
+        joules += group.demand.watts
+      }
+    }
+
+    joules += extra_watts
+    elapsed += 1
+  }
+
+  joules
+}

@@ -2,8 +2,9 @@
 // what a watcher is told.
 import ./battery { Health }
 import ./event { Event }
-import ./group { Demand, Name }
-import ./model { Model, joules_to_shut_down }
+import ./group { Demand, Name, ShutdownTime }
+import ./model { Model, Running, joules_to_hurry, joules_to_shut_down }
+import ./refusal { Refusal }
 import ./unit { Action, Unit }
 
 // The values are small and few, so that faults, warnings and cuts often coincide.
@@ -16,6 +17,7 @@ data Terms { watts: SmallLoad, shutdown: Brief, stage: FewStages }
 // None of these can take the unit by surprise.
 type CalmStep =
   | register(Rack, Terms)
+  | notice(Rack, Brief)
   | remove(Rack)
   | outage(Brief?)
   | mains_back
@@ -40,6 +42,7 @@ fn Terms.demand(self) -> Demand { Demand { watts: @watts, shutdown: @shutdown, s
 fn Step.action(self) -> Action {
   match self {
     :calm(:register(rack, terms)) => :register(rack.group_name(), terms.demand())
+    :calm(:notice(rack, shutdown)) => :set_shutdown(rack.group_name(), shutdown)
     :calm(:remove(rack)) => :remove(rack.group_name())
     :calm(:outage(some(seconds))) => :set_mains(0, seconds)
     :calm(:outage(none)) => :set_mains(180, none)
@@ -62,6 +65,8 @@ type Referee {
   demands: Map<Text, Demand> = Map(),
   powered: Set<Text> = Set(),
   owed_a_cut: Set<Text> = Set(),
+  // When each group was due to be cut, as the shutdown was committed.
+  cuts: Map<Text, Int> = Map(),
   warnings: Map<Text, Warning> = Map(),
   off_since: Map<Text, Int> = Map(),
   is_on_bypass: Bool = false,
@@ -111,11 +116,57 @@ fn Referee.may_come_on(self, name: Str) -> Bool {
   @has_mains() and @owed_a_cut.is_empty() and @margin([@terms_of(name)]) >= 0
 }
 
+// What one more second and then a hurried shutdown would draw, on these terms.
+fn Referee.least_joules(self, demands: Map<Text, Demand>) -> Int {
+  running = demands.filter_map((name, demand) => {
+    if not @powered.has(name) { return none }
+    cut_at = @warnings.get(name)?.cut_at else (@ups.now() + 1 + demand.shutdown)
+    Running { demand, seconds_left: cut_at - @ups.now() }
+  })
+
+  joules_to_hurry(running, @ups.extra_watts())
+}
+
+fn Referee.refusal_of_notice(self, name: Name, shutdown: ShutdownTime) -> Refusal? {
+  var wanted = copy @demands
+  edit demand = wanted.get(name) else return :no_such_group
+  demand.shutdown = shutdown
+  if (Model {}).margin(wanted.values(), 0) < 0 { return :over_capacity }
+
+  if @owed_a_cut.has(name) {
+    planned = @cuts.get(name) else panic("it was committed")
+    warning = @warnings.get(name) else Warning { at: @ups.now() + 1, cut_at: planned }
+    if warning.cut_at - warning.at < shutdown { return :too_late }
+  }
+
+  needed = @least_joules(wanted)
+  if needed > @model.estimate - @model.drawn and needed > @least_joules(@demands) {
+    :low_charge
+  } else {
+    none
+  }
+}
+
+// Each stage takes its turn from that time.
+fn Referee.note_commitment(edit self, start: Int) {
+  @owed_a_cut = @powered
+  var cut_at = start
+  for stage in 1..=9 {
+    names = @powered.keys().filter(name => @terms_of(name).stage == stage)
+    cut_at += names.map(name => Int(@terms_of(name).shutdown)).max() else 0
+    for name in names { @cuts[name] = cut_at }
+  }
+}
+
 fn Referee.act(edit self, action: Action) {
   var draft = copy @ups
   may_drill = @owed_a_cut.is_empty() and not @powered.is_empty()
-  events = draft.apply(action) catch _ {
+  events = draft.apply(action) catch reason {
     expect not (action is :drill and may_drill)
+    if action is :set_shutdown(name, shutdown) {
+      expect @refusal_of_notice(name, shutdown) == reason
+    }
+
     return
   }
 
@@ -125,6 +176,13 @@ fn Referee.act(edit self, action: Action) {
   match action {
     :register(name, demand) => @demands[name] = demand
     :set_load(name, watts) => @demands[name] = Demand { ..@terms_of(name), watts }
+    :set_shutdown(name, shutdown) => {
+      expect @refusal_of_notice(name, shutdown) is none
+      expect events.all(
+        event => event is :battery_weak | :battery_ok | :group(_, :powered) | :transferred(:bypass)
+      )
+      @demands[name] = Demand { ..@terms_of(name), shutdown }
+    }
     :set_health(health) => @model.capacity = 720 * health
     :replace_battery => @model = Model { overloaded_seconds: @model.overloaded_seconds }
     else => {}
@@ -184,7 +242,7 @@ fn Referee.judge(edit self, events: [Event]) {
     match event {
       :transferred(source) => @is_on_bypass = source is :bypass
       :revised(capacity, _) => @model.estimate = capacity
-      :committed(_, _) => @owed_a_cut = @powered
+      :committed(cause, _) => @note_commitment(@ups.now() + if cause is :drill { 1 } else { 0 })
       :group(name, change) => @judge_change(name, change)
       else => {}
     }
@@ -196,6 +254,7 @@ fn Referee.judge(edit self, events: [Event]) {
   expect @is_on_bypass == (@ups.source() is :bypass)
   expect @warnings.all((_, warning) => warning.cut_at > @ups.now())
   expect @ups.outlets.groups.all(group => group.has_power() == @powered.has(group.name))
+  expect @ups.outlets.groups.all(group => group.demand == @terms_of(group.name))
 
   // Nobody is kept off without a reason.
   waiting = @demands.keys().filter(name => @is_next_in_line(name))
@@ -353,6 +412,28 @@ test "a battery that the unit has measured never runs out under a group" (
   referee.act(:set_mains(0, none))
   referee.wait(300)
   expect referee.drops == 1
+}
+
+test "the battery lasts however late each owner takes the longest time that's accepted" (
+  racks: [Terms; 3],
+  rounds: [(Rack, CalmStep?, Pause?); 6],
+) {
+  var referee = referee_for(racks)
+  referee.act(:set_mains(0, none))
+  for (rack, step, pause) in rounds {
+    if pause is some(time) { referee.pause(time) }
+    if step is some(calm) { referee.act(Step.calm(calm).action()) }
+
+    var shutdown = 0
+    for jump in [128, 64, 32, 16, 8, 4, 2, 1] {
+      referee.act(:set_shutdown(rack.group_name(), shutdown + jump))
+      if referee.demands.get(rack.name)?.shutdown == shutdown + jump { shutdown += jump }
+    }
+  }
+
+  referee.act(:set_mains(0, none))
+  referee.wait(300)
+  expect referee.drops == 0
 }
 
 test "a failure in any second of a shutdown drops only the groups whose cuts weren't due" (
