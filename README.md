@@ -138,14 +138,15 @@ While the battery is `weak`, the groups that have had power go first, as if the 
 
 ## What's proved
 These hold for the simulated unit and its reports, in simulated seconds.
-- A group is cut only at the time in its warning, and at least its registered shutdown time after that warning was issued. Otherwise it loses power only if it's removed, or if the mains is bad and the battery runs flat or an overload trips the unit.
+- A group is cut only at the time in its warning, and at least its shutdown time after that warning was issued. Otherwise it loses power only if it's removed, or if the mains is bad and the battery runs flat or an overload trips the unit.
 - A group that loses power as time passes gets `CUT` if that's at the time in its warning, and `DROPPED` if it's earlier or there was no warning. Neither is announced at any other time.
 - No group keeps its power through the cut of a group in the same or a higher stage.
 - The unit is on its battery exactly when the mains is out of tolerance, and that's exactly when bypass is refused.
 - `DRILL` is accepted exactly when a group has power and no shutdown is under way. It warns nobody itself, and its timetable starts a second later and takes each stage in turn. What's said here of any shutdown holds for it too.
+- After a `NOTICE` is accepted, the group has that shutdown time. No other terms have changed, nor any group's place, and no group has lost its power or its warning. No other request changes a group's shutdown time.
 - No request cancels or delays a committed shutdown, and none of its cuts is ever overdue. It ends only when every group is off.
 - Apart from a drill, the unit commits only after a second on its battery, and only if its estimate can't cover a shutdown or it's overloaded without mains. If a second ends with the mains still bad and the estimate can't cover one, it has committed.
-- A new unit's battery never runs flat under a group, however the mains comes and goes, until a `HEALTH`, or a `LOAD` or `OVERLOAD` that raises the watts. That holds afresh from any moment when every group is off and the unit doesn't overrate its battery.
+- A new unit's battery never runs flat under a group, however the mains comes and goes and whatever `NOTICE` is accepted, until a `HEALTH`, or a `LOAD` or `OVERLOAD` that raises the watts. That holds afresh from any moment when every group is off and the unit doesn't overrate its battery.
 - A group comes on only with good mains, no shutdown under way, its turn in the order above, and an estimate that covers a shutdown of all that then have power. Once it has been off for 10 seconds, or if it has never had power, it comes on as soon as all four hold.
 - If the unit is left alone with good mains, no injected overload and a battery that isn't `weak`, every group is on an hour later, or 10 seconds after the committed shutdown ends if that's later. On a weak battery, that still holds for every group that has had power, if a full charge would cover those alone.
 - A trip takes over 60 unbroken seconds of overload without mains. The count starts afresh as soon as either ends.
@@ -158,11 +159,12 @@ An estimate *covers* a shutdown if it would carry the groups and any injected ov
 
 ## What's only tested
 - How close to a trip the unit commits, when it hurries a shutdown, that a trip or a flat battery does take the groups' power, and the reason that `DROPPED` gives.
+- That `NOTICE` is refused only when it has to be, and with which error.
 - How much of the 5% it counts on in the second that the mains returns.
 - That each change is announced. Only a warning, a cut and a drop are proved to produce their events.
 - That `HEALTH` and `REPLACE` give the battery that was asked for, and when a bypass ends.
 - The runtime figure, how far a shallow discharge moves the estimate, and when a timed fault ends.
-- When a report begins, whom it covers, the times that it records, its verdicts other than `clean`, which report a `DONE` goes to, and which reports are kept.
+- When a report begins, whom it covers, the times that it records, which shutdown time it judges by, its verdicts other than `clean`, which report a `DONE` goes to, and which reports are kept.
 - The rest of what's outside the simulated unit: the protocol, that a refused request changes nothing, the delivery of events, the limit on watchers that only listen, and the pace of the real clock.
 
 ## The code

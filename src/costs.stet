@@ -40,6 +40,31 @@ pub spec fn joules_needed(demands: [Demand], extra_watts: Int) -> Int {
     + extra_watts * (1 + seconds_until_cut(demands, last_stage))
 }
 
+// The soonest that the group could be cut, if it were warned at that time or has been already.
+pub spec fn end_of_notice(group: Group, warn_at: Int) -> Int {
+  match group.power {
+    :on => warn_at + group.demand.shutdown
+    :warned(_, cut_at) => cut_at
+    :never_on | :off(_) => warn_at
+  }
+}
+
+// A hurried shutdown cuts a stage as soon as it and all the lower ones have had their notice.
+pub spec fn hurried_cut(groups: [Group], stage: Int, warn_at: Int) -> Int {
+  claim result >= warn_at
+  claim every group in groups {
+    group.demand.stage > stage or end_of_notice(group, warn_at) <= result
+  }
+
+  claim result == warn_at or any group in groups {
+    group.demand.stage <= stage and end_of_notice(group, warn_at) == result
+  }
+
+  last = groups.last() else return warn_at
+  others = hurried_cut(groups[..groups.size - 1], stage, warn_at)
+  if last.demand.stage <= stage { max(others, end_of_notice(last, warn_at)) } else { others }
+}
+
 // ## Lemmas
 
 proof fn fewer_are_cut_no_later(few: [Demand], many: [Demand], stage: Int) {

@@ -1,5 +1,5 @@
 // The timetable of a shutdown, which says when each stage is cut.
-import ./costs { seconds_until_cut, stage_seconds }
+import ./costs { hurried_cut, seconds_until_cut, stage_seconds }
 import ./group { Demand, Group, Stage, last_stage }
 
 // `cuts[0]` is when the shutdown starts.
@@ -37,8 +37,14 @@ pub fn hurried(groups: [Group], now: Int) -> Plan {
     }
   }
 
+  claim every stage: Stage { result.cut_at(stage) == hurried_cut(groups, stage, now) }
+
   var cuts = [now; last_stage + 1]
-  for group in groups {
+  for index, group in groups {
+    invariant every stage in 0..=last_stage {
+      cuts[stage] == hurried_cut(groups[..index], stage, now)
+    }
+
     due = match group.power {
       :on => now + group.demand.shutdown
       :warned(_, cut_at) => cut_at

@@ -15,9 +15,13 @@ pub spec fn is_on_schedule(group: Group, committed: Plan?, now: Int) -> Bool {
   }
 }
 
-// Until a shutdown is hurried, nobody is warned earlier than they need to be.
-pub spec fn has_no_spare_notice(group: Group, now: Int) -> Bool {
-  if group.power is :warned(_, cut_at) { cut_at <= now + group.demand.shutdown } else { true }
+// No group has just been warned earlier than it needs to be.
+pub spec fn gives_no_spare_notice(before: [Group], after: [Group], now: Int) -> Bool {
+  after.size == before.size and every index, was in before {
+    if was.power is :on and after[index].power is :warned(_, cut_at) {
+      cut_at <= now + was.demand.shutdown
+    }
+  }
 }
 
 // All that can happen to a group as time passes, apart from its power coming back.

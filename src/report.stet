@@ -107,6 +107,15 @@ pub fn Report.note(edit self, name: Str, change: Change, now: Int) {
 
 // A group is judged by the shutdown time that it had when it was warned.
 pub fn Report.set_shutdown(edit self, name: Str, shutdown: ShutdownTime) {
+  // No verdict changes, nor anything about a group that has been warned or has lost power.
+  claim @rows.size == old @rows.size and every index, was in old @rows {
+    @rows[index] == was
+      or (was.name == name
+        and was.warned_at is none
+        and was.off_at is none
+        and @rows[index] == Row { ..was, shutdown })
+  }
+
   edit row = @rows.first_where(row => row.name == name) else return
   if row.verdict is :pending and row.warned_at is none { row.shutdown = shutdown }
 }

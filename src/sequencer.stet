@@ -1,15 +1,17 @@
 // Keeps the time, and switches the outlet groups. No other module can change a group.
 part proofs/restoring, proofs/sequencer
 
-import ./costs { demands_of, draw_of, joules_needed, load_of, powered, seconds_until_cut }
+import ./costs {
+  demands_of, draw_of, hurried_cut, joules_needed, load_of, powered, seconds_until_cut,
+}
 import ./event { Event, Failure }
 import ./group { Demand, Group, Name, Power, ShutdownTime, Stage, Watts, last_stage }
 import ./outlook { Outlook }
 import ./plan { Plan }
 import ./promises {
-  adds_no_loss, are_fair_steps, could_more_come_back, has_had_notice, has_no_spare_notice, has_turn,
-  have_newcomers_waited, is_in_stage_order, is_loss, is_next_in_line, is_on_schedule, is_real_loss,
-  is_rested, keeps_events, only_restores, only_warns, reports_each_loss, with_power,
+  adds_no_loss, are_fair_steps, could_more_come_back, gives_no_spare_notice, has_had_notice,
+  has_turn, have_newcomers_waited, is_in_stage_order, is_loss, is_next_in_line, is_on_schedule,
+  is_real_loss, is_rested, keeps_events, only_restores, only_warns, reports_each_loss, with_power,
   without_newcomers,
 }
 import ./refusal { Refusal }
@@ -23,10 +25,6 @@ pub type Sequencer {
 }
   claim is_in_stage_order(@groups)
   claim every group in @groups { is_on_schedule(group, @committed, @now) }
-  claim if any group in @groups { group.power is :on } {
-    every group in @groups { has_no_spare_notice(group, @now) }
-  }
-
   claim @committed is none or any group in @groups { group.has_power() }
   claim every group in @groups {
     if group.power is :off(ready_at) { ready_at <= @now + 10 }
@@ -69,7 +67,17 @@ pub fn Sequencer.load(self) -> Int {
 // The charge that would be left after one more second and then a hurried shutdown, which is the
 // least that the groups can draw if each is to have its notice.
 pub fn Sequencer.spare_charge(self, outlook: Outlook) -> Int {
-  outlook.charge_after(plan.hurried(@groups, @now + 1), @live_demands(), @now)
+  claim result == outlook.charge - @joules_to_finish(outlook.extra_watts, 1)
+
+  timetable = plan.hurried(@groups, @now + 1)
+  proof energy_over_groups(@groups, timetable, @now)
+  proof sum_same(
+    @groups,
+    group => draw_of(group) * (timetable.cut_at(group.demand.stage) - @now),
+    group => @joules_for(group, 1),
+  )
+  prove timetable.end() - @now == @seconds_to_finish(1)
+  outlook.charge_after(timetable, @live_demands(), @now)
 }
 
 // By then any committed shutdown is over, and every group that's off has been so for long enough.
@@ -87,28 +95,31 @@ pub spec fn Sequencer.starts_next_second(self) -> Bool {
   }
 }
 
-// ## What the committed shutdown still needs, or else one that began now
+// ## What a shutdown would still need, if it were hurried after a delay of some seconds
 
-pub spec fn Sequencer.seconds_to_cut(self, stage: Stage) -> Int {
-  timetable = @committed else return seconds_until_cut(powered(@groups), stage)
-  max(timetable.cut_at(stage) - @now, 0)
+pub spec fn Sequencer.seconds_to_cut(self, stage: Stage, delay: Int) -> Int {
+  hurried_cut(@groups, stage, @now + delay) - @now
 }
 
-pub spec fn Sequencer.seconds_to_finish(self) -> Int { @seconds_to_cut(last_stage) }
-
-pub spec fn Sequencer.joules_for(self, group: Group) -> Int {
-  draw_of(group) * @seconds_to_cut(group.demand.stage)
+pub spec fn Sequencer.seconds_to_finish(self, delay: Int) -> Int {
+  @seconds_to_cut(last_stage, delay)
 }
 
-pub spec fn Sequencer.group_joules(self) -> Int { @groups.sum(group => @joules_for(group)) }
+pub spec fn Sequencer.joules_for(self, group: Group, delay: Int) -> Int {
+  draw_of(group) * @seconds_to_cut(group.demand.stage, delay)
+}
 
-pub spec fn Sequencer.joules_to_finish(self, extra_watts: Int) -> Int {
-  @group_joules() + extra_watts * @seconds_to_finish()
+pub spec fn Sequencer.group_joules(self, delay: Int) -> Int {
+  @groups.sum(group => @joules_for(group, delay))
+}
+
+pub spec fn Sequencer.joules_to_finish(self, extra_watts: Int, delay: Int) -> Int {
+  @group_joules(delay) + extra_watts * @seconds_to_finish(delay)
 }
 
 pub spec fn Sequencer.needs_no_more_than(self, before: Sequencer) -> Bool {
-  @group_joules() <= before.group_joules()
-    and @seconds_to_finish() <= before.seconds_to_finish()
+  @group_joules(1) <= before.group_joules(1)
+    and @seconds_to_finish(1) <= before.seconds_to_finish(1)
     and load_of(@groups) <= load_of(before.groups)
     and (before.is_live() or not @is_live())
 }
@@ -127,7 +138,7 @@ pub fn Sequencer.register(edit self, name: Name, demand: Demand) {
   if @groups.size >= max_groups { fail Refusal.too_many_groups }
   position = @groups.find_where(group => group.demand.stage > demand.stage) else @groups.size
   @groups.insert(position, Group { name, demand, power: :never_on })
-  prove powered(@groups) == powered(old @groups)
+  proof a_newcomer_needs_nothing(old self, self, position)
 }
 
 pub fn Sequencer.set_load(edit self, name: Name, watts: Watts) {
@@ -136,12 +147,38 @@ pub fn Sequencer.set_load(edit self, name: Name, watts: Watts) {
   index = @index_of(name)
   @groups[index].demand.watts = watts
   prove if load_of(@groups) <= load_of(old @groups) { @needs_no_more_than(old self) } by {
-    less_load_needs_no_more(old self, self)
+    needs_no_more(old self, self, 1, 1)
   }
 }
 
 // A committed cut never moves, so the new time has to fit ahead of it.
 pub fn Sequencer.set_shutdown(edit self, name: Name, shutdown: ShutdownTime) {
+  spec own = (old @groups).find_where(group => group.name == name)
+
+  claim @now == old @now and @committed == old @committed
+  claim if fails { self == old self }
+  claim if succeeds {
+    own is some(at) and @groups.size == old @groups.size and every index, was in old @groups {
+      @groups[index]
+        == if index == at {
+          Group { ..was, demand: Demand { ..was.demand, shutdown } }
+        } else {
+          was
+        }
+    }
+  }
+
+  // Only a committed cut that's too near stands in the way.
+  claim if own is some(at) {
+    was = (old @groups)[at]
+    fails
+      == (@committed is some(timetable) and match was.power {
+        :on => @now + 1 + shutdown > timetable.cut_at(was.demand.stage)
+        :warned(warned_at, cut_at) => warned_at + shutdown > cut_at
+        :never_on | :off(_) => false
+      })
+  }
+
   index = @index_of(name)
   group = @groups[index]
   if @committed is some(timetable)
@@ -176,6 +213,7 @@ pub fn Sequencer.remove(edit self, name: Name, edit events: List<Event>) {
 pub fn Sequencer.tick(edit self, failure: Failure?, edit events: List<Event>) {
   claim @now == old @now + 1
   claim are_fair_steps(old @groups, @groups, @now, events)
+  claim gives_no_spare_notice(old @groups, @groups, @now)
   claim reports_each_loss(old @groups, @groups, @now, events)
   claim every event in events {
     if is_loss(event) and not (old events).has(event) {
@@ -190,14 +228,13 @@ pub fn Sequencer.tick(edit self, failure: Failure?, edit events: List<Event>) {
     if failure is none and (old self).is_rested_by(time) { @is_rested_by(time) }
   }
 
-  claim if failure is none {
-    if old @committed is none {
-      @committed is none and @groups == old @groups
-    } else {
-      @group_joules() <= (old self).group_joules() - load_of(old @groups)
-        and @seconds_to_finish() < (old self).seconds_to_finish()
-    }
+  claim if failure is none and old @committed is none {
+    @committed is none and @groups == old @groups
   }
+
+  claim @needs_no_more_than(old self)
+  claim @group_joules(0) <= (old self).group_joules(1) - load_of(old @groups)
+    and @seconds_to_finish(0) < (old self).seconds_to_finish(1)
 
   // A planned cut comes after its whole notice, and leaves no lower stage with power.
   claim every index, before in old @groups {
@@ -216,7 +253,8 @@ pub fn Sequencer.tick(edit self, failure: Failure?, edit events: List<Event>) {
   }
 
   if not @groups.any(group => group.has_power()) { @committed = none }
-  proof if old @committed is not none { a_second_pays_its_load(old self, self) }
+  proof a_second_pays_its_load(old self, self)
+  proof needs_no_more(old self, self, 1, 1)
 }
 
 // Commits to a shutdown at the last prudent moment, and hurries one that would no longer finish.
@@ -225,7 +263,13 @@ pub fn Sequencer.review(edit self, outlook: Outlook, edit events: List<Event>) {
   claim adds_no_loss(old events, events)
   claim only_warns(old @groups, @groups, @now, events)
   claim load_of(@groups) == load_of(old @groups) and @is_live() == (old self).is_live()
-  claim @needs_no_more_than(old self) and powered(@groups) == powered(old @groups)
+  claim powered(@groups) == powered(old @groups)
+
+  // Either the charge would still do a second from now, or the shutdown is as quick as it can be.
+  claim if @is_live() {
+    @joules_to_finish(outlook.extra_watts, 1)
+      <= max(outlook.charge, (old self).joules_to_finish(outlook.extra_watts, 0))
+  }
 
   // It commits when the charge no longer covers a wait, and otherwise only to beat a trip.
   claim if old @committed is none and @is_live() {
@@ -241,6 +285,12 @@ pub fn Sequencer.review(edit self, outlook: Outlook, edit events: List<Event>) {
     @commit(edit events)
   }
 
+  proof if @committed is some(timetable) {
+    hurrying_costs_no_more(self, timetable, outlook.extra_watts)
+  } else {
+    uncommitted_needs(self, outlook.extra_watts)
+  }
+
   if @committed is some(timetable) and not outlook.can_finish(timetable, demands, @now) {
     @hurry(edit events)
   }
@@ -253,12 +303,6 @@ pub fn Sequencer.drill(edit self, edit events: List<Event>) {
   claim succeeds == (old @committed is none and @is_live())
   claim if fails { self == old self }
   claim if succeeds { @starts_next_second() }
-
-  // It costs one more second of the load than a shutdown that began now.
-  claim if succeeds {
-    @group_joules() <= (old self).group_joules() + load_of(@groups)
-      and @seconds_to_finish() == (old self).seconds_to_finish() + 1
-  }
 
   if @committed is not none { fail Refusal.under_way }
   if not @is_live() { fail Refusal.no_power }
@@ -273,13 +317,19 @@ fn Sequencer.commit(edit self, edit events: List<Event>) {
   claim @now == old @now and keeps_events(old events, events)
   claim adds_no_loss(old events, events)
   claim only_warns(old @groups, @groups, @now, events)
-  claim @group_joules() <= (old self).group_joules()
-    and @seconds_to_finish() <= (old self).seconds_to_finish()
+  claim gives_no_spare_notice(old @groups, @groups, @now)
+  claim @committed is some(planned) and every stage: Stage {
+    planned.cut_at(stage) == @now + seconds_until_cut(powered(old @groups), stage)
+  }
+
+  claim @group_joules(0) <= (old self).group_joules(0)
+    and @seconds_to_finish(0) <= (old self).seconds_to_finish(0)
 
   timetable = plan.in_turn(@live_demands(), @now)
   events.push(:committed(:fault, timetable.end()))
   follow(edit @groups, timetable, @now, edit events)
   @committed = timetable
+  proof needs_no_more(old self, self, 0, 0)
 }
 
 // Stages that overlap are better than a group that loses power with no warning.
@@ -292,15 +342,19 @@ fn Sequencer.hurry(edit self, edit events: List<Event>) {
   claim @now == old @now and keeps_events(old events, events)
   claim adds_no_loss(old events, events)
   claim only_warns(old @groups, @groups, @now, events)
-  claim @group_joules() <= (old self).group_joules()
-    and @seconds_to_finish() <= (old self).seconds_to_finish()
+  claim @group_joules(1) <= (old self).group_joules(0)
+    and @seconds_to_finish(1) <= (old self).seconds_to_finish(0)
 
-  if not @groups.any(group => group.power is :on) { return }
+  if not @groups.any(group => group.power is :on) {
+    proof needs_no_more(old self, self, 0, 1)
+    return
+  }
+
   timetable = plan.hurried(@groups, @now)
   events.push(:hurried(timetable.end()))
   warn_all(edit @groups, timetable, @now, edit events)
   @committed = timetable
-  proof needs_no_more(old self, self)
+  proof needs_no_more(old self, self, 0, 1)
 }
 
 fn warn_all(edit groups: List<Group>, timetable: Plan, now: Int, edit events: List<Event>) {

@@ -140,16 +140,29 @@ pub fn Unit.apply(edit self, action: Action) -> List<Event> {
   claim @outlets.committed == old @outlets.committed
     or (action is :drill and old @outlets.committed is none)
 
-  // Nor does it change a group's shutdown time or stage, take away its power or its warning, or
-  // restart its 10 seconds off, unless it removes that group.
+  // Nor does it change a group's stage, take away its power or its warning, or restart its 10
+  // seconds off, unless it removes that group. A shutdown time changes only as its owner asks.
   claim every was in old @outlets.groups {
     if action != :remove(was.name) {
       any group in @outlets.groups {
         group.name == was.name
-          and group.demand.shutdown == was.demand.shutdown
+          and (group.demand.shutdown == was.demand.shutdown
+            or action == :set_shutdown(was.name, group.demand.shutdown))
           and group.demand.stage == was.demand.stage
           and (group.power == was.power or (not was.has_power() and group.power is :on))
       }
+    }
+  }
+
+  // A new shutdown time changes no other terms and no group's place, and takes nobody's power.
+  claim if succeeds and action is :set_shutdown(name, shutdown) {
+    own = (old @outlets.groups).find_where(group => group.name == name)
+    @outlets.groups.size == old @outlets.groups.size and every index, was in old @outlets.groups {
+      group = @outlets.groups[index]
+      group.name == was.name
+        and group.demand
+          == (if own == index { Demand { ..was.demand, shutdown } } else { was.demand })
+        and (group.power == was.power or (not was.has_power() and group.power is :on))
     }
   }
 
@@ -224,14 +237,10 @@ pub fn Unit.apply(edit self, action: Action) -> List<Event> {
   }
 
   prove if (old self).will_last() and not (old self).is_surprised_by(action) { @will_last() } by {
-    if action is :drill {
-      // The charge for one more second, which is kept while nothing is committed, pays for its
-      // delay.
-      prove @real_margin() >= (old self).real_margin() - load_of(@outlets.groups) - @extra_watts()
-    } else {
+    if action is not :set_shutdown(_, _) {
       prove @outlets.needs_no_more_than(old @outlets) and @extra_watts() <= old @extra_watts()
-      prove @outlets.joules_to_finish(@extra_watts())
-        <= (old @outlets).joules_to_finish(old @extra_watts())
+      prove @outlets.joules_to_finish(@extra_watts(), 1)
+        <= (old @outlets).joules_to_finish(old @extra_watts(), 1)
     }
   }
 
@@ -240,6 +249,8 @@ pub fn Unit.apply(edit self, action: Action) -> List<Event> {
 }
 
 fn Unit.set_shutdown(edit self, name: Name, shutdown: ShutdownTime) {
+  claim if succeeds and (old self).will_last() { @will_last() }
+
   // A time that could never be accepted is refused for that first.
   @check_fit(@outlets.groups.map(group => if group.name == name {
     Demand { ..group.demand, shutdown }
@@ -388,7 +399,6 @@ fn Unit.review(edit self, edit events: List<Event>) {
   // more second.
   if @has_good_mains() { expected.reserve = max(expected.reserve - @load(), 0) }
   @outlets.review(expected, edit events)
-  proof if @outlets.committed is none { sequencer.uncommitted_needs(@outlets, @extra_watts()) }
 }
 
 // Supplies one second of the load, or says why it couldn't.

@@ -8,6 +8,9 @@ spec fn Unit.has_taken_in(self, action: Action) -> Bool {
     :set_load(name, watts) => any group in groups {
       group.name == name and group.demand.watts == watts
     }
+    :set_shutdown(name, shutdown) => any group in groups {
+      group.name == name and group.demand.shutdown == shutdown
+    }
     :set_mains(volts, _) => @volts() == volts
     :overload(watts, _) => @extra_watts() == watts
     else => true
@@ -81,22 +84,17 @@ spec fn Unit.keeps_nobody_waiting(self) -> Bool {
 
 // ## Lasting until the cuts
 
-// The unit doesn't overrate its battery, and the real charge would finish the committed shutdown,
-// or else one that began now.
-spec fn Unit.could_finish(self) -> Bool {
-  @gauge.capacity <= @battery.capacity() and (not @outlets.is_live() or @real_margin() >= 0)
-}
+// The unit doesn't overrate its battery, and the real charge would finish a shutdown that was
+// hurried now.
+spec fn Unit.could_finish(self) -> Bool { @could_finish_after(0) }
 
-// As `could_finish`, with the charge for one more second if nothing is committed yet.
-spec fn Unit.will_last(self) -> Bool {
-  @could_finish()
+// The same, with the charge for one more second before the unit decides.
+spec fn Unit.will_last(self) -> Bool { @could_finish_after(1) }
+
+spec fn Unit.could_finish_after(self, delay: Int) -> Bool {
+  @gauge.capacity <= @battery.capacity()
     and (not @outlets.is_live()
-      or @outlets.committed is not none
-      or @real_margin() >= load_of(@outlets.groups) + @extra_watts())
-}
-
-spec fn Unit.real_margin(self) -> Int {
-  @battery.capacity() - @battery.drawn - @outlets.joules_to_finish(@extra_watts())
+      or @battery.drawn + @outlets.joules_to_finish(@extra_watts(), delay) <= @battery.capacity())
 }
 
 // The action raises a load, or changes the battery behind the unit's back.

@@ -1,69 +1,116 @@
-// Why the joules that a shutdown still needs never grow, unless a load does.
+// Why the joules that a hurried shutdown would need never grow, unless a load or a shutdown time
+// does.
 part of sequencer
 
-proof fn needs_no_more(before: Sequencer, after: Sequencer) {
-  require after.groups.size == before.groups.size
+proof fn needs_no_more(before: Sequencer, after: Sequencer, delay_before: Int, delay_after: Int) {
+  require after.groups.size == before.groups.size and delay_before >= 0
   require every index, was in before.groups {
     draw_of(after.groups[index]) <= draw_of(was)
       and after.groups[index].demand.stage == was.demand.stage
   }
 
-  require every stage: Stage { after.seconds_to_cut(stage) <= before.seconds_to_cut(stage) }
-  claim after.group_joules() <= before.group_joules()
+  require 0 <= delay_after <= 1
+  require every group in after.groups {
+    not group.has_power()
+      or costs.end_of_notice(group, after.now + delay_after) - after.now
+        <= before.seconds_to_cut(group.demand.stage, delay_before)
+  }
+
+  require delay_after <= delay_before or after.is_live()
+  claim after.group_joules(delay_after) <= before.group_joules(delay_before)
+  claim after.seconds_to_finish(delay_after) <= before.seconds_to_finish(delay_before)
+
+  prove every index, was in before.groups {
+    after.joules_for(after.groups[index], delay_after) <= before.joules_for(was, delay_before)
+  }
 }
 
 proof fn a_second_pays_its_load(before: Sequencer, after: Sequencer) {
-  require before.committed is not none and after.now == before.now + 1
-  require after.committed == before.committed or not any group in after.groups { group.has_power() }
-  require after.groups.size == before.groups.size
+  require after.now == before.now + 1 and after.groups.size == before.groups.size
   require every index, was in before.groups {
-    draw_of(after.groups[index]) <= draw_of(was)
-      and after.groups[index].demand.stage == was.demand.stage
+    group = after.groups[index]
+    draw_of(group) <= draw_of(was)
+      and group.demand.stage == was.demand.stage
+      and costs.end_of_notice(group, after.now) <= costs.end_of_notice(was, after.now)
   }
 
-  claim after.group_joules() <= before.group_joules() - load_of(before.groups)
-  claim after.seconds_to_finish() < before.seconds_to_finish()
+  claim after.group_joules(0) <= before.group_joules(1) - load_of(before.groups)
+  claim after.seconds_to_finish(0) < before.seconds_to_finish(1)
+
+  prove every stage: Stage {
+    after.seconds_to_cut(stage, 0) < before.seconds_to_cut(stage, 1)
+  }
 
   prove every index, was in before.groups {
-    after.joules_for(after.groups[index]) <= before.joules_for(was) - draw_of(was)
+    after.joules_for(after.groups[index], 0) <= before.joules_for(was, 1) - draw_of(was)
   }
 }
 
 proof fn removal_needs_no_more(before: Sequencer, after: Sequencer, index: Int) {
   require 0 <= index < before.groups.size and after.groups == before.groups.without(index)
-  require after.committed == before.committed and after.now == before.now
+  require after.now == before.now
   claim after.needs_no_more_than(before)
 
-  prove every stage: Stage { after.seconds_to_cut(stage) <= before.seconds_to_cut(stage) }
+  prove every stage: Stage {
+    after.seconds_to_cut(stage, 1) <= before.seconds_to_cut(stage, 1)
+  }
 }
 
-proof fn less_load_needs_no_more(before: Sequencer, after: Sequencer) {
-  require after.committed == before.committed and after.now == before.now
-  require after.groups.size == before.groups.size
-  require every index, was in before.groups {
-    group = after.groups[index]
-    draw_of(group) <= draw_of(was)
-      and group.power == was.power
-      and group.demand.stage == was.demand.stage
-      and group.demand.shutdown == was.demand.shutdown
+proof fn a_newcomer_needs_nothing(before: Sequencer, after: Sequencer, index: Int) {
+  require 0 <= index < after.groups.size and before.groups == after.groups.without(index)
+  require after.now == before.now and after.groups[index].power is :never_on
+  claim after.needs_no_more_than(before)
+
+  prove every stage: Stage {
+    after.seconds_to_cut(stage, 1) == before.seconds_to_cut(stage, 1)
+  }
+}
+
+proof fn energy_over_groups(groups: [Group], timetable: Plan, now: Int) {
+  claim powered(groups).sum(demand => demand.watts * (timetable.cut_at(demand.stage) - now))
+    == groups.sum(group => draw_of(group) * (timetable.cut_at(group.demand.stage) - now))
+
+  if not groups.is_empty() {
+    energy_over_groups(groups[..groups.size - 1], timetable, now)
+  }
+}
+
+// A committed shutdown costs at least as much as one that's hurried a second from now.
+proof fn hurrying_costs_no_more(outlets: Sequencer, timetable: Plan, extra_watts: Int) {
+  spec now = outlets.now
+
+  require outlets.committed == timetable and extra_watts >= 0
+
+  claim outlets.joules_to_finish(extra_watts, 1)
+    <= powered(outlets.groups).sum(demand => demand.watts * (timetable.cut_at(demand.stage) - now))
+      + extra_watts * (timetable.end() - now)
+
+  energy_over_groups(outlets.groups, timetable, now)
+  prove every group in outlets.groups {
+    outlets.joules_for(group, 1) <= draw_of(group) * (timetable.cut_at(group.demand.stage) - now)
   }
 
-  claim after.needs_no_more_than(before)
-
-  prove every stage: Stage { after.seconds_to_cut(stage) <= before.seconds_to_cut(stage) }
+  prove outlets.seconds_to_finish(1) <= timetable.end() - now
 }
 
-// Before a commitment, the sequencer's account agrees with the one in costs.
+// So does one that's yet to be committed, and takes each stage in turn.
 pub proof fn uncommitted_needs(outlets: Sequencer, extra_watts: Int) {
-  require outlets.committed is none
-  claim joules_needed(powered(outlets.groups), extra_watts)
-    == load_of(outlets.groups) + extra_watts + outlets.joules_to_finish(extra_watts)
+  require outlets.committed is none and extra_watts >= 0
+  claim outlets.joules_to_finish(extra_watts, 1)
+    <= joules_needed(powered(outlets.groups), extra_watts)
+  claim outlets.joules_to_finish(extra_watts, 0)
+    <= joules_needed(powered(outlets.groups), extra_watts)
 
   demands = powered(outlets.groups)
   costs.sum_over_groups(outlets.groups, demands)
-  sum_same(
-    outlets.groups,
-    group => draw_of(group) * (1 + seconds_until_cut(demands, group.demand.stage)),
-    group => draw_of(group) + outlets.joules_for(group),
-  )
+  prove every stage: Stage {
+    outlets.seconds_to_cut(stage, 1) <= 1 + seconds_until_cut(demands, stage)
+  }
+
+  prove every group in outlets.groups {
+    outlets.joules_for(group, 1)
+      <= draw_of(group) * (1 + seconds_until_cut(demands, group.demand.stage))
+  }
+
+  needs_no_more(outlets, outlets, 1, 0)
 }
