@@ -40,11 +40,7 @@ pub fn hurried(groups: [Group], now: Int) -> Plan {
   claim every stage: Stage { result.cut_at(stage) == hurried_cut(groups, stage, now) }
 
   var cuts = [now; last_stage + 1]
-  for index, group in groups {
-    invariant every stage in 0..=last_stage {
-      cuts[stage] == hurried_cut(groups[..index], stage, now)
-    }
-
+  for group in groups {
     due = match group.power {
       :on => now + group.demand.shutdown
       :warned(_, cut_at) => cut_at

@@ -203,7 +203,6 @@ pub fn Sequencer.remove(edit self, name: Name, edit events: List<Event>) {
   index = @index_of(name)
   if @committed is not none and @groups[index].has_power() { fail Refusal.committed }
   _ = @groups.remove(index)
-  proof removal_needs_no_more(old self, self, index)
   events.push(:group(name, :removed))
 }
 

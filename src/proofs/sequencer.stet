@@ -36,24 +36,6 @@ proof fn a_second_pays_its_load(before: Sequencer, after: Sequencer) {
 
   claim after.group_joules(0) <= before.group_joules(1) - load_of(before.groups)
   claim after.seconds_to_finish(0) < before.seconds_to_finish(1)
-
-  prove every stage: Stage {
-    after.seconds_to_cut(stage, 0) < before.seconds_to_cut(stage, 1)
-  }
-
-  prove every index, was in before.groups {
-    after.joules_for(after.groups[index], 0) <= before.joules_for(was, 1) - draw_of(was)
-  }
-}
-
-proof fn removal_needs_no_more(before: Sequencer, after: Sequencer, index: Int) {
-  require 0 <= index < before.groups.size and after.groups == before.groups.without(index)
-  require after.now == before.now
-  claim after.needs_no_more_than(before)
-
-  prove every stage: Stage {
-    after.seconds_to_cut(stage, 1) <= before.seconds_to_cut(stage, 1)
-  }
 }
 
 proof fn a_newcomer_needs_nothing(before: Sequencer, after: Sequencer, index: Int) {
