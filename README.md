@@ -103,7 +103,7 @@ Each line begins `EVENT time`. Those that a request causes arrive before its rep
 | `BYPASS refused` | It's overloaded with bad mains, and trips if that lasts over 60 seconds |
 | `REVISED capacity_wh=… runtime=…` | It has a new estimate of its battery |
 | `BATTERY weak` or `ok` | Whether a full charge would cover a shutdown of every group |
-| `COMMITTED ends_at=…` | Every group that has power will be cut, even if the mains returns. Each stage begins when the one before is cut |
+| `COMMITTED ends_at=…` | Every group that has power will be cut, even if the mains returns. Each stage begins when the one before is cut, though a later `NOTICE` moves that group's warning |
 | `HURRIED ends_at=…` | That shutdown would no longer finish, so the remaining groups are warned at once |
 | `WARN name cut_at=…` | Shut down now |
 | `DONE name took=… verdict=…` | Its script has finished, that many seconds after its warning |

@@ -100,5 +100,16 @@ fn main() {
   ask(edit operator, "REPORT 1", "ERR no_such_report")
   for number in 2..=101 { check_passed(edit operator, number) }
 
+  // Every group takes the longest time that there is, so each stage lasts an hour.
+  for rack in 0..groups { ask(edit operator, "NOTICE rack-{rack} 3600") }
+  ask(edit operator, "DRILL", "OK report=102")
+  for stage in 0..9 {
+    ask(edit operator, "ADVANCE 3600")
+    for rack in stage..groups by 9 { ask(edit operator, "DONE rack-{rack}") }
+  }
+
+  ask(edit operator, "ADVANCE 1")
+  check_passed(edit operator, 102)
+
   if exec.stop(server, :term, 10s) is not :exited(0) { panic("the server didn't stop cleanly") }
 }
