@@ -137,29 +137,41 @@ Groups come on from the highest stage down, each when the charge covers it, and 
 While the battery is `weak`, the groups that have had power go first, as if the others weren't registered. The others follow once no more of the former could come back even on a full charge. A group that's removed and registered again has never had power.
 
 ## What's proved
-These hold for the simulated unit and its reports, in simulated seconds.
+These hold for the simulated unit and its reports, in simulated seconds. They assume that a refused request changes nothing, which is only tested.
+
+The unit's estimate *covers* a shutdown if it would carry the groups and any injected overload for one more second and then through every stage in turn, and leave 5% of the estimated capacity.
+
+**Warnings and cuts**
 - A group is cut only at the time in its warning, and at least its shutdown time after that warning was issued. Otherwise it loses power only if it's removed, or if the mains is bad and the battery runs flat or an overload trips the unit.
 - A group that loses power as time passes gets `CUT` if that's at the time in its warning, and `DROPPED` if it's earlier or there was no warning. Neither is announced at any other time.
-- No group keeps its power through the cut of a group in the same or a higher stage.
-- The unit is on its battery exactly when the mains is out of tolerance, and that's exactly when bypass is refused.
+- When a group is cut, no group in the same or a lower stage keeps its power. Warnings have no such order: after a hurry or a `NOTICE`, a group can be warned while a lower stage is still running.
+- No request cancels a committed shutdown or delays its cuts, and no cut is ever overdue. The shutdown ends only when every group is off.
+- Apart from a drill, the unit commits a shutdown only after a second on its battery, and only if its estimate can't cover one or it's overloaded without mains. It always commits if a second ends with bad mains, a group with power, and an estimate that can't cover one.
+
+**Requests**
+- `BYPASS ON` is refused exactly when the mains is out of tolerance, and that's exactly when the unit is on its battery.
 - `DRILL` is accepted exactly when a group has power and no shutdown is under way. It warns nobody itself, and its timetable starts a second later and takes each stage in turn. What's said here of any shutdown holds for it too.
-- After a `NOTICE` is accepted, the group has that shutdown time. No other terms have changed, nor any group's place, and no group has lost its power or its warning. No other request changes a group's shutdown time.
-- No request cancels or delays a committed shutdown, and none of its cuts is ever overdue. It ends only when every group is off.
-- Apart from a drill, the unit commits only after a second on its battery, and only if its estimate can't cover a shutdown or it's overloaded without mains. If a second ends with the mains still bad and the estimate can't cover one, it has committed.
-- A new unit's battery never runs flat under a group, however the mains comes and goes and whatever `NOTICE` is accepted, until a `HEALTH`, or a `LOAD` or `OVERLOAD` that raises the watts. That holds afresh from any moment when every group is off and the unit doesn't overrate its battery.
-- A group comes on only with good mains, no shutdown under way, its turn in the order above, and an estimate that covers a shutdown of all that then have power. Once it has been off for 10 seconds, or if it has never had power, it comes on as soon as all four hold.
-- If the unit is left alone with good mains, no injected overload and a battery that isn't `weak`, every group is on an hour later, or 10 seconds after the committed shutdown ends if that's later. On a weak battery, that still holds for every group that has had power, if a full charge would cover those alone.
-- A trip takes over 60 unbroken seconds of overload without mains. The count starts afresh as soon as either ends.
-- A discharge never moves the estimate of the battery further from the truth. The estimate is exact as a discharge reaches three quarters of the real capacity, or all of it.
-- Going by the warnings and losses of power that a report has recorded, a group is `clean` exactly when its first `DONE` came after its warning, in less than its shutdown time, and while it still had power. Recording them is only tested.
-- A report is `pending` until it has recorded a loss of power for each of its groups, and then passes exactly when all are `clean`. A pass or fail never changes.
+- After a `NOTICE` is accepted, the group has that shutdown time. Nothing else in any group's terms or place has changed, and no group has lost its power or its warning. No other request changes a group's shutdown time.
 - `DONE` changes nothing in the unit, nor the clock's speed.
 
-An estimate *covers* a shutdown if it would carry the groups and any injected overload for one more second and then through every stage in turn, and leave 5% of the estimated capacity. A battery that the unit overrates can still run flat.
+**The battery and overloads**
+- A new unit's battery never runs flat under a group, however the mains comes and goes and whatever `NOTICE` is accepted. A `HEALTH` ends that promise, and so does a `LOAD` or `OVERLOAD` that raises the watts. It holds again once every group is off and the unit doesn't overrate its battery.
+- The unit trips only after more than 60 unbroken seconds of overload without mains. The count starts afresh when the overload ends or the mains returns. A shutdown may not finish before a trip, so a longer `NOTICE` during an overload can get groups dropped.
+- A discharge never moves the estimate of the battery further from the truth. The estimate is exact as a discharge reaches three quarters of the real capacity, or all of it.
+
+**Getting power back**
+- A group comes on only with good mains, no shutdown under way, its turn in the order above, and an estimate that covers a shutdown of all that then have power. Once it has been off for 10 seconds, or if it has never had power, it comes on as soon as all four hold.
+- If the unit is left alone with good mains, no injected overload and a battery that isn't `weak`, every group is on an hour later, or 10 seconds after the committed shutdown ends if that's later. On a weak battery, that still holds for every group that has had power, if a full charge would cover those alone.
+
+**Reports**
+
+These go by what a report has recorded: its groups, their shutdown times, their warnings and their losses of power. Recording those is only tested.
+- A group is `clean` exactly when its first `DONE` came after its warning, in less than the shutdown time that the report shows, and while it still had power.
+- A report is `pending` until all its groups have lost power, and then passes exactly when all are `clean`. A pass or fail never changes.
 
 ## What's only tested
 - How close to a trip the unit commits, when it hurries a shutdown, that a trip or a flat battery does take the groups' power, and the reason that `DROPPED` gives.
-- That `NOTICE` is refused only when it has to be, and with which error.
+- That `NOTICE` is refused only when it has to be, and with which error. When `REGISTER`, `LOAD` and `HEALTH` are refused.
 - How much of the 5% it counts on in the second that the mains returns.
 - That each change is announced. Only a warning, a cut and a drop are proved to produce their events.
 - That `HEALTH` and `REPLACE` give the battery that was asked for, and when a bypass ends.
