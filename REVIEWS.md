@@ -27,3 +27,25 @@ Older:
 10. **A better battery goes unnoticed.** PAIR, `HEALTH 20`, `OUTAGE 300`, `ADVANCE 5000`, `HEALTH 100`, `OUTAGE 1000`, `ADVANCE 5000` shuts down 150 seconds into an outage that the battery could have carried.
 11. **Any caller may act on any group.** A `NOTICE` from someone else changes my warning, and no event tells me. `REMOVE` takes my power at once.
 12. **A watcher can be cut off before its warning,** though it's told. One that only listens got `ERR displaced` after 1,005 others came and went, and one that stopped reading got `ERR fell_behind`.
+
+## 2027-01-08, at c79cdb5
+**No bug found.** This review looked where the one above didn't, also on the built server, over TCP:
+- A million random requests, in 2,500 histories of up to eight groups, on nine sizes of unit down to 0 W and 1 Wh. A throwaway model, written after reading the docs and the code, predicted every reply and event, and `STATUS`, `GROUPS` and `REPORT` after each. That covers the order and second in which power returns, hurries, trips, the estimate, `runtime`, bypass, timed faults, verdicts and the choice of error. Nothing differed, and a watcher that only listened got the same events.
+- A full server, at 160 connections: newcomers got `ERR full`, and a watcher that could still send kept its warning. Then 11,000 watchers came and went, and kept nobody out.
+- The real clock. It ran 2% slow at speeds 10 and 100, with or without a flood of `STATUS`. Of 5,000 watchers, the first, middle and last each had their whole notice.
+- 20,000 drills of 64 groups on one connection. Memory stayed under 5 MB, and a watcher that only listened got every warning.
+- Connections that were silent for 150 seconds, bad options, a port in use, and a pause and a stop during a drill.
+- Five layouts of 64 groups meant to make `ADVANCE 86400` slow. None took over 1.5 s. Seven in a row were all answered, and another caller waited 3 s.
+
+### For the owner to decide
+Nothing in the docs rules these out, but they could hurt a user. Each was seen on a new server, at speed 0 unless it says otherwise. The numbers and PAIR carry on from above.
+
+13. **A drill can pass without trying every script.** PAIR, `HEALTH 5`, `OUTAGE 100`, `ADVANCE 4000`, `DRILL`, `ADVANCE 2`, `DONE db`, `ADVANCE 200` gives `result=pass groups=1`. Web was off, and the report doesn't mention it. The ticket for drills asks for that, but README.md's drill script is said to exit with 0 "only if every group's script finishes in time".
+14. **An accepted `LOAD` can get another owner's group dropped.** `REGISTER web 100 60 1`, `REGISTER db 600 120 2`, `OUTAGE`, `ADVANCE 2280`, `LOAD web 2400`, `ADVANCE 200`. Web is cut as planned, but db is `DROPPED` at 2381, 20 seconds before its cut. Without the `LOAD`, both are cut as planned. Should it get `ERR low_charge`, as `NOTICE` does?
+15. **README.md's owner's script hides its failures.** After someone's `REGISTER big 2500 30 1`, its own `REGISTER` is refused, and it goes on waiting and prints nothing. If the server stops, it exits with 0, though it was never warned.
+16. **One new group can keep another off for good.** `REGISTER web 900 30 1`, `HEALTH 10`, `OUTAGE 300`, `ADVANCE 5000`, `REGISTER big 1000 600 9`, `REGISTER tiny 1 1 2`. A day later tiny is still off, behind big, which this battery can never cover. `REMOVE big` brings it on.
+17. **A request can be lost with no error.** A client that sends `OUTAGE` with no newline and closes its sending side gets no reply, and the mains stays on. One that sent 3,000 `ADVANCE 1` and closed altogether, without reading, had only 817 carried out. All were when it closed just its sending side.
+18. **A watcher can lose its connection over stray input.** One that sends `DO` and no more is closed 60 seconds later, with no `ERR`, so it misses its warning. Neither README.md nor NOTES.md gives that limit. An empty line closes it too, with `ERR unknown_command`.
+19. **A stalled clock can pass a slow script.** At speed 1, `REGISTER web 1 3 1`, `DRILL`, and the server is paused for 6 seconds after the warning. `DONE web` then has `took=1`, and the drill passes. A caller that switches between `SPEED 1` and `SPEED 2` four times a second stops the clock as well.
+20. **A short sag ends an outage that had no end.** PAIR, `OUTAGE`, `SAG 1`, `ADVANCE 2000` has the mains back at 1, and warns nobody. So one caller's fault can spoil another's test.
+21. **An overload that draws nothing can keep every group off.** PAIR, `DRILL`, `ADVANCE 151`, `OVERLOAD 14000`, `ADVANCE 86400` leaves both off, with good mains, `load=0`, `charge=100` and `battery=ok`.
