@@ -649,6 +649,47 @@ test "DONE doesn't hold up the real clock" with scenarios {
   })
 }
 
+// ## Groups that have no power as a report begins
+
+// Db is back after the outage, and web is still waiting for charge.
+const web_waiting: List<Str> = ["OUTAGE 1300", "ADVANCE 1460"]
+
+test "a drill fails if it has to skip a group" with scenarios {
+  with_watcher(pair + web_waiting, () => {
+    expect send("watcher", "DRILL") == "EVENT 1460 COMMITTED ends_at=1581\nOK report=2"
+    given(["ADVANCE 2", "DONE db"])
+    expect refusal("DONE web") == "not_warned"
+    expect report_line(0).contains(" result=pending ")
+
+    given(["ADVANCE 200"])
+    expect status("load") == "1500"
+    expect send("a", "REPORT") == """
+      OK report=2 cause=drill began=1460 result=fail groups=2
+      RESULT name=web shutdown=30 warned_at=none off_at=none took=none verdict=skipped
+      RESULT name=db shutdown=120 warned_at=1461 off_at=1581 took=1 verdict=clean
+      """
+  })
+}
+
+test "a skipped group's row never changes" with scenarios {
+  with_server(() => {
+    given(pair + web_waiting + ["DRILL"])
+    for line in ["NOTICE web 20", "ADVANCE 200", "REMOVE web", "REGISTER web 1 5 1", "DRILL"] {
+      given([line])
+      expect send("a", "REPORT 2").lines()[1]
+        == "RESULT name=web shutdown=30 warned_at=none off_at=none took=none verdict=skipped"
+    }
+  })
+}
+
+test "a fault's report leaves out a group that has no power" with scenarios {
+  with_server(() => {
+    given(pair + ["HEALTH 5", "OUTAGE 100", "ADVANCE 4000"])
+    given(["OUTAGE", "ADVANCE 30", "DONE db", "ADVANCE 200"])
+    expect report_line(0) == "OK report=2 cause=fault began=4022 result=pass groups=1"
+  })
+}
+
 // ## Changing a shutdown time
 
 test "the next drill gives a group its new time, and judges it by that" with scenarios {
