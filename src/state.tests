@@ -49,7 +49,7 @@ fn Facts.made_it(self) -> Bool {
   @had_power_when_done and @took is some(took) and took < @shutdown
 }
 
-data Episode { cause: Cause, began: Int, groups: List<Facts> }
+data Episode { cause: Cause, began: Int, registered: List<Name>, groups: List<Facts> }
 
 fn Episode.outcome(self) -> Outcome {
   if @groups.any(facts => facts.off_at is none) { return :pending }
@@ -83,7 +83,8 @@ fn Examiner.observe(edit self, before: State, cause: Cause) {
   if before.ups.outlets.committed is none
       and (@state.ups.outlets.committed is not none or has_lost_power) {
     groups = had_power.map(group => Facts { name: group.name, shutdown: group.demand.shutdown })
-    @episodes.push(Episode { cause, began: now, groups })
+    registered = before.ups.outlets.groups.map(group => group.name)
+    @episodes.push(Episode { cause, began: now, registered, groups })
   }
 
   if edit @episodes.last() is some(latest) {
@@ -147,6 +148,15 @@ fn Examiner.compare(self, before: State) {
       expect row.verdict == facts.verdict()
       expect (row.verdict is :clean) == facts.made_it()
     }
+
+    // A drill passes only if the script of every group that was registered as it began made it.
+    if shown.cause is :drill and shown.outcome() is :passed {
+      expect episode.registered.all(
+        name => episode.groups.any(facts => facts.name == name and facts.made_it())
+      )
+    }
+
+    if shown.cause is :drill { expect shown.rows.map(row => row.name) == episode.registered }
 
     if index < before.logbook.latest_number {
       earlier = before.logbook.report(index + 1).outcome()
@@ -225,4 +235,41 @@ test "a drill passes exactly when every script takes less than its shutdown time
   are_all_quick = racks.all(((terms, seconds)) => seconds - 1 < terms.shutdown)
   expect examiner.state.logbook.report(none).outcome()
     == if are_all_quick { :passed } else { :failed }
+}
+
+// How a group stands as a drill begins.
+type Standing = on | unplugged | never_on
+
+test "a drill answers for every group, whichever have power as it begins" (
+  racks: [(Terms, Standing); 3],
+  returning: Brief?,
+  steps: [Step?; 4],
+) {
+  var examiner = Examiner { state: State { ups: Unit(2000, 2), speed: 0 } }
+  for index, (terms, standing) in racks {
+    if standing is :on { examiner.take_step(:register(Rack.all[index], terms)) }
+  }
+
+  // The battery runs flat, and charges only until that many groups are back.
+  if returning is some(count) {
+    examiner.take_step(:blackout)
+    examiner.pass_second()
+    wanted = min(count, examiner.state.ups.outlets.groups.size)
+    while examiner.state.ups.outlets.groups.count(group => group.has_power()) < wanted {
+      examiner.pass_second()
+    }
+  }
+
+  examiner.act(:set_mains(0, 1))
+  for index, (terms, standing) in racks {
+    if standing is :never_on { examiner.take_step(:register(Rack.all[index], terms)) }
+  }
+
+  // Every script that's warned finishes at once.
+  examiner.act(:drill)
+  for second in 0..=3 * 4 + 10 {
+    examiner.pass_second()
+    examiner.take_step(:all_done)
+    if second % 6 == 0 and steps[second / 6] is some(step) { examiner.take_step(step) }
+  }
 }
