@@ -20,6 +20,7 @@
 13. `DONE` never changes when any group is warned, cut or restored.
 14. After `NOTICE` replies `OK`, my group has the shutdown time that I asked for, and nothing else in any group's terms has changed.
 15. `NOTICE` itself never takes power from a group.
+16. A drill passes only if every group that was registered as it began is `clean`.
 
 ## Other rules
 - The last prudent moment is the last second at which a whole shutdown would leave 5% of the estimated capacity, and would shed an overload before it trips the unit. The unit doesn't know when a fault will end.

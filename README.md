@@ -53,7 +53,7 @@ An owner's side can be a few lines of bash. Run the clock at speed 1 if your scr
     done
 
 ## A drill
-This starts a shutdown now, and exits with 0 only if every group's script finishes in time. Start the owners' scripts first, and leave the clock running.
+This starts a shutdown now, and exits with 0 only if every group's script finishes in time. A group that has no power is `skipped`, which fails the drill. Start the owners' scripts first, and leave the clock running.
 
     exec 3<>/dev/tcp/127.0.0.1/7000 || exit 2
     echo DRILL >&3
@@ -112,9 +112,9 @@ Each line begins `EVENT time`. Those that a request causes arrive before its rep
 | `ON name`, `REMOVED name` | The group has power, or is gone |
 
 ## Reports
-A report begins whenever a shutdown is committed, or groups are dropped with none committed. It covers the groups that had power just then, in the order of `GROUPS`, even if they're later removed. Reports are numbered from 1, and the latest 100 are kept.
+A report begins whenever a shutdown is committed, or groups are dropped with none committed. A drill's covers every group that's registered just then, and a fault's covers those that had power. They're in the order of `GROUPS`, and stay even if they're later removed. Reports are numbered from 1, and the latest 100 are kept.
 
-`cause` is `drill` or `fault`, by how it began. `shutdown` is the time that the group had when it was warned, so a later `NOTICE` counts from the next report. `off_at` is when the group was cut or dropped, and what hasn't happened is `none`. `result` is `pending` until all its groups have lost power. It's then `pass` if they're all `clean`, and otherwise `fail`.
+`cause` is `drill` or `fault`, by how it began. `shutdown` is the time that the group had when it was warned, so a later `NOTICE` counts from the next report. `off_at` is when the group was cut or dropped, and what hasn't happened is `none`. `result` is `pending` until all its groups that had power have lost it. It's then `pass` if every group is `clean`, and otherwise `fail`.
 
     > REPORT
     OK report=1 cause=drill began=0 result=pending groups=2
@@ -123,6 +123,7 @@ A report begins whenever a shutdown is committed, or groups are dropped with non
 
 | Verdict | The first that fits |
 |-|-|
+| `skipped` | It had no power as the drill began, so its script wasn't tried. Its row keeps the shutdown time that it had then, and never changes |
 | `dropped` | It was dropped before any `DONE` |
 | `clean` | `took` is less than its shutdown time |
 | `late` | `took` is its shutdown time or more, even if a hurried shutdown left it power for longer |
@@ -167,7 +168,7 @@ The unit's estimate *covers* a shutdown if it would carry the groups and any inj
 
 These go by what a report has recorded: its groups, their shutdown times, their warnings and their losses of power. Recording those is only tested.
 - A group is `clean` exactly when its first `DONE` came after its warning, in less than the shutdown time that the report shows, and while it still had power.
-- A report is `pending` until all its groups have lost power, and then passes exactly when all are `clean`. A pass or fail never changes.
+- A report is `pending` until all its groups have lost power, apart from any that are `skipped`. It then passes exactly when every group is `clean`, so never with one `skipped`. A pass or fail never changes, and nor does a `skipped` row.
 
 ## What's only tested
 - How close to a trip the unit commits, when it hurries a shutdown, that a trip or a flat battery does take the groups' power, and the reason that `DROPPED` gives.

@@ -27,7 +27,9 @@ pub fn Logbook.report(self, number: Int?) -> read Report {
 pub fn Logbook.follow(edit self, events: [Event], outlets: Sequencer) {
   for event in events {
     if event is :committed(cause, _) {
-      @begin(cause, outlets.now, outlets.groups.filter(group => group.has_power()))
+      // A drill answers for every script, including those that it can't try.
+      covered = outlets.groups.filter(group => cause is :drill or group.has_power())
+      @begin(cause, outlets.now, covered)
     } else if event is :group(_, :dropped(_)) and not @is_awaiting_cuts() {
       @begin(:fault, outlets.now, outlets.groups.filter(group => was_dropped(group, events)))
     }

@@ -3,7 +3,7 @@ import ./event { Cause, Change }
 import ./group { Group, Name, ShutdownTime }
 import ./refusal { Refusal }
 
-pub type Verdict = dropped | clean | late | silent | pending
+pub type Verdict = skipped | dropped | clean | late | silent | pending
 
 pub table Outcome | word: Str {
   pending         | "pending"
@@ -21,7 +21,8 @@ pub type Row {
   pub readonly verdict: Verdict = :pending,
   was_removed: Bool = false,
 }
-  claim (@verdict is :pending) == (@took is none and @off_at is none)
+  claim (@verdict is :pending | :skipped) == (@took is none and @off_at is none)
+  claim if @verdict is :skipped { @warned_at is none }
   claim if @verdict is :clean { @took is some(seconds) and seconds < @shutdown }
 
 // A DONE now would be the group's first: after its warning, in time, and while it has power.
@@ -33,7 +34,10 @@ spec fn Row.would_be_in_time(self, now: Int) -> Bool {
     and not @was_removed
 }
 
+fn Row.is_awaiting_cut(self) -> Bool { @verdict is not :skipped and @off_at is none }
+
 fn Row.note(edit self, change: Change, now: Int) {
+  if @verdict is :skipped { return }
   if change is :removed { @was_removed = true }
 
   // Once the group has lost power, this shutdown is over for it.
@@ -78,19 +82,38 @@ pub type Report {
     if (old self).outcome() is not :pending { @outcome() == (old self).outcome() }
   }
 
-pub fn Report.new(number: Int, cause: Cause, began: Int, groups: [Group]) -> Report {
-  claim every row in result.rows { row.verdict is :pending and row.warned_at is none }
+  // Nor does the row of a group that was skipped.
+  claim every pub method {
+    @rows.size == old @rows.size and every index, was in old @rows {
+      if was.verdict is :skipped { @rows[index] == was }
+    }
+  }
 
-  rows = groups.map(group => Row { name: group.name, shutdown: group.demand.shutdown })
+pub fn Report.new(number: Int, cause: Cause, began: Int, groups: [Group]) -> Report {
+  claim result.rows.size == groups.size and every index, group in groups {
+    row = result.rows[index]
+    (row.name, row.shutdown) == (group.name, group.demand.shutdown)
+      and row.warned_at is none
+      and row.verdict
+        == if cause is :drill and group.power is :never_on | :off(_) { :skipped } else { :pending }
+  }
+
+  rows = groups.map(group => Row {
+    name: group.name,
+    shutdown: group.demand.shutdown,
+    verdict: if cause is :drill and not group.has_power() { :skipped } else { :pending },
+  })
+
   Report { number, cause, began, rows }
 }
 
 pub fn Report.outcome(self) -> Outcome {
-  claim (result is :pending) == any row in @rows { row.off_at is none }
+  claim (result is :pending)
+    == any row in @rows { row.off_at is none and row.verdict is not :skipped }
   claim (result is :passed)
     == every row in @rows { row.off_at is not none and row.verdict is :clean }
 
-  if @rows.any(row => row.off_at is none) { return :pending }
+  if @rows.any(row => row.is_awaiting_cut()) { return :pending }
   if @rows.all(row => row.verdict is :clean) { :passed } else { :failed }
 }
 

@@ -28,6 +28,7 @@ fn Rack.group_name(self) -> Name { Name.of(@name) else panic("a rack's name is o
 data Facts {
   name: Name,
   shutdown: Int,
+  had_power: Bool,
   warned_at: Int? = none,
   off_at: Int? = none,
   took: Int? = none,
@@ -37,6 +38,7 @@ data Facts {
 }
 
 fn Facts.verdict(self) -> Verdict {
+  if not @had_power { return :skipped }
   if @was_dropped and not @had_power_when_done { return :dropped }
   if @took is some(took) {
     return if took < @shutdown { :clean } else { :late }
@@ -52,7 +54,7 @@ fn Facts.made_it(self) -> Bool {
 data Episode { cause: Cause, began: Int, registered: List<Name>, groups: List<Facts> }
 
 fn Episode.outcome(self) -> Outcome {
-  if @groups.any(facts => facts.off_at is none) { return :pending }
+  if @groups.any(facts => facts.had_power and facts.off_at is none) { return :pending }
   if @groups.all(facts => facts.made_it()) { :passed } else { :failed }
 }
 
@@ -82,13 +84,24 @@ fn Examiner.observe(edit self, before: State, cause: Cause) {
   has_lost_power = had_power.any(group => @state.power_of(group.name) is some(:off(_)))
   if before.ups.outlets.committed is none
       and (@state.ups.outlets.committed is not none or has_lost_power) {
-    groups = had_power.map(group => Facts { name: group.name, shutdown: group.demand.shutdown })
-    registered = before.ups.outlets.groups.map(group => group.name)
-    @episodes.push(Episode { cause, began: now, registered, groups })
+    registered = before.ups.outlets.groups
+    groups = (if cause is :drill { registered } else { had_power }).map(group => Facts {
+      name: group.name,
+      shutdown: group.demand.shutdown,
+      had_power: group.has_power(),
+    })
+
+    @episodes.push(Episode {
+      cause,
+      began: now,
+      registered: registered.map(group => group.name),
+      groups,
+    })
   }
 
   if edit @episodes.last() is some(latest) {
     for edit facts in latest.groups {
+      if not facts.had_power { continue }
       match @state.power_of(facts.name) {
         none => facts.was_removed = true
         some(:on) if facts.off_at is none =>
