@@ -649,6 +649,38 @@ test "DONE doesn't hold up the real clock" with scenarios {
   })
 }
 
+// ## Saying which warning a DONE answers
+
+// Web is warned at 1, and again at 42.
+const retry: List<Str> = ["REGISTER web 900 30 1", "DRILL", "ADVANCE 41", "DRILL", "ADVANCE 5"]
+
+test "a slow script's DONE doesn't count for the drill that's retried" with scenarios {
+  with_server(() => {
+    given(retry)
+    expect refusal("DONE web 1") == "not_warned"
+    given(["ADVANCE 40"])
+    expect send("a", "REPORT 2") == """
+      OK report=2 cause=drill began=41 result=fail groups=1
+      RESULT name=web shutdown=30 warned_at=42 off_at=72 took=none verdict=silent
+      """
+    expect send("a", "REPORT 1").ends_with(" warned_at=1 off_at=31 took=none verdict=silent")
+  })
+}
+
+test "a DONE that names the latest warning acts as one that names none" with scenarios {
+  with_watcher(retry, () => {
+    expect events_of("DONE web 42") == "EVENT 46 DONE web took=4 verdict=clean"
+    expect events_of("DONE web 42") == "" and events_of("DONE web") == ""
+    for time in ["1", "0", "41", "43", "9".repeat(40)] {
+      expect refusal("DONE web {time}") == "not_warned"
+      expect refusal("DONE nobody {time}") == "no_such_group"
+    }
+
+    for wrong in ["x", "42 1", "-1"] { expect refusal("DONE web {wrong}") == "bad_arguments" }
+    expect refusal("DONE nobody 42") == "no_such_group"
+  })
+}
+
 // ## Groups that have no power as a report begins
 
 // Db is back after the outage, and web is still waiting for charge.
