@@ -681,6 +681,40 @@ test "a DONE that names the latest warning acts as one that names none" with sce
   })
 }
 
+type ScriptSeconds = Int where 0 <= it <= 40
+type Lull = Int where 0 <= it <= 2
+
+// Each warning starts a run of the script, which may outlast several drills.
+test "however drills are retried, each report times the run that its own warning started" (
+  runs: [(ScriptSeconds, Lull); 3],
+) with scenarios {
+  // Web is warned a second into each drill, and is back 15 seconds after that.
+  var warnings = List<Int>(), script = List<(Int, Text)>(), time = 0
+  for (seconds, lull) in runs {
+    time += lull
+    warnings.push(time + 1)
+    script += [(time, "DRILL"), (time + 1 + seconds, "DONE web {time + 1}")]
+    time += 16
+  }
+
+  with_server(() => {
+    given(["REGISTER web 900 5 1"])
+    var now = 0
+    for (at, line) in script.sorted_by(((at, _)) => at) + [(100, "STATUS")] {
+      if at > now { given(["ADVANCE {at - now}"]) }
+      now = at
+      _ = send("owner", line)
+    }
+
+    for index, (seconds, _) in runs {
+      report = send("a", "REPORT {index + 1}")
+      is_heard = warnings.get(index + 1) is not some(next) or warnings[index] + seconds < next
+      expect report.contains(" result=pass ") == (seconds < 5)
+      expect report.contains(if is_heard { " took={seconds} " } else { " took=none " })
+    }
+  })
+}
+
 // ## Groups that have no power as a report begins
 
 // Db is back after the outage, and web is still waiting for charge.
