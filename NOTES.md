@@ -21,6 +21,7 @@
 14. After `NOTICE` replies `OK`, my group has the shutdown time that I asked for, and nothing else in any group's terms has changed.
 15. `NOTICE` itself never takes power from a group.
 16. A drill passes only if every group that was registered as it began is `clean`.
+17. A `DONE` that names one warning never counts for another.
 
 ## Other rules
 - The last prudent moment is the last second at which a whole shutdown would leave 5% of the estimated capacity, and would shed an overload before it trips the unit. The unit doesn't know when a fault will end.
@@ -50,6 +51,7 @@
 - If an overload without mains can't be shed in the minute before a trip, the unit commits after one second, so even a two-second sag then cycles every group.
 - A new mains fault or overload replaces the last of its kind, with its timer.
 - A `DONE` in the second of a cut or a drop comes after it, since power is lost as that second begins.
+- The time in a `DONE` is digits alone, of any length. With a sign it gets `ERR bad_arguments`, as any other number does.
 - A group that has been removed is an unknown name to `DONE`, though its reports still show it.
 - `REPORT 0` gets `ERR no_such_report`, like any other number that isn't kept.
 - The clock never makes up for lost real time, so it runs slightly slow.

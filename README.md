@@ -83,7 +83,7 @@ A request is a line of up to 256 bytes, and its reply is `OK …` or `ERR word e
 | `REPLACE` | Fits a new, full battery, and resets the estimate |
 | `BYPASS ON`, `BYPASS OFF` | Transfers to bypass or back |
 | `DRILL` | Commits a shutdown of every group that has power, whatever the source. Its first warning comes a second later, and it's then like any other. The reply is `OK report=n` |
-| `DONE name` | Says that the group's script has finished |
+| `DONE name [warned_at]` | Says that the group's script has finished. `warned_at` is the time of the `WARN` event that it answers |
 | `ADVANCE seconds` | Lets up to a day pass at once |
 | `SPEED n` | Sets the clock's speed (0 to 100) |
 | `STATUS` | Shows the unit. `charge` (a percent), `capacity_wh` and `runtime` are its estimates. With no load, `runtime` is `none` |
@@ -132,6 +132,8 @@ A report begins whenever a shutdown is committed, or groups are dropped with non
 
 `DONE` counts for the latest report alone, even after the group has lost power or come on again. A repeat changes nothing. It gets `ERR not_warned` if the group hasn't been warned in that report, or has since been removed and registered again.
 
+**Give `warned_at`.** If it isn't the time of the group's warning in that report, `DONE` gets `ERR not_warned` and changes nothing. Without it, a slow script's `DONE` may be credited to a later warning, so that a drill which is retried passes.
+
 ## The order in which power returns
 Groups come on from the highest stage down, each when the charge covers it, and one that has to wait holds back the lower stages.
 
@@ -167,7 +169,8 @@ The unit's estimate *covers* a shutdown if it would carry the groups and any inj
 **Reports**
 
 These go by what a report has recorded: its groups, their shutdown times, their warnings and their losses of power. Recording those is only tested.
-- A group is `clean` exactly when its first `DONE` came after its warning, in less than the shutdown time that the report shows, and while it still had power.
+- A `DONE` that gives any time but that of the group's warning is refused, and leaves the report as it was.
+- A group is `clean` exactly when the first `DONE` that it had accepted came after its warning, in less than the shutdown time that the report shows, and while it still had power.
 - A report is `pending` until all its groups have lost power, apart from any that are `skipped`. It then passes exactly when every group is `clean`, so never with one `skipped`. A pass or fail never changes, and nor does a `skipped` row.
 
 ## What's only tested

@@ -20,9 +20,14 @@ pub table Refusal  | explanation: Str {
   no_power         | "no group has power"
   no_such_report   | "no report with that number is kept"
   not_warned       | "that group hasn't been warned in the latest report"
+  other_warning    | "the latest report warned that group at another time"
 }
 
 // The word that follows `ERR`.
 pub fn Refusal.word(self) -> Text {
-  if self is :under_way | :too_late { "committed" } else { @name }
+  match self {
+    :under_way | :too_late => "committed"
+    :other_warning => "not_warned"
+    else => @name
+  }
 }

@@ -55,9 +55,10 @@ fn Row.note(edit self, change: Change, now: Int) {
 }
 
 // Returns what to announce, or none for a repeat.
-fn Row.finish(edit self, now: Int) -> Change? {
+fn Row.finish(edit self, named_warning: Int?, now: Int) -> Change? {
   warned_at = @warned_at else fail Refusal.not_warned
   if @was_removed { fail Refusal.not_warned }  // Its name now belongs to another group.
+  if named_warning is some(time) and time != warned_at { fail Refusal.other_warning }
   if @took is not none { return none }
 
   took = now - warned_at
@@ -143,16 +144,23 @@ pub fn Report.set_shutdown(edit self, name: Str, shutdown: ShutdownTime) {
   if row.verdict is :pending and row.warned_at is none { row.shutdown = shutdown }
 }
 
-// The group's script has finished. Returns what to announce, or none for a repeat.
-pub fn Report.finish(edit self, name: Str, now: Int) -> Change? {
+// The group's script has finished, and may give the time of the warning that it answers. Returns
+// what to announce, or none for a repeat.
+pub fn Report.finish(edit self, name: Str, named_warning: Int?, now: Int) -> Change? {
   spec own = (old @rows).find_where(row => row.name == name)
+  spec is_for_this_report =
+    named_warning is none or (own is some(at) and (old @rows)[at].warned_at == named_warning)
+
+  // A DONE that names one warning never counts for another.
+  claim if not is_for_this_report { fails and self == old self }
 
   // A group becomes clean exactly by its own DONE in time, and then stays so.
   claim @rows.size == old @rows.size and every index, was in old @rows {
     (@rows[index].verdict is :clean)
-      == (was.verdict is :clean or (own == index and was.would_be_in_time(now)))
+      == (was.verdict is :clean
+        or (own == index and is_for_this_report and was.would_be_in_time(now)))
   }
 
   edit row = @rows.first_where(row => row.name == name) else fail Refusal.not_warned
-  row.finish(now)
+  row.finish(named_warning, now)
 }

@@ -9,7 +9,7 @@ import ./unit { Action }
 
 pub type Request =
   | act(Action)
-  | finish(Name)
+  | finish(Name, warned_at: Int?)
   | advance(Span)
   | set_speed(Speed)
   | watch(Name?)
@@ -69,7 +69,12 @@ fn parse_arguments(verb: Str, arguments: [Str]) -> Request? {
     "HEALTH" => :act(:set_health(try Health.of(try only_number(arguments))))
     "REPLACE" => without(arguments, :act(:replace_battery))
     "DRILL" => without(arguments, :act(:drill))
-    "DONE" => :finish(try only_name(arguments))
+    "DONE" => match arguments {
+      [name] => :finish(try Name.of(name), none)
+      // A number that's too large to hold is just one more time at which nobody was warned.
+      [name, time] => :finish(try Name.of(name), try time.bytes.parse_size_clamped())
+      else => none
+    }
     "ADVANCE" => :advance(try Span.of(try only_number(arguments)))
     "SPEED" => :set_speed(try Speed.of(try only_number(arguments)))
     "WATCH" => if arguments.is_empty() { :watch(none) } else { :watch(try only_name(arguments)) }
@@ -107,7 +112,7 @@ fn number(word: Str) -> Int? { word.parse_digits(10) }
 test "any line is parsed or refused" (verb_index: u8, words: List<Text>, numbers: List<Int>) {
   verbs = [
     "", "REGISTER a", "LOAD a", "NOTICE a", "REMOVE", "MAINS", "SAG", "OVERLOAD", "BYPASS",
-    "ADVANCE",
+    "ADVANCE", "DONE a",
   ]
   arguments = words + numbers.map(value => "{value}")
   _ = parse("{verbs[verb_index % verbs.size]} {arguments.join(" ")}") catch reason {

@@ -8,11 +8,13 @@ import ./report { Outcome, Verdict }
 // The values are small and few, so that a DONE often falls in the second of a cut or a drop.
 type Rack = a | b | c
 type Brief = Int where 1 <= it <= 4
+type Age = Int where 0 <= it <= 2
 data Terms { shutdown: Brief, stage: Brief }
 
 type Step =
   | drill
   | done(Rack)
+  | done_for(Rack, reports_ago: Age)
   | all_done
   | remove(Rack)
   | register(Rack, Terms)
@@ -120,10 +122,10 @@ fn Examiner.observe(edit self, before: State, cause: Cause) {
   @compare(before)
 }
 
-fn Examiner.say_done(edit self, name: Name) {
+fn Examiner.say_done(edit self, name: Name, named_warning: Int? = none) {
   before = copy @state
   var refusal: Refusal? = none, tx = Tx.for_test()
-  @state.finish(edit tx, name) catch reason { refusal = reason }
+  @state.finish(edit tx, name, named_warning) catch reason { refusal = reason }
   heard = @state.journal.entries_from(before.journal.end()).map(entry => entry.event)
 
   if before.power_of(name) is none {
@@ -132,8 +134,9 @@ fn Examiner.say_done(edit self, name: Name) {
       and edit latest.groups.first_where(facts => facts.name == name) is some(facts)
       and facts.warned_at is some(warned_at)
       and not facts.was_removed {
-    expect refusal is none
-    if facts.took is none {
+    is_for_another = (named_warning else warned_at) != warned_at
+    expect refusal == if is_for_another { :other_warning } else { none }
+    if facts.took is none and not is_for_another {
       took = before.ups.now() - warned_at
       facts.took = took
       facts.had_power_when_done = facts.off_at is none
@@ -182,6 +185,11 @@ fn Examiner.take_step(edit self, step: Step) {
   match step {
     :drill => @act(:drill)
     :done(rack) => @say_done(rack.group_name())
+    :done_for(rack, reports_ago) => {
+      episode = @episodes.get(@episodes.size - 1 - reports_ago)
+      facts = episode?.groups.first_where(facts => facts.name == rack.name)
+      @say_done(rack.group_name(), facts?.warned_at else @state.ups.now())
+    }
     :all_done => for rack in Rack.all { @say_done(rack.group_name()) }
     :remove(rack) => @act(:remove(rack.group_name()))
     :register(rack, Terms { shutdown, stage }) =>

@@ -112,8 +112,8 @@ fn Session.carry_out(edit self, request: Request) -> Text {
       state.apply(edit tx, action)
       if action is :drill { "OK report={state.logbook.latest_number}" } else { "OK" }
     })
-    :finish(name) => {
-      shared_state.change(Shared, (state, tx) => state.finish(edit tx, name))
+    :finish(name, warned_at) => {
+      shared_state.change(Shared, (state, tx) => state.finish(edit tx, name, warned_at))
       "OK"
     }
     :advance(seconds) => {
