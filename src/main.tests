@@ -847,6 +847,47 @@ test "the report that's under way judges a group by the time that it had when it
   })
 }
 
+// The unit would trip at 61, and plans to shed web a second before that.
+const strain: List<Str> = [
+  "REGISTER web 900 30 1",
+  "REGISTER db 600 20 2",
+  "OUTAGE",
+  "OVERLOAD 2000",
+  "ADVANCE 20",
+]
+
+test "a longer time is refused while an overload is nearing a trip" with scenarios {
+  with_watcher(strain, () => {
+    expect refusal("NOTICE web 50") == "overloaded" and refusal("NOTICE web 31") == "overloaded"
+    expect send("watcher", "NOTICE web 30") == "OK"
+    expect events_of("ADVANCE 100") == """
+      EVENT 30 COMMITTED ends_at=80
+      EVENT 30 WARN web cut_at=60
+      EVENT 60 CUT web
+      EVENT 60 WARN db cut_at=80
+      EVENT 80 CUT db
+      """
+  })
+}
+
+test "in an overload, the other refusals come first, and a shorter time is accepted"
+    with scenarios {
+  with_watcher(strain, () => {
+    expect refusal("NOTICE web 3600") == "over_capacity"
+    expect refusal("NOTICE web 600") == "low_charge"
+    expect send("watcher", "NOTICE web 25") == "OK"
+    expect events_of("ADVANCE 20") == "EVENT 35 COMMITTED ends_at=80\nEVENT 35 WARN web cut_at=60"
+    expect refusal("NOTICE web 26") == "committed"
+  })
+}
+
+test "an overload doesn't stop a longer time with good mains, or for a group that's off"
+    with scenarios {
+  with_server(() => {
+    given(strain + ["REGISTER new 1 1 1", "NOTICE new 50", "MAINS 230", "NOTICE web 50"])
+  })
+}
+
 test "a NOTICE that races with a drill is either honored or refused" with scenarios {
   with_watcher(pair, () => {
     (reply, _) = simulate(
