@@ -436,6 +436,53 @@ test "the battery lasts however late each owner takes the longest time that's ac
   expect referee.drops == 0
 }
 
+// A request that's refused changes nothing.
+fn after(ups: Unit, action: Action) -> Unit {
+  var draft = copy ups
+  _ = draft.apply(action) catch _ { return ups }
+  draft
+}
+
+// Left alone, which groups get their planned cuts, and which does a trip drop?
+fn fates(take ups: Unit) -> (Set<Text>, Set<Text>) {
+  var cut = Set<Text>(), tripped = Set<Text>()
+  for _ in 0..=3 * 40 + 60 {
+    for event in ups.tick() {
+      if event is :group(name, :cut) { cut.add(name) }
+      if event is :group(name, :dropped(:overload)) { tripped.add(name) }
+    }
+  }
+
+  (cut, tripped)
+}
+
+test "no NOTICE that's accepted lets a trip drop a group that would have been cut" (
+  racks: [Terms; 3],
+  excess: SmallLoad,
+  rounds: [(Step?, Rack, Brief); 5],
+) {
+  // The battery is large, so that a lack of charge doesn't hide a trip.
+  var ups = Unit(1500, 500)
+  for index, terms in racks {
+    _ = ups.apply(:register(Rack.all[index].group_name(), terms.demand()))
+  }
+
+  _ = ups.apply(:set_mains(0, none))
+  _ = ups.apply(:overload(1501 - ups.load() + excess, none))
+
+  for (step, rack, drawn) in rounds {
+    if step is some(other) { ups = after(ups, other.action()) }
+    (cut_without, _) = fates(ups)
+    for shutdown in [ShutdownTime(60), drawn] {
+      (_, tripped) = fates(after(ups, :set_shutdown(rack.group_name(), shutdown)))
+      expect not tripped.has_any(cut_without)
+    }
+
+    ups = after(ups, :set_shutdown(rack.group_name(), drawn))
+    for _ in 0..12 { _ = ups.tick() }
+  }
+}
+
 test "a failure in any second of a shutdown drops only the groups whose cuts weren't due" (
   racks: [Terms; 3],
 ) {

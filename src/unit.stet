@@ -6,7 +6,7 @@ import ./costs { demands_of, joules_needed, load_of, powered }
 import ./event { Event, Failure }
 import ./fault { Fault, Span }
 import ./gauge { Gauge }
-import ./group { Demand, Group, Name, ShutdownTime, Watts }
+import ./group { Demand, Group, Name, ShutdownTime, Stage, Watts }
 import ./mains { Volts }
 import ./outlook { Outlook, Trip }
 import ./promises {
@@ -181,6 +181,13 @@ pub fn Unit.apply(edit self, action: Action) -> List<Event> {
   // Only a surprise can leave the battery unable to last until the cuts.
   claim if succeeds and (old self).will_last() and not (old self).is_surprised_by(action) {
     @will_last()
+  }
+
+  // While a trip is coming, no request puts off the soonest that a stage could be cut.
+  claim if succeeds and @is_nearing_trip() {
+    every stage: Stage {
+      @outlets.seconds_to_cut(stage, 1) <= (old @outlets).seconds_to_cut(stage, 1)
+    }
   }
 
   // A transfer to bypass is refused exactly when the mains is out of tolerance.
