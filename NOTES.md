@@ -22,6 +22,7 @@
 15. `NOTICE` itself never takes power from a group.
 16. A drill passes only if every group that was registered as it began is `clean`.
 17. A `DONE` that names one warning never counts for another.
+18. An accepted `NOTICE` never, by itself, lets a trip drop a group that would have been cut as planned.
 
 ## Other rules
 - The last prudent moment is the last second at which a whole shutdown would leave 5% of the estimated capacity, and would shed an overload before it trips the unit. The unit doesn't know when a fault will end.
@@ -37,8 +38,9 @@
 - `REGISTER`, `LOAD` and `NOTICE` are refused if all groups together would exceed the rating, or need more than a new battery holds. Registering again with a group's current terms does nothing, and with other terms is refused.
 - `NOTICE` moves no committed cut and no warning that has been issued. A group that's yet to be warned is warned its new time before its cut, even if a lower stage is still running then.
 - During a committed shutdown, `NOTICE` gets `ERR committed` if the new time wouldn't fit between the group's warning and its cut. A warning that's yet to come is at least a second away.
-- `NOTICE` gets `ERR low_charge` if it adds to what one more second and then a hurried shutdown would draw, with any injected overload, and the estimated charge is less than that. This holds on good mains too, since they could fail at once. `over_capacity` comes ahead of both refusals.
-- So a `NOTICE` that's accepted can use up the 5%, or have the next shutdown hurried. Like `LOAD`, it can also leave too little time to shed an overload before a trip.
+- `NOTICE` gets `ERR low_charge` if it adds to what one more second and then a hurried shutdown would draw, with any injected overload, and the estimated charge is less than that. This holds on good mains too, since they could fail at once. `NOTICE`'s refusals come in the order `over_capacity`, `committed`, `low_charge`, `overloaded`.
+- So a `NOTICE` that's accepted can use up the 5%, or have the next shutdown hurried. It can also leave too little time to shed an overload that comes later, or that's on bypass until the mains fails.
+- `LOAD` says what a group really draws, so it isn't refused for a low charge or an overload, and can get groups dropped.
 - The report that's under way takes a group's new time only if the group still has power and hasn't been warned.
 - The unit measures its battery as each quarter of the real capacity is used. The first moves its estimate a quarter of the way to the truth, the second half the way, and the others all the way.
 - A battery that the unit overrates can drop a group, and a `HEALTH` late in an outage can leave no notice at all.

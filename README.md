@@ -74,7 +74,7 @@ A request is a line of up to 256 bytes, and its reply is `OK …` or `ERR word e
 |-|-|
 | `REGISTER name watts shutdown stage` | Adds a group, up to 64. It needs `shutdown` seconds of warning (1 to 3600). Stages go from 1 to 9, and the lowest is cut first and restored last. A name is up to 32 of `a-z 0-9 - _ .` |
 | `LOAD name watts` | Changes what a group draws |
-| `NOTICE name seconds` | Changes a group's shutdown time (1 to 3600), and leaves its power alone. It gets `ERR committed` if a committed cut is too near for that much warning, and `ERR low_charge` if the charge wouldn't last through even a hurried shutdown |
+| `NOTICE name seconds` | Changes a group's shutdown time (1 to 3600), and leaves its power alone. It gets `ERR committed` if a committed cut is too near for that much warning, and `ERR low_charge` if the charge wouldn't last through even a hurried shutdown. Failing those, a longer time for a group that has power gets `ERR overloaded` while the unit is overloaded without mains |
 | `REMOVE name` | Unplugs a group, unless a committed shutdown has yet to cut it |
 | `MAINS volts [seconds]` | Sets the mains (0 to 400). It's in tolerance from 207 to 253. After `seconds` (up to 86400) it goes back to 230 |
 | `SAG [seconds]`, `OUTAGE [seconds]` | The same, with 180 and 0 volts |
@@ -159,7 +159,8 @@ The unit's estimate *covers* a shutdown if it would carry the groups and any inj
 
 **The battery and overloads**
 - A new unit's battery never runs flat under a group, however the mains comes and goes and whatever `NOTICE` is accepted. A `HEALTH` ends that promise, and so does a `LOAD` or `OVERLOAD` that raises the watts. It holds again once every group is off and the unit doesn't overrate its battery.
-- The unit trips only after more than 60 unbroken seconds of overload without mains. The count starts afresh when the overload ends or the mains returns. A shutdown may not finish before a trip, so a longer `NOTICE` during an overload can get groups dropped.
+- The unit trips only after more than 60 unbroken seconds of overload without mains. The count starts afresh when the overload ends or the mains returns. A shutdown may not finish before a trip.
+- While the unit is overloaded without mains, no `NOTICE` or other request puts off the soonest time at which a stage could be cut. That the unit then commits and hurries in time, so that a `NOTICE` gets nobody dropped, is only tested.
 - A discharge never moves the estimate of the battery further from the truth. The estimate is exact as a discharge reaches three quarters of the real capacity, or all of it.
 
 **Getting power back**

@@ -141,10 +141,11 @@ fn Referee.refusal_of_notice(self, name: Name, shutdown: ShutdownTime) -> Refusa
 
   needed = @least_joules(wanted)
   if needed > @model.estimate - @model.drawn and needed > @least_joules(@demands) {
-    :low_charge
-  } else {
-    none
+    return :low_charge
   }
+
+  is_longer = shutdown > @terms_of(name).shutdown
+  if @is_nearing_trip() and @powered.has(name) and is_longer { :overloaded } else { none }
 }
 
 // Each stage takes its turn from that time.

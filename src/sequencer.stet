@@ -124,6 +124,10 @@ pub spec fn Sequencer.needs_no_more_than(self, before: Sequencer) -> Bool {
     and (before.is_live() or not @is_live())
 }
 
+pub spec fn Sequencer.can_cut_as_soon_as(self, before: Sequencer) -> Bool {
+  every stage: Stage { @seconds_to_cut(stage, 1) <= before.seconds_to_cut(stage, 1) }
+}
+
 // ## Registration
 
 // A new group starts off. Registering again on the same terms does nothing.

@@ -6,7 +6,7 @@ import ./costs { demands_of, joules_needed, load_of, powered }
 import ./event { Event, Failure }
 import ./fault { Fault, Span }
 import ./gauge { Gauge }
-import ./group { Demand, Group, Name, ShutdownTime, Stage, Watts }
+import ./group { Demand, Group, Name, ShutdownTime, Watts }
 import ./mains { Volts }
 import ./outlook { Outlook, Trip }
 import ./promises {
@@ -184,11 +184,7 @@ pub fn Unit.apply(edit self, action: Action) -> List<Event> {
   }
 
   // While a trip is coming, no request puts off the soonest that a stage could be cut.
-  claim if succeeds and @is_nearing_trip() {
-    every stage: Stage {
-      @outlets.seconds_to_cut(stage, 1) <= (old @outlets).seconds_to_cut(stage, 1)
-    }
-  }
+  claim if succeeds and @is_nearing_trip() { @outlets.can_cut_as_soon_as(old @outlets) }
 
   // A transfer to bypass is refused exactly when the mains is out of tolerance.
   claim if action is :enter_bypass {
@@ -257,6 +253,7 @@ pub fn Unit.apply(edit self, action: Action) -> List<Event> {
 
 fn Unit.set_shutdown(edit self, name: Name, shutdown: ShutdownTime) {
   claim if succeeds and (old self).will_last() { @will_last() }
+  claim if succeeds and @is_nearing_trip() { @outlets.can_cut_as_soon_as(old @outlets) }
 
   // A time that could never be accepted is refused for that first.
   @check_fit(@outlets.groups.map(group => if group.name == name {
@@ -268,8 +265,14 @@ fn Unit.set_shutdown(edit self, name: Name, shutdown: ShutdownTime) {
   // The battery has to last until the cuts, even if the mains fails now. If it already wouldn't, a
   // time that costs no more is still accepted.
   least_spare = min(@outlets.spare_charge(@outlook()), 0)
+  was = @outlets.group(name)
   @outlets.set_shutdown(name, shutdown)
   if @outlets.spare_charge(@outlook()) < least_spare { fail Refusal.low_charge }
+
+  // The cuts also have to come before a trip, so none may be put off while one is coming.
+  if @is_strained() and was.has_power() and shutdown > was.demand.shutdown {
+    fail Refusal.overloaded
+  }
 }
 
 fn Unit.check_fit(self, demands: [Demand]) {

@@ -543,9 +543,11 @@ test "a drill that would have to be hurried in an outage is left the charge for 
   expect ups.play(["NOTICE db 151"]) fails :low_charge
 }
 
-test "when the charge is already too low, only a time that would draw more is refused" {
+test "when the charge is already too low, only a time that would draw more is refused for that" {
   var ups = three_groups()
   _ = ups.play(["OUTAGE", "ADVANCE 280", "OVERLOAD 5000"])
-  expect ups.play(["NOTICE db 60", "NOTICE db 59", "NOTICE ci 30"]) == ""
+  expect ups.play(["NOTICE db 60", "NOTICE db 59"]) == ""
+  expect (copy ups).play(["NOTICE ci 30"]) fails :overloaded
+  expect ups.play(["MAINS 230", "NOTICE ci 30", "OUTAGE"]).ends_with("280 BYPASS refused")
   expect ups.play([each("NOTICE db 60", "NOTICE ci 31")]) fails :low_charge
 }
