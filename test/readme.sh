@@ -11,15 +11,17 @@ script_under() {
 
 ask() { (exec 3<>"/dev/tcp/127.0.0.1/$PORT" && printf '%s\nQUIT\n' "$1" >&3 && cat <&3); }
 
-# Repeats the request until its reply has that text.
-await() {
-  for _ in $(seq 300); do
-    [[ $(ask "$1" 2>/dev/null) == *"$2"* ]] && return
-    sleep 0.1
+# Repeats the command until it prints that text.
+await_output() {
+  for _ in $(seq 600); do
+    [[ $("${@:2}" 2>/dev/null) == *"$1"* ]] && return
+    sleep 0.05
   done
-  echo "$1 was never answered with $2" >&2
+  echo "${*:2} never gave $1" >&2
   exit 1
 }
+
+await() { await_output "$2" ask "$1"; }
 
 start_drill() {
   timeout 60 bash -c "$(script_under 'A drill')" &
@@ -32,8 +34,12 @@ expect_exit() {
   [ "$code" = "$1" ] || { echo "the drill exited with $code, and not $1" >&2; exit 1; }
 }
 
+# The argument, if any, is the owner's own work.
 start_owner() {
-  timeout 30 bash -c "$(script_under "An owner's script")" >owner.out 2>owner.err &
+  local script
+  script=$(script_under "An owner's script")
+  : >owner.out
+  timeout 30 bash -c "${script/'# Your own work goes here.'/; ${1-:}}" >owner.out 2>owner.err &
   owner=$!
 }
 
@@ -49,7 +55,7 @@ expect_owner() {
 }
 
 start_server() {
-  "$PROGRAM" --port "$PORT" --speed 0 >/dev/null &
+  timeout 120 "$PROGRAM" --port "$PORT" --speed 0 >/dev/null &
   server=$!
   await STATUS OK
 }
@@ -57,6 +63,11 @@ start_server() {
 stop_server() {
   kill "$server"
   wait "$server"
+}
+
+kill_server() {
+  kill -KILL -- "-$server"  # The whole group, since timeout can't pass this signal on.
+  wait "$server" 2>/dev/null || true
 }
 
 start_server
@@ -93,12 +104,19 @@ await 'GROUP web' state=on
 stop_server
 expect_owner 1 'lost the connection'
 
-# Its REGISTER is refused.
-start_server
-ask 'REGISTER big 2500 30 1'
-start_owner
-expect_owner 1 'ERR over_rating'
-stop_server
+# Its REGISTER is refused with that word, after those requests.
+refused_after() {
+  start_server
+  ask "$2" >/dev/null
+  start_owner
+  expect_owner 1 "ERR $1 "
+  stop_server
+}
+
+refused_after over_rating 'REGISTER big 2500 30 1'
+refused_after name_taken 'REGISTER web 900 45 1'
+refused_after over_capacity 'REGISTER slow 400 3600 1'
+refused_after too_many_groups "$(seq -f 'REGISTER rack-%g 1 1 1' 64)"
 
 # It connects after its warning.
 start_server
@@ -107,3 +125,39 @@ start_owner
 expect_owner 0 ''
 await REPORT 'took=4 verdict=clean'
 stop_server
+
+# Those requests are sent while the script is at work, and the server may then end. Whether it
+# connected before its warning or after, the script works once, and exits with 0 only if its own
+# DONE is accepted.
+while_working() {
+  local requests=$1 ending=$2 code=$3 said=$4 arrival
+  for arrival in early late; do
+    rm -f finish
+    start_server
+    if [ $arrival = late ]; then ask $'REGISTER web 900 30 1\nDRILL\nADVANCE 5' >/dev/null; fi
+    start_owner 'until [ -e finish ]; do sleep 0.05; done'
+    await 'GROUP web' name=web
+    if [ $arrival = early ]; then ask $'DRILL\nADVANCE 5' >/dev/null; fi
+    await_output 'shutting down' cat owner.out
+
+    ask "${requests//,/$'\n'}" >/dev/null
+    $ending
+    touch finish
+    expect_owner "$code" "$said"
+    [ "$(grep -c 'shutting down' owner.out)" = 1 ]
+    if [ -z "$ending" ]; then
+      await REPORT "$5"
+      stop_server
+    fi
+  done
+}
+
+while_working 'ADVANCE 25' '' 0 '' 'took=29 verdict=clean'
+while_working 'ADVANCE 100' '' 0 '' 'took=104 verdict=late'
+while_working 'DONE web,ADVANCE 1' '' 0 '' 'took=4 verdict=clean'
+while_working 'ADVANCE 36,DRILL,ADVANCE 5' '' 1 'ERR not_warned ' 'took=none verdict=pending'
+while_working 'ADVANCE 30,REMOVE web' '' 1 'ERR no_such_group ' 'took=none verdict=silent'
+for ending in stop_server kill_server; do
+  while_working 'ADVANCE 1' $ending 1 'lost the connection'
+  while_working 'DONE web' $ending 1 'lost the connection'
+done
