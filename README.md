@@ -39,17 +39,25 @@ Lines that begin with `>` are what you send.
     OK time=900
 
 ## An owner's script
-An owner's side can be a few lines of bash. Run the clock at speed 1 if your script should get its notice in real seconds.
+An owner's side can be a few lines of bash. It exits with 0 only once its `DONE` has been accepted, whatever the verdict. If it can't connect, gets an `ERR` or loses the connection, it says why and exits with 1. Run the clock at speed 1 if your script should get its notice in real seconds.
 
-    exec 3<>/dev/tcp/127.0.0.1/7000
+    fail() { echo "$1" >&2; exit 1; }
+    next_line() {
+      read -r line <&3 || fail "lost the connection to the unit"
+      [[ $line != ERR* ]] || fail "$line"
+    }
+    trap : PIPE  # If a write fails, the next read says why.
+
+    exec 3<>/dev/tcp/127.0.0.1/7000 || fail "can't connect to the unit"
     printf 'REGISTER web 900 30 1\nWATCH web\n' >&3
-    while read -r line <&3; do
-      case $line in
-        *" WARN web "* | *state=warned*)
-          echo "shutting down"  # Your own work goes here.
-          printf 'DONE web\nQUIT\n' >&3 ;;
-        *" DONE web "*) echo "$line" ;;
-      esac
+    until next_line; [[ $line =~ ([0-9]+)" WARN web " || $line =~ warned_at=([0-9]+) ]]; do :; done
+    warned_at=${BASH_REMATCH[1]}
+
+    echo "shutting down"  # Your own work goes here.
+
+    printf 'DONE web %s\nQUIT\n' "$warned_at" >&3
+    until next_line; [ "$line" = OK ]; do
+      if [[ $line == *" DONE web "* ]]; then echo "$line"; fi
     done
 
 ## A drill
