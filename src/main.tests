@@ -847,6 +847,23 @@ test "the report that's under way judges a group by the time that it had when it
   })
 }
 
+test "a time is refused if it would have a group warned before a lower stage is cut"
+    with scenarios {
+  with_watcher(pair + ["REGISTER cache 100 20 2", "DRILL"], () => {
+    for terms in ["db 150", "db 121", "cache 121"] {
+      expect refusal("NOTICE {terms}") == "committed"
+    }
+
+    given(["NOTICE cache 120", "NOTICE web 5"])
+    expect events_of("ADVANCE 200").starts_with("""
+      EVENT 26 WARN web cut_at=31
+      EVENT 31 CUT web
+      EVENT 31 WARN db cut_at=151
+      EVENT 31 WARN cache cut_at=151
+      """)
+  })
+}
+
 // The unit would trip at 61, and plans to shed web a second before that.
 const strain: List<Str> = [
   "REGISTER web 900 30 1",
