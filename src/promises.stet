@@ -84,6 +84,19 @@ pub spec fn is_cut_in_order(before: [Group], after: [Group]) -> Bool {
   }
 }
 
+// Unless the shutdown has just been hurried, no group has just been warned while a lower stage
+// still has power.
+pub spec fn is_warned_in_order(before: [Group], after: [Group], events: [Event]) -> Bool {
+  if any event in events { event is :hurried(_) } { return true }
+  after.size == before.size and every index, group in after {
+    if group.power is :warned(_, _) and before[index].power is not :warned(_, _) {
+      every other in after {
+        if other.has_power() { other.demand.stage >= group.demand.stage }
+      }
+    }
+  }
+}
+
 // ## Announcing a loss of power
 
 pub spec fn is_loss(event: Event) -> Bool { event is :group(_, :cut | :dropped(_)) }

@@ -69,6 +69,7 @@ type Referee {
   cuts: Map<Text, Int> = Map(),
   warnings: Map<Text, Warning> = Map(),
   off_since: Map<Text, Int> = Map(),
+  is_hurried: Bool = false,
   is_on_bypass: Bool = false,
   drops: Int = 0,
 }
@@ -151,6 +152,7 @@ fn Referee.refusal_of_notice(self, name: Name, shutdown: ShutdownTime) -> Refusa
 // Each stage takes its turn from that time.
 fn Referee.note_commitment(edit self, start: Int) {
   @owed_a_cut = @powered
+  @is_hurried = false
   var cut_at = start
   for stage in 1..=9 {
     names = @powered.keys().filter(name => @terms_of(name).stage == stage)
@@ -244,6 +246,7 @@ fn Referee.judge(edit self, events: [Event]) {
       :transferred(source) => @is_on_bypass = source is :bypass
       :revised(capacity, _) => @model.estimate = capacity
       :committed(cause, _) => @note_commitment(@ups.now() + if cause is :drill { 1 } else { 0 })
+      :hurried(_) => @is_hurried = true
       :group(name, change) => @judge_change(name, change)
       else => {}
     }
@@ -275,6 +278,7 @@ fn Referee.judge_change(edit self, name: Str, change: event.Change) {
     }
     :warned(cut_at) => {
       expect @owed_a_cut.has(name) and not @warnings.has(name)
+      expect @is_hurried or @powered.all(other => @terms_of(other).stage >= @terms_of(name).stage)
       @warnings[name] = Warning { at: now, cut_at }
     }
     :done(_, _) => panic("the unit doesn't know of scripts")

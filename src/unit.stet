@@ -12,7 +12,7 @@ import ./outlook { Outlook, Trip }
 import ./promises {
   adds_no_loss, all_back, are_fair_steps, could_all_come_back, could_more_come_back, has_had_notice,
   has_turn, have_newcomers_waited, is_cut_in_order, is_in_stage_order, is_loss, is_real_loss,
-  is_rested, keeps_events, only_restores, only_warns, reports_each_loss, with_power,
+  is_rested, is_warned_in_order, keeps_events, only_restores, only_warns, reports_each_loss, with_power,
   without_newcomers,
 }
 import ./refusal { Refusal }
@@ -304,6 +304,9 @@ pub fn Unit.tick(edit self) -> List<Event> {
 
   // A group that loses power leaves none of the same or a lower stage still running.
   claim is_cut_in_order(old @outlets.groups, @outlets.groups)
+
+  // Nor is a group warned while a lower stage is still running, unless the shutdown is hurried.
+  claim is_warned_in_order(old @outlets.groups, @outlets.groups, result)
 
   // By itself it commits only after a second without mains, for lack of charge or to beat a trip.
   claim if old @outlets.committed is none and @outlets.committed is not none {
