@@ -1,9 +1,5 @@
 # Notes
 
-## Open questions
-- Is it right to refuse a `NOTICE` that can't be honored? The ticket lists no such refusal, but a longer time could break rule 1 during a committed shutdown, and rule 6 on a low or weak battery. Those get `ERR committed` and `ERR low_charge`. Putting the change off instead would break rule 14.
-- Which time should the report that's under way judge by? The ticket speaks only of the next report. For now it's the time that the group had when it was warned, since otherwise a script that finished within the notice it was given could be `late`, against rule 11.
-
 ## Rules that must always hold
 1. My group is warned at least its shutdown time before a planned cut.
 2. The unit is never on bypass while the mains is out of tolerance.
@@ -23,6 +19,7 @@
 16. A drill passes only if every group that was registered as it began is `clean`.
 17. A `DONE` that names one warning never counts for another.
 18. An accepted `NOTICE` never, by itself, lets a trip drop a group that would have been cut as planned.
+19. Unless the shutdown is hurried, my group is never warned while a lower stage still has power.
 
 ## Other rules
 - The last prudent moment is the last second at which a whole shutdown would leave 5% of the estimated capacity, and would shed an overload before it trips the unit. The unit doesn't know when a fault will end.
@@ -36,8 +33,8 @@
 - A group that a full charge can't cover stays off until the battery is replaced or a load or a shutdown time is lowered, even though its shutdown then doesn't finish its cycle. If it has had power, so do all the lower stages. A drill isn't refused for that.
 - Whether a full charge could bring a group back is judged without any injected overload, as `weak` is. So on a weak battery, new groups go on waiting while only an overload keeps an old one off.
 - `REGISTER`, `LOAD` and `NOTICE` are refused if all groups together would exceed the rating, or need more than a new battery holds. Registering again with a group's current terms does nothing, and with other terms is refused.
-- `NOTICE` moves no committed cut and no warning that has been issued. A group that's yet to be warned is warned its new time before its cut, even if a lower stage is still running then.
-- During a committed shutdown, `NOTICE` gets `ERR committed` if the new time wouldn't fit between the group's warning and its cut. A warning that's yet to come is at least a second away.
+- `NOTICE` moves no committed cut and no warning that has been issued. A group that's yet to be warned is warned its new time before its cut.
+- During a committed shutdown, `NOTICE` gets `ERR committed` if the new time wouldn't fit between the group's warning and its cut. A warning that's yet to come is at least a second away, and no sooner than the cut of any lower stage that has power. It may be in the second of that cut.
 - `NOTICE` gets `ERR low_charge` if it adds to what one more second and then a hurried shutdown would draw, with any injected overload, and the estimated charge is less than that. This holds on good mains too, since they could fail at once. `NOTICE`'s refusals come in the order `over_capacity`, `committed`, `low_charge`, `overloaded`.
 - So a `NOTICE` that's accepted can use up the 5%, or have the next shutdown hurried. It can also leave too little time to shed an overload that comes later, or that's on bypass until the mains fails.
 - `LOAD` says what a group really draws, so it isn't refused for a low charge or an overload, and can get groups dropped.

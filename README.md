@@ -82,7 +82,7 @@ A request is a line of up to 256 bytes, and its reply is `OK …` or `ERR word e
 |-|-|
 | `REGISTER name watts shutdown stage` | Adds a group, up to 64. It needs `shutdown` seconds of warning (1 to 3600). Stages go from 1 to 9, and the lowest is cut first and restored last. A name is up to 32 of `a-z 0-9 - _ .` |
 | `LOAD name watts` | Changes what a group draws |
-| `NOTICE name seconds` | Changes a group's shutdown time (1 to 3600), and leaves its power alone. It gets `ERR committed` if a committed cut is too near for that much warning, and `ERR low_charge` if the charge wouldn't last through even a hurried shutdown. Failing those, a longer time for a group that has power gets `ERR overloaded` while the unit is overloaded without mains |
+| `NOTICE name seconds` | Changes a group's shutdown time (1 to 3600), and leaves its power alone. It gets `ERR committed` if a committed cut is too near for that much warning, or if the warning would have to come before a lower stage is cut, and `ERR low_charge` if the charge wouldn't last through even a hurried shutdown. Failing those, a longer time for a group that has power gets `ERR overloaded` while the unit is overloaded without mains |
 | `REMOVE name` | Unplugs a group, unless a committed shutdown has yet to cut it |
 | `MAINS volts [seconds]` | Sets the mains (0 to 400). It's in tolerance from 207 to 253. After `seconds` (up to 86400) it goes back to 230 |
 | `SAG [seconds]`, `OUTAGE [seconds]` | The same, with 180 and 0 volts |
@@ -111,7 +111,7 @@ Each line begins `EVENT time`. Those that a request causes arrive before its rep
 | `BYPASS refused` | It's overloaded with bad mains, and trips if that lasts over 60 seconds |
 | `REVISED capacity_wh=… runtime=…` | It has a new estimate of its battery |
 | `BATTERY weak` or `ok` | Whether a full charge would cover a shutdown of every group |
-| `COMMITTED ends_at=…` | Every group that has power will be cut, even if the mains returns. Each stage begins when the one before is cut, though a later `NOTICE` moves that group's warning |
+| `COMMITTED ends_at=…` | Every group that has power will be cut, even if the mains returns. Each stage begins when the one before is cut. A later `NOTICE` can move a group's warning, but not to before that |
 | `HURRIED ends_at=…` | That shutdown would no longer finish, so the remaining groups are warned at once |
 | `WARN name cut_at=…` | Shut down now |
 | `DONE name took=… verdict=…` | Its script has finished, that many seconds after its warning |
@@ -155,7 +155,7 @@ The unit's estimate *covers* a shutdown if it would carry the groups and any inj
 **Warnings and cuts**
 - A group is cut only at the time in its warning, and at least its shutdown time after that warning was issued. Otherwise it loses power only if it's removed, or if the mains is bad and the battery runs flat or an overload trips the unit.
 - A group that loses power as time passes gets `CUT` if that's at the time in its warning, and `DROPPED` if it's earlier or there was no warning. Neither is announced at any other time.
-- When a group is cut, no group in the same or a lower stage keeps its power. Warnings have no such order: after a hurry or a `NOTICE`, a group can be warned while a lower stage is still running.
+- When a group is cut, no group in the same or a lower stage keeps its power. A group is warned only once no lower stage has power, whatever `NOTICE` is accepted, unless `HURRIED` is announced in that second.
 - No request cancels a committed shutdown or delays its cuts, and no cut is ever overdue. The shutdown ends only when every group is off.
 - Apart from a drill, the unit commits a shutdown only after a second on its battery, and only if its estimate can't cover one or it's overloaded without mains. It always commits if a second ends with bad mains, a group with power, and an estimate that can't cover one.
 

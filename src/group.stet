@@ -28,11 +28,10 @@ pub data Group { name: Name, demand: Demand, power: Power }
 
 pub fn Group.has_power(self) -> Bool { @power is :on | :warned(_, _) }
 
-// The most notice that it can have of a cut at that time, or none if it has no power to lose. No
-// warning comes before the next second.
-pub fn Group.most_notice(self, cut_at: Int, now: Int) -> Int? {
+// The most notice that it can have of a cut at that time, or none if it has no power to lose.
+pub fn Group.most_notice(self, earliest_warning: Int, cut_at: Int) -> Int? {
   match @power {
-    :on => cut_at - (now + 1)
+    :on => cut_at - earliest_warning
     :warned(at, _) => cut_at - at
     :never_on | :off(_) => none
   }

@@ -836,13 +836,16 @@ test "a group that's off can have a new time" with scenarios {
 
 test "the report that's under way judges a group by the time that it had when it was warned"
     with scenarios {
-  with_watcher(pair + ["DRILL", "ADVANCE 5", "NOTICE web 10", "NOTICE db 140"], () => {
-    expect events_of("ADVANCE 16") == "EVENT 11 WARN db cut_at=151"
-    given(["DONE web", "ADVANCE 120", "DONE db", "ADVANCE 30", "NOTICE db 1"])
+  with_watcher(pair + ["REGISTER cache 100 20 2", "DRILL", "ADVANCE 5"], () => {
+    given(["NOTICE web 10", "NOTICE db 100", "NOTICE cache 110", "ADVANCE 16", "DONE web"])
+    expect events_of("ADVANCE 120")
+      .ends_with("EVENT 41 WARN cache cut_at=151\nEVENT 51 WARN db cut_at=151")
+    given(["DONE db", "DONE cache", "ADVANCE 30", "NOTICE db 1"])
     expect send("a", "REPORT") == """
-      OK report=1 cause=drill began=0 result=pass groups=2
+      OK report=1 cause=drill began=0 result=pass groups=3
       RESULT name=web shutdown=30 warned_at=1 off_at=31 took=20 verdict=clean
-      RESULT name=db shutdown=140 warned_at=11 off_at=151 took=130 verdict=clean
+      RESULT name=db shutdown=100 warned_at=51 off_at=151 took=90 verdict=clean
+      RESULT name=cache shutdown=110 warned_at=41 off_at=151 took=100 verdict=clean
       """
   })
 }

@@ -1,7 +1,7 @@
 // What the unit promises each group, in the terms that its claims use. None of this runs.
 import ./costs { demands_of, joules_needed, powered }
 import ./event { Event }
-import ./group { Group }
+import ./group { Group, Stage }
 import ./plan { Plan }
 
 // The group has had its whole notice or can still get it, and its cut isn't overdue.
@@ -12,6 +12,20 @@ pub spec fn is_on_schedule(group: Group, committed: Plan?, now: Int) -> Bool {
     :on => now + group.demand.shutdown < due
     :warned(at, cut_at) => cut_at == due and at + group.demand.shutdown <= due and now < due
     :never_on | :off(_) => true
+  }
+}
+
+// That much notice would begin no sooner than the cut of each lower stage that has power.
+pub spec fn follows_lower_cuts(
+  groups: [Group],
+  timetable: Plan,
+  stage: Stage,
+  shutdown: Int,
+) -> Bool {
+  every other in groups {
+    if other.has_power() and other.demand.stage < stage {
+      timetable.cut_at(other.demand.stage) + shutdown <= timetable.cut_at(stage)
+    }
   }
 }
 

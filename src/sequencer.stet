@@ -9,10 +9,10 @@ import ./group { Demand, Group, Name, Power, ShutdownTime, Stage, Watts, last_st
 import ./outlook { Outlook }
 import ./plan { Plan }
 import ./promises {
-  adds_no_loss, are_fair_steps, could_more_come_back, gives_no_spare_notice, has_had_notice,
-  has_turn, have_newcomers_waited, is_in_stage_order, is_loss, is_next_in_line, is_on_schedule,
-  is_real_loss, is_rested, keeps_events, only_restores, only_warns, reports_each_loss, with_power,
-  without_newcomers,
+  adds_no_loss, are_fair_steps, could_more_come_back, follows_lower_cuts, gives_no_spare_notice,
+  has_had_notice, has_turn, have_newcomers_waited, is_in_stage_order, is_loss, is_next_in_line,
+  is_on_schedule, is_real_loss, is_rested, is_warned_in_order, keeps_events, only_restores,
+  only_warns, reports_each_loss, with_power, without_newcomers,
 }
 import ./refusal { Refusal }
 
@@ -25,6 +25,12 @@ pub type Sequencer {
 }
   claim is_in_stage_order(@groups)
   claim every group in @groups { is_on_schedule(group, @committed, @now) }
+  claim every group in @groups {
+    if group.power is :on and @committed is some(timetable) {
+      follows_lower_cuts(@groups, timetable, group.demand.stage, group.demand.shutdown)
+    }
+  }
+
   claim @committed is none or any group in @groups { group.has_power() }
   claim every group in @groups {
     if group.power is :off(ready_at) { ready_at <= @now + 10 }
@@ -155,7 +161,8 @@ pub fn Sequencer.set_load(edit self, name: Name, watts: Watts) {
   }
 }
 
-// A committed cut never moves, so the new time has to fit ahead of it.
+// A committed cut never moves, so the new time has to fit ahead of it, and behind the cuts of the
+// lower stages.
 pub fn Sequencer.set_shutdown(edit self, name: Name, shutdown: ShutdownTime) {
   spec own = (old @groups).find_where(group => group.name == name)
 
@@ -178,6 +185,7 @@ pub fn Sequencer.set_shutdown(edit self, name: Name, shutdown: ShutdownTime) {
     fails
       == (@committed is some(timetable) and match was.power {
         :on => @now + 1 + shutdown > timetable.cut_at(was.demand.stage)
+          or not follows_lower_cuts(old @groups, timetable, was.demand.stage, shutdown)
         :warned(warned_at, cut_at) => warned_at + shutdown > cut_at
         :never_on | :off(_) => false
       })
@@ -185,13 +193,20 @@ pub fn Sequencer.set_shutdown(edit self, name: Name, shutdown: ShutdownTime) {
 
   index = @index_of(name)
   group = @groups[index]
-  if @committed is some(timetable)
-      and group.most_notice(timetable.cut_at(group.demand.stage), @now) is some(most)
-      and shutdown > most {
-    fail Refusal.too_late
+  if @committed is some(timetable) {
+    stage = group.demand.stage
+    most = group.most_notice(@earliest_warning(timetable, stage), timetable.cut_at(stage))
+    if most is some(seconds) and shutdown > seconds { fail Refusal.too_late }
   }
 
   @groups[index].demand.shutdown = shutdown
+}
+
+// No warning comes before the next second, or while a lower stage has power.
+fn Sequencer.earliest_warning(self, timetable: Plan, stage: Stage) -> Int {
+  lower = @groups.last_where(group => group.has_power() and group.demand.stage < stage)
+    else return @now + 1
+  timetable.cut_at(lower.demand.stage)
 }
 
 pub fn Sequencer.remove(edit self, name: Name, edit events: List<Event>) {
@@ -217,6 +232,7 @@ pub fn Sequencer.tick(edit self, failure: Failure?, edit events: List<Event>) {
   claim @now == old @now + 1
   claim are_fair_steps(old @groups, @groups, @now, events)
   claim gives_no_spare_notice(old @groups, @groups, @now)
+  claim is_warned_in_order(old @groups, @groups, [])
   claim reports_each_loss(old @groups, @groups, @now, events)
   claim every event in events {
     if is_loss(event) and not (old events).has(event) {
@@ -265,6 +281,7 @@ pub fn Sequencer.review(edit self, outlook: Outlook, edit events: List<Event>) {
   claim @now == old @now and keeps_events(old events, events)
   claim adds_no_loss(old events, events)
   claim only_warns(old @groups, @groups, @now, events)
+  claim is_warned_in_order(old @groups, @groups, events)
   claim load_of(@groups) == load_of(old @groups) and @is_live() == (old self).is_live()
   claim powered(@groups) == powered(old @groups)
 
@@ -321,6 +338,7 @@ fn Sequencer.commit(edit self, edit events: List<Event>) {
   claim adds_no_loss(old events, events)
   claim only_warns(old @groups, @groups, @now, events)
   claim gives_no_spare_notice(old @groups, @groups, @now)
+  claim is_warned_in_order(old @groups, @groups, [])
   claim @committed is some(planned) and every stage: Stage {
     planned.cut_at(stage) == @now + seconds_until_cut(powered(old @groups), stage)
   }
@@ -345,6 +363,7 @@ fn Sequencer.hurry(edit self, edit events: List<Event>) {
   claim @now == old @now and keeps_events(old events, events)
   claim adds_no_loss(old events, events)
   claim only_warns(old @groups, @groups, @now, events)
+  claim @groups == old @groups or any event in events { event is :hurried(_) }
   claim @group_joules(1) <= (old self).group_joules(0)
     and @seconds_to_finish(1) <= (old self).seconds_to_finish(0)
 

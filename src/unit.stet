@@ -12,8 +12,8 @@ import ./outlook { Outlook, Trip }
 import ./promises {
   adds_no_loss, all_back, are_fair_steps, could_all_come_back, could_more_come_back, has_had_notice,
   has_turn, have_newcomers_waited, is_cut_in_order, is_in_stage_order, is_loss, is_real_loss,
-  is_rested, is_warned_in_order, keeps_events, only_restores, only_warns, reports_each_loss, with_power,
-  without_newcomers,
+  is_rested, is_warned_in_order, keeps_events, only_restores, only_warns, reports_each_loss,
+  with_power, without_newcomers,
 }
 import ./refusal { Refusal }
 import ./sequencer { Sequencer }
@@ -384,6 +384,7 @@ pub fn Unit.tick(edit self) -> List<Event> {
 
   // An action comes partway through a real second, so a warning from there would be short.
   spec settled = self
+  prove is_warned_in_order(old @outlets.groups, settled.outlets.groups, [])
   if before.source is :battery { @review(edit events) }
   proof losses_stand(old self, ticked, settled, self, reported, events)
   events
@@ -394,6 +395,7 @@ fn Unit.review(edit self, edit events: List<Event>) {
   claim self == Unit { ..old self, outlets: @outlets }
   claim @now() == (old self).now()
     and only_warns(old @outlets.groups, @outlets.groups, @now(), events)
+  claim is_warned_in_order(old @outlets.groups, @outlets.groups, events)
   claim keeps_events(old events, events) and adds_no_loss(old events, events)
   claim @is_nearing_trip() == (old self).is_nearing_trip()
   claim @outlets.committed is not none or self == old self

@@ -471,17 +471,33 @@ test "a drill is hurried only after a second on the battery" {
 test "during a shutdown, a time has to fit between the group's warning and its cut" {
   var ups = three_groups()
   _ = ups.play(["DRILL", "ADVANCE 5"])
-  expect ups.play([each("NOTICE web 31", "NOTICE ci 26", "NOTICE db 86")]) fails :too_late
+  expect ups.play([
+    each("NOTICE web 31", "NOTICE ci 26", "NOTICE db 61", "NOTICE db 86"),
+  ]) fails :too_late
   expect ups.play(["NOTICE web 3600"]) fails :over_capacity
 
-  expect ups.play(["NOTICE web 1", "NOTICE web 30", "NOTICE ci 25", "NOTICE db 85"]) == ""
+  expect ups.play(["NOTICE web 1", "NOTICE web 30", "NOTICE ci 25", "NOTICE db 60"]) == ""
   expect ups.play(["ADVANCE 86"]) == """
     6 WARN ci cut_at=31
-    6 WARN db cut_at=91
     31 CUT web
     31 CUT ci
+    31 WARN db cut_at=91
     91 CUT db
     """
+}
+
+test "once the lower stages are cut, a warning can come as soon as the next second" {
+  var ups = three_groups()
+  _ = ups.play(["DRILL", "NOTICE db 20", "ADVANCE 40"])
+  expect ups.play(["NOTICE db 51"]) fails :too_late
+  expect ups.play(["NOTICE db 50", "ADVANCE 1"]) == "41 WARN db cut_at=91"
+}
+
+test "a group that a hurry has warned can have any time that its warning gave it" {
+  var ups = three_groups()
+  _ = ups.play(["OUTAGE", "ADVANCE 290", "OVERLOAD 400", "ADVANCE 1", "OVERLOAD 0"])
+  expect ups.play(["NOTICE db 1", "NOTICE db 60"]) == ""
+  expect ups.play(["NOTICE db 61"]) fails :too_late
 }
 
 test "a shorter time puts off a warning, and brings no committed cut forward" {
@@ -539,8 +555,10 @@ test "a longer time can make the battery weak, so long as it would still last" {
 
 test "a drill that would have to be hurried in an outage is left the charge for that" {
   var ups = three_groups()
-  _ = ups.play(["OUTAGE 281", "ADVANCE 281", "NOTICE db 150", "DRILL"])
-  expect ups.play(["NOTICE db 151"]) fails :low_charge
+  _ = ups.play(["OUTAGE 281", "ADVANCE 281", "NOTICE db 150", "DRILL", "NOTICE db 149"])
+  expect (copy ups).play(["NOTICE db 151"]) fails :too_late
+  expect (copy ups).play(["NOTICE db 150"]) == ""
+  expect ups.play(["OVERLOAD 1", "NOTICE db 150"]) fails :low_charge
 }
 
 test "when the charge is already too low, only a time that would draw more is refused for that" {
