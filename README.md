@@ -190,6 +190,7 @@ These go by what a report has recorded: its groups, their shutdown times, their 
 - That `HEALTH` and `REPLACE` give the battery that was asked for, and when a bypass ends.
 - The runtime figure, how far a shallow discharge moves the estimate, and when a timed fault ends.
 - When a report begins, whom it covers, the times that it records, which shutdown time it judges by, its verdicts other than `clean`, which report a `DONE` goes to, and which reports are kept.
+- The two scripts above.
 - The rest of what's outside the simulated unit: the protocol, that a refused request changes nothing, the delivery of events, the limit on watchers that only listen, and the pace of the real clock.
 
 ## The code

@@ -91,6 +91,16 @@ start_drill
 await 'REPORT 2' result=pending
 ask 'ADVANCE 100'
 expect_exit 1
+
+# Web's script finishes, but db has no power, so its script isn't tried.
+ask $'OUTAGE 1\nREGISTER db 600 120 2'
+start_owner
+start_drill
+await 'REPORT 3' result=pending
+ask 'ADVANCE 1'
+expect_owner 0 ''
+ask 'ADVANCE 100'
+expect_exit 1
 stop_server
 
 # There's no server.

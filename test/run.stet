@@ -45,15 +45,23 @@ fn run_drill(edit operator: Connection, number: Int) {
   ask(edit operator, "ADVANCE 10")
 }
 
-fn check_passed(edit operator: Connection, number: Int) {
+// The skipped groups come last, and the others have to be clean.
+fn check_report(edit operator: Connection, number: Int, outcome: Str, skipped: Int = 0) {
   operator.send("REPORT {number}\n")
-  if not read_line(edit operator).ends_with(" result=pass groups={groups}") {
-    panic("a drill didn't pass")
+  if not read_line(edit operator).ends_with(" result={outcome} groups={groups}") {
+    panic("a drill has the wrong result")
   }
 
-  for _ in 0..groups {
-    if not read_line(edit operator).ends_with(" verdict=clean") { panic("a group wasn't clean") }
+  for row in 0..groups {
+    verdict = if row < groups - skipped { "clean" } else { "skipped" }
+    if not read_line(edit operator).ends_with(" verdict={verdict}") { panic("a wrong verdict") }
   }
+}
+
+fn time_now(edit operator: Connection) -> Int {
+  operator.send("STATUS\n")
+  read_line(edit operator).words().get(1)?.strip_prefix("time=")?.to_int()
+    else panic("there's no time")
 }
 
 fn main() {
@@ -98,18 +106,39 @@ fn main() {
   sockets.remove_range(0, groups)
   for number in 2..=101 { run_drill(edit operator, number) }
   ask(edit operator, "REPORT 1", "ERR no_such_report")
-  for number in 2..=101 { check_passed(edit operator, number) }
+  for number in 2..=101 { check_report(edit operator, number, "pass") }
 
   // Every group takes the longest time that there is, so each stage lasts an hour.
   for rack in 0..groups { ask(edit operator, "NOTICE rack-{rack} 3600") }
+  began = time_now(edit operator)
   ask(edit operator, "DRILL", "OK report=102")
   for stage in 0..9 {
     ask(edit operator, "ADVANCE 3600")
-    for rack in stage..groups by 9 { ask(edit operator, "DONE rack-{rack}") }
+    for rack in stage..groups by 9 {
+      ask(edit operator, "DONE rack-{rack} {began + 1 + stage * 3600}")
+    }
   }
 
   ask(edit operator, "ADVANCE 1")
-  check_passed(edit operator, 102)
+  check_report(edit operator, 102, "pass")
+
+  // An overload refuses every longer time, and so does a lower stage that has yet to be cut.
+  ask(edit operator, "ADVANCE 10")
+  for rack in 0..groups { ask(edit operator, "NOTICE rack-{rack} 1") }
+  for request in ["OUTAGE", "OVERLOAD 1000000"] { ask(edit operator, request) }
+  for rack in 0..groups { ask(edit operator, "NOTICE rack-{rack} 2", "ERR overloaded") }
+  ask(edit operator, "DRILL", "OK report=103")
+  for rack in 0..groups { ask(edit operator, "NOTICE rack-{rack} 2", "ERR committed") }
+
+  // Every group but one has no power, so a drill skips it.
+  for request in ["OVERLOAD 0", "MAINS 230", "ADVANCE 20", "OUTAGE"] { ask(edit operator, request) }
+  for rack in 1..groups {
+    ask(edit operator, "REMOVE rack-{rack}")
+    ask(edit operator, "REGISTER rack-{rack} 2500 3600 9")
+  }
+
+  for request in ["DRILL", "ADVANCE 1", "DONE rack-0", "ADVANCE 1"] { ask(edit operator, request) }
+  check_report(edit operator, 104, "fail", skipped: groups - 1)
 
   if exec.stop(server, :term, 10s) is not :exited(0) { panic("the server didn't stop cleanly") }
 }
