@@ -11,7 +11,7 @@
 8. A group that has never had power never keeps mine from coming back after a shutdown, unless the battery is `ok` and an injected overload lasts.
 9. My group is `CUT` exactly when it loses power at the time in its warning, and `DROPPED` only before that, or with no warning.
 10. Watchers that have gone never keep a new client out, or hold up stopping the server.
-11. My group is `clean` exactly when it said `DONE` after its warning, in less than its shutdown time, and while it still had power. A report passes only if every group is, and a pass or fail never changes.
+11. My group is `clean` exactly when its `DONE` was accepted after its warning, in less than its shutdown time, and while it still had power. A report passes only if every group is, and a pass or fail never changes.
 12. A drill gives my group the same notice, order and off-and-on cycle as any other shutdown.
 13. `DONE` never changes when any group is warned, cut or restored.
 14. After `NOTICE` replies `OK`, my group has the shutdown time that I asked for, and nothing else in any group's terms has changed.
@@ -35,8 +35,9 @@
 - `REGISTER`, `LOAD` and `NOTICE` are refused if all groups together would exceed the rating, or need more than a new battery holds. Registering again with a group's current terms does nothing, and with other terms is refused.
 - `NOTICE` moves no committed cut and no warning that has been issued. A group that's yet to be warned is warned its new time before its cut.
 - During a committed shutdown, `NOTICE` gets `ERR committed` if the new time wouldn't fit between the group's warning and its cut. A warning that's yet to come is at least a second away, and no sooner than the cut of any lower stage that has power. It may be in the second of that cut.
-- `NOTICE` gets `ERR low_charge` if it adds to what one more second and then a hurried shutdown would draw, with any injected overload, and the estimated charge is less than that. This holds on good mains too, since they could fail at once. `NOTICE`'s refusals come in the order `over_capacity`, `committed`, `low_charge`, `overloaded`.
+- `NOTICE` gets `ERR low_charge` if it adds to what one more second and then a hurried shutdown would draw, with any injected overload, and the estimated charge is less than that. This holds on good mains too, since they could fail at once.
 - So a `NOTICE` that's accepted can use up the 5%, or have the next shutdown hurried. It can also leave too little time to shed an overload that comes later, or that's on bypass until the mains fails.
+- `NOTICE`'s refusals come in the order `over_capacity`, `committed`, `low_charge`, `overloaded`.
 - `LOAD` says what a group really draws, so it isn't refused for a low charge or an overload, and can get groups dropped.
 - The report that's under way takes a group's new time only if the group still has power and hasn't been warned.
 - The unit measures its battery as each quarter of the real capacity is used. The first moves its estimate a quarter of the way to the truth, the second half the way, and the others all the way.

@@ -82,7 +82,7 @@ A request is a line of up to 256 bytes, and its reply is `OK …` or `ERR word e
 |-|-|
 | `REGISTER name watts shutdown stage` | Adds a group, up to 64. It needs `shutdown` seconds of warning (1 to 3600). Stages go from 1 to 9, and the lowest is cut first and restored last. A name is up to 32 of `a-z 0-9 - _ .` |
 | `LOAD name watts` | Changes what a group draws |
-| `NOTICE name seconds` | Changes a group's shutdown time (1 to 3600), and leaves its power alone. It gets `ERR committed` if a committed cut is too near for that much warning, or if the warning would have to come before a lower stage is cut, and `ERR low_charge` if the charge wouldn't last through even a hurried shutdown. Failing those, a longer time for a group that has power gets `ERR overloaded` while the unit is overloaded without mains |
+| `NOTICE name seconds` | Changes a group's shutdown time (1 to 3600), and leaves its power alone. It gets `ERR committed` if a committed cut is too near for that much warning, or if the warning would have to come before a lower stage is cut. It gets `ERR low_charge` if the charge wouldn't last through even a hurried shutdown. Otherwise, a longer time for a group that has power gets `ERR overloaded` while the unit is overloaded without mains |
 | `REMOVE name` | Unplugs a group, unless a committed shutdown has yet to cut it |
 | `MAINS volts [seconds]` | Sets the mains (0 to 400). It's in tolerance from 207 to 253. After `seconds` (up to 86400) it goes back to 230 |
 | `SAG [seconds]`, `OUTAGE [seconds]` | The same, with 180 and 0 volts |
@@ -111,7 +111,7 @@ Each line begins `EVENT time`. Those that a request causes arrive before its rep
 | `BYPASS refused` | It's overloaded with bad mains, and trips if that lasts over 60 seconds |
 | `REVISED capacity_wh=… runtime=…` | It has a new estimate of its battery |
 | `BATTERY weak` or `ok` | Whether a full charge would cover a shutdown of every group |
-| `COMMITTED ends_at=…` | Every group that has power will be cut, even if the mains returns. Each stage begins when the one before is cut. A later `NOTICE` can move a group's warning, but not to before that |
+| `COMMITTED ends_at=…` | Every group that has power will be cut, even if the mains returns. Each stage begins when the one before is cut. A later `NOTICE` can move a group's warning, but never ahead of a lower stage's cut |
 | `HURRIED ends_at=…` | That shutdown would no longer finish, so the remaining groups are warned at once |
 | `WARN name cut_at=…` | Shut down now |
 | `DONE name took=… verdict=…` | Its script has finished, that many seconds after its warning |
@@ -180,7 +180,7 @@ The unit's estimate *covers* a shutdown if it would carry the groups and any inj
 These go by what a report has recorded: its groups, their shutdown times, their warnings and their losses of power. Recording those is only tested.
 - A `DONE` that gives any time but that of the group's warning is refused, and leaves the report as it was.
 - A group is `clean` exactly when the first `DONE` that it had accepted came after its warning, in less than the shutdown time that the report shows, and while it still had power.
-- A report is `pending` until all its groups have lost power, apart from any that are `skipped`. It then passes exactly when every group is `clean`, so never with one `skipped`. A pass or fail never changes, and nor does a `skipped` row.
+- A report is `pending` until all its groups have lost power, apart from any that are `skipped`. It then passes exactly when every group is `clean`, so never with one `skipped`. Of the groups that it covers, a drill skips exactly those that had no power. A pass or fail never changes, and nor does a `skipped` row.
 
 ## What's only tested
 - How close to a trip the unit commits, when it hurries a shutdown, that a trip or a flat battery does take the groups' power, and the reason that `DROPPED` gives.
@@ -189,7 +189,7 @@ These go by what a report has recorded: its groups, their shutdown times, their 
 - That each change is announced. Only a warning, a cut and a drop are proved to produce their events.
 - That `HEALTH` and `REPLACE` give the battery that was asked for, and when a bypass ends.
 - The runtime figure, how far a shallow discharge moves the estimate, and when a timed fault ends.
-- When a report begins, whom it covers, the times that it records, which shutdown time it judges by, its verdicts other than `clean`, which report a `DONE` goes to, and which reports are kept.
+- When a report begins, whom it covers, the times that it records, which shutdown time it judges by, its verdicts other than `clean` and `skipped`, which report a `DONE` goes to, and which reports are kept.
 - The two scripts above.
 - The rest of what's outside the simulated unit: the protocol, that a refused request changes nothing, the delivery of events, the limit on watchers that only listen, and the pace of the real clock.
 
