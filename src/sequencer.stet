@@ -462,6 +462,7 @@ pub fn Sequencer.restore(edit self, outlook: Outlook, full: Outlook, edit events
   @switch_on(:newcomers, outlook, edit events)
   prove without_newcomers(old @groups, @groups) == returned
   proof newcomers_bring_nobody_back(returned, @groups, room)
+  prove demands_of(@groups) == demands_of(old @groups) and not could_more_come_back(@groups, room)
 }
 
 // Whether that charge would bring back any of the groups that have had power.
