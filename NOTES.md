@@ -1,25 +1,19 @@
 # Notes
 
 ## Rules that must always hold
-1. My group is warned at least its shutdown time before a planned cut.
+1. My group is warned at least its shutdown time before a planned cut. It's `CUT` exactly when it loses power at the time in its warning, and `DROPPED` only before that, or with no warning.
 2. The unit is never on bypass while the mains is out of tolerance.
 3. Once a shutdown is committed, my group goes off and comes on again, even if the mains returns. Where that clashes with rule 5, rule 5 wins.
-4. My group is never cut ahead of one that should go before it.
+4. My group is never cut ahead of one that should go before it. Unless the shutdown is hurried, it's never warned while a lower stage still has power.
 5. My group gets power only when the charge could cover another shutdown.
-6. Only a drill warns my group while the unit could safely wait. If the unit knows its battery and the load doesn't rise, the battery lasts until my cut.
-7. A discharge never makes the unit's idea of its battery worse, and a deep one makes it right.
-8. A group that has never had power never keeps mine from coming back after a shutdown, unless the battery is `ok` and an injected overload lasts.
-9. My group is `CUT` exactly when it loses power at the time in its warning, and `DROPPED` only before that, or with no warning.
-10. Watchers that have gone never keep a new client out, or hold up stopping the server.
-11. My group is `clean` exactly when its `DONE` was accepted after its warning, in less than its shutdown time, and while it still had power. A report passes only if every group is, and a pass or fail never changes.
-12. A drill gives my group the same notice, order and off-and-on cycle as any other shutdown.
-13. `DONE` never changes when any group is warned, cut or restored.
-14. After `NOTICE` replies `OK`, my group has the shutdown time that I asked for, and nothing else in any group's terms has changed.
-15. `NOTICE` itself never takes power from a group.
-16. A drill passes only if every group that was registered as it began is `clean`.
-17. A `DONE` that names one warning never counts for another.
-18. An accepted `NOTICE` never, by itself, lets a trip drop a group that would have been cut as planned.
-19. Unless the shutdown is hurried, my group is never warned while a lower stage still has power.
+6. Only a drill warns my group while the unit could safely wait, and it gives the same notice, order and off-and-on cycle as any other shutdown.
+7. If the unit knows its battery and the load doesn't rise, the battery lasts until my cut.
+8. A discharge never makes the unit's idea of its battery worse, and a deep one makes it right.
+9. A group that has never had power never keeps mine from coming back after a shutdown, unless the battery is `ok` and an injected overload lasts.
+10. My group is `clean` exactly when its `DONE` was accepted after its warning, in less than its shutdown time, and while it still had power. A report passes only if every group in it is `clean`, and a drill's has every group that was registered as it began. A pass or fail never changes.
+11. A `DONE` never changes when any group is warned, cut or restored, and one that names a warning never counts for another.
+12. After `NOTICE` replies `OK`, my group has the shutdown time that I asked for, and nothing else in any group's terms has changed. By itself, it never takes power from a group, or lets a trip drop one that would have been cut as planned.
+13. Watchers that have gone never keep a new client out, or hold up stopping the server.
 
 ## Other rules
 - The last prudent moment is the last second at which a whole shutdown would leave 5% of the estimated capacity, and would shed an overload before it trips the unit. The unit doesn't know when a fault will end.
