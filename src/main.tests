@@ -748,6 +748,21 @@ test "a skipped group's row never changes" with scenarios {
   })
 }
 
+test "a group that a drill skipped is covered by the next fault's report" with scenarios {
+  with_server(() => {
+    given(["REGISTER web 900 30 1", "OUTAGE 5", "REGISTER db 600 120 2", "DRILL", "ADVANCE 2"])
+    given(["DONE web 1", "ADVANCE 58", "OUTAGE", "ADVANCE 24", "HEALTH 2", "ADVANCE 1"])
+    expect send("a", "REPORT 1\nREPORT 2") == """
+      OK report=1 cause=drill began=0 result=fail groups=2
+      RESULT name=web shutdown=30 warned_at=1 off_at=31 took=1 verdict=clean
+      RESULT name=db shutdown=120 warned_at=none off_at=none took=none verdict=skipped
+      OK report=2 cause=fault began=85 result=fail groups=2
+      RESULT name=web shutdown=30 warned_at=none off_at=85 took=none verdict=dropped
+      RESULT name=db shutdown=120 warned_at=none off_at=85 took=none verdict=dropped
+      """
+  })
+}
+
 test "a fault's report leaves out a group that has no power" with scenarios {
   with_server(() => {
     given(pair + ["HEALTH 5", "OUTAGE 100", "ADVANCE 4000"])
@@ -823,6 +838,18 @@ test "a shorter time can make a weak battery ok, and let a group come on" with s
   with_watcher(pair + ["HEALTH 5", "OUTAGE 100", "ADVANCE 4000"], () => {
     expect status("battery") == "weak" and status("load") == "600"
     expect send("watcher", "NOTICE db 20") == "EVENT 4000 BATTERY ok\nEVENT 4000 ON web\nOK"
+  })
+}
+
+test "a newcomer passes a group that a weak battery can't cover, until shorter times let it on"
+    with scenarios {
+  groups: List<Str> = ["REGISTER a 500 60 1", "REGISTER b 500 60 1", "REGISTER c 100 10 1"]
+  with_watcher(groups + ["HEALTH 3", "OUTAGE 100"], () => {
+    expect events_of("ADVANCE 100").count(" DROPPED ") == 3 and status("battery") == "weak"
+    expect events_of("REGISTER new 10 5 1") == ""
+    expect events_of("ADVANCE 4000") == "EVENT 108 ON c\nEVENT 179 ON b\nEVENT 180 ON new"
+    expect send("watcher", "NOTICE a 10") == "OK"
+    expect send("watcher", "NOTICE b 10") == "EVENT 4100 BATTERY ok\nEVENT 4100 ON a\nOK"
   })
 }
 
@@ -932,11 +959,60 @@ test "bad arguments leave a connection open" with scenarios {
   })
 }
 
+test "a refusal gives a word, which several may share, and its own explanation" with scenarios {
+  with_server(() => {
+    given(pair + ["DRILL", "ADVANCE 1", "OVERLOAD 2000"])
+    expect send("a", "DONE db\nDONE web 2\nBYPASS OFF") == """
+      ERR not_warned that group hasn't been warned in the latest report
+      ERR not_warned the latest report warned that group at another time
+      ERR overloaded the load is more than the unit's rating
+      """
+  })
+}
+
+test "a request may be loosely written, but not with capitals in a name or a sign on a number"
+    with scenarios {
+  with_server(() => {
+    expect send("a", "  register\tweb  0900 030 01 \r") == "OK"
+    expect send("a", "GROUP web") == "OK name=web watts=900 shutdown=30 stage=1 state=on"
+    expect refusal("GROUP WEB") == "bad_arguments" and refusal("ADVANCE +1") == "bad_arguments"
+  })
+}
+
+test "a line may have 256 bytes before its ending, and no more" with scenarios {
+  ending = each("\n", "\r\n")
+  with_server(() => {
+    longest = write_bytes("a", "GROUPS".pad_end(256) + ending, 1s)
+    expect longest.bytes() == "OK groups=0\n" and not longest.is_closed()
+    too_long = write_bytes("a", "GROUPS".pad_end(257) + ending, 1s)
+    expect too_long.bytes() == "ERR too_long the line is too long\n" and too_long.is_closed()
+  })
+}
+
+test "a request with no newline isn't carried out, and gets no reply" with scenarios {
+  with_server(() => {
+    expect hear(send_only("OUTAGE")) == "closed"
+    expect status("source") == "mains"
+  })
+}
+
+test "half a line closes even a watcher's connection after a minute, with no ERR" with scenarios {
+  with_server(() => {
+    watcher = net.connect("127.0.0.1", scenarios.port)
+    watcher.add("WATCH\nDO")
+    expect hear(watcher) == "OK\n"  // Each `hear` of an open connection takes a second.
+    wait(57.5s)
+    expect hear(watcher) == ""
+    expect hear(watcher) == "closed"
+  })
+}
+
 test "nothing is read after QUIT, an unknown command or a long line" with scenarios {
   with_server(() => {
     endings: List<(Text, Text)> = [
       ("QUIT", "OK\n"),
       ("HELO there", "ERR unknown_command that isn't a command\n"),
+      ("", "ERR unknown_command that isn't a command\n"),
       ("x".repeat(300), "ERR too_long the line is too long\n"),
     ]
     for index, (line, goodbye) in endings {
