@@ -2,7 +2,7 @@
 import ./event { Change }
 
 pub const last_stage = 9
-const min_off_seconds = 10  // Long enough for a machine to notice, and boot when power returns.
+pub const min_off_seconds = 10  // Long enough for a machine to notice, and boot when power returns.
 
 pub type Name = Text
   where 1 <= it.size <= 32 and it.bytes.all(byte => byte is 'a'..='z' | '0'..='9' | '-' | '_' | '.')

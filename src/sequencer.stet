@@ -5,7 +5,9 @@ import ./costs {
   demands_of, draw_of, hurried_cut, joules_needed, load_of, powered, seconds_until_cut,
 }
 import ./event { Event, Failure }
-import ./group { Demand, Group, Name, Power, ShutdownTime, Stage, Watts, last_stage }
+import ./group {
+  Demand, Group, Name, Power, ShutdownTime, Stage, Watts, last_stage, min_off_seconds,
+}
 import ./outlook { Outlook }
 import ./plan { Plan }
 import ./promises {
@@ -57,17 +59,17 @@ pub fn Sequencer.is_live(self) -> Bool { @groups.any(group => group.has_power())
 
 pub fn Sequencer.all_demands(self) -> List<Demand> { @groups.map(group => group.demand) }
 
-fn Sequencer.live_demands(self) -> List<Demand> {
-  claim result == powered(@groups)
+fn live_demands(groups: [Group]) -> List<Demand> {
+  claim result == powered(groups)
 
-  @groups.filter_map(group => if group.has_power() { group.demand } else { none })
+  groups.filter_map(group => if group.has_power() { group.demand } else { none })
 }
 
 pub fn Sequencer.load(self) -> Int {
   claim result == load_of(@groups)
 
   proof costs.powered_draw_the_load(@groups)
-  @live_demands().sum(demand => Int(demand.watts))
+  live_demands(@groups).sum(demand => Int(demand.watts))
 }
 
 // The charge that would be left after one more second and then a hurried shutdown, which is the
@@ -83,7 +85,7 @@ pub fn Sequencer.spare_charge(self, outlook: Outlook) -> Int {
     group => @joules_for(group, 1),
   )
   prove timetable.end() - @now == @seconds_to_finish(1)
-  outlook.charge_after(timetable, @live_demands(), @now)
+  outlook.charge_after(timetable, live_demands(@groups), @now)
 }
 
 // By then any committed shutdown is over, and every group that's off has been so for long enough.
@@ -300,7 +302,7 @@ pub fn Sequencer.review(edit self, outlook: Outlook, edit events: List<Event>) {
     }
   }
 
-  demands = @live_demands()
+  demands = live_demands(@groups)
   if @committed is none and @is_live() and not outlook.can_wait(demands, @now) {
     @commit(edit events)
   }
@@ -327,7 +329,7 @@ pub fn Sequencer.drill(edit self, edit events: List<Event>) {
   if @committed is not none { fail Refusal.under_way }
   if not @is_live() { fail Refusal.no_power }
 
-  timetable = plan.in_turn(@live_demands(), @now + 1)
+  timetable = plan.in_turn(live_demands(@groups), @now + 1)
   events.push(:committed(:drill, timetable.end()))
   @committed = timetable
 }
@@ -346,7 +348,7 @@ fn Sequencer.commit(edit self, edit events: List<Event>) {
   claim @group_joules(0) <= (old self).group_joules(0)
     and @seconds_to_finish(0) <= (old self).seconds_to_finish(0)
 
-  timetable = plan.in_turn(@live_demands(), @now)
+  timetable = plan.in_turn(live_demands(@groups), @now)
   events.push(:committed(:fault, timetable.end()))
   follow(edit @groups, timetable, @now, edit events)
   @committed = timetable
@@ -424,7 +426,8 @@ pub fn Sequencer.restore(edit self, outlook: Outlook, full: Outlook, edit events
   claim only_restores(old @groups, @groups, @now)
 
   // If any group came on, the charge covers a shutdown of all that have power.
-  claim @groups == old @groups or (@committed is none and outlook.can_wait(@live_demands(), @now))
+  claim @groups == old @groups
+    or (@committed is none and outlook.can_wait(live_demands(@groups), @now))
   claim @groups == old @groups or outlook.covers(powered(@groups))
   claim every index, was in old @groups {
     @groups[index] == was or has_turn(@groups, was.demand.stage, was.power is :never_on, room)
@@ -466,43 +469,97 @@ pub fn Sequencer.restore(edit self, outlook: Outlook, full: Outlook, edit events
 }
 
 // Whether that charge would bring back any of the groups that have had power.
-fn Sequencer.could_bring_back(self, full: Outlook) -> Bool {
+fn Sequencer.could_bring_back(edit self, full: Outlook) -> Bool {
   require full.extra_watts == 0 and full.trip is none
+  claim self == old self
   claim result == could_more_come_back(@groups, full.charge - full.reserve)
 
-  var waiting_stage = 0
-  for index, group in reverse @groups {
-    invariant waiting_stage == 0 or any later in index..@groups.size {
-      @groups[later].power is :off(_) and @groups[later].demand.stage == waiting_stage
-    }
-
-    invariant every later in index..@groups.size {
-      if @groups[later].power is :off(_) {
-        @groups[later].demand.stage == waiting_stage
-          and not full.covers(powered(with_power(@groups, later)))
-      }
-    }
-
-    if group.power is not :off(_) { continue }
-    if group.demand.stage < waiting_stage { return false }
-    if full.can_wait(@demands_with(index), @now) { return true }
-    waiting_stage = group.demand.stage
-  }
-
-  false
+  // It asks about a time by which every group has been off for long enough.
+  var walk = Walk { round: :returning, left: @groups.size }
+  walk.next_to_come_on(edit @groups, full, @now + min_off_seconds) is not none
 }
 
-// The demands of the groups that have power, and of the one at that index.
-fn Sequencer.demands_with(self, index: Size) -> List<Demand> {
-  require index < @groups.size
-  claim result == powered(with_power(@groups, index))
+// Switches groups on for as long as it's the turn of one that the charge covers.
+fn Sequencer.switch_on(edit self, round: Round, outlook: Outlook, edit events: List<Event>) {
+  require @committed is none
+  claim @now == old @now and @committed is none and keeps_events(old events, events)
+  claim adds_no_loss(old events, events)
+  claim only_restores(old @groups, @groups, @now)
+  claim @groups == old @groups or outlook.can_wait(live_demands(@groups), @now)
+  claim @groups == old @groups or outlook.covers(powered(@groups))
+  claim every index, was in old @groups { @groups[index] == was or round.gives_turn(@groups, was) }
+  claim round.is_over(@groups, outlook, @now)
 
-  var demands = List<Demand>()
-  for at, group in @groups {
-    if group.has_power() or at == index { demands.push(group.demand) }
+  var walk = Walk { round, left: @groups.size }
+  while walk.next_to_come_on(edit @groups, outlook, @now) is some(index) {
+    invariant walk.round == round and walk.is_sound(@groups, outlook, @now)
+    invariant @groups == old @groups or outlook.can_wait(live_demands(@groups), @now)
+
+    proof the_uncovered_stay_so(@groups, index, outlook)
+    spec joined = with_power(@groups, index)
+    @groups[index].power = :on
+    prove @groups == joined
+    events.push(:group(@groups[index].name, :powered))
+  }
+}
+
+// One pass over the groups, from the last stage down.
+type Walk {
+  round: Round,
+  left: Size,              // How many groups it has yet to look at.
+  waiting_stage: Int = 0,  // The stage of any that it has had to leave off.
+}
+
+// Goes on to the next group that could come on at that time, with the charge for a shutdown of all
+// that would then have power. One that has to wait holds back only the lower stages.
+fn Walk.next_to_come_on(edit self, edit groups: List<Group>, outlook: Outlook, time: Int) -> Size? {
+  proved require is_in_stage_order(groups) and @is_sound(groups, outlook, time)
+  claim @round == old @round and groups == old groups
+  claim if result is some(index) {
+    index < groups.size
+      and @round.gives_turn(groups, groups[index])
+      and is_rested(groups[index], time)
+      and outlook.can_wait(live_demands(with_power(groups, index)), time)
+      and outlook.covers(powered(with_power(groups, index)))
+      and @is_sound(with_power(groups, index), outlook, time)
+  } else {
+    @round.is_over(groups, outlook, time)
   }
 
-  demands
+  for index in reverse 0..@left {
+    invariant @round == old @round and groups == old groups
+    invariant Walk { ..self, left: index }.is_sound(groups, outlook, time)
+
+    power = groups[index].power
+    if not @round.waits_for(power) { continue }
+    stage = groups[index].demand.stage
+    if stage < @waiting_stage { return none }
+
+    is_candidate = @round.offers(power) and power.is_ready(time)
+    if is_candidate and would_cover(edit groups, index, outlook, time) {
+      proof the_uncovered_stay_so(groups, index, outlook)
+      @left = index
+      return index
+    }
+
+    @waiting_stage = stage
+  }
+
+  none
+}
+
+// Whether the charge would cover a shutdown if that group had power too. It's switched on and back
+// to ask, because this runs every second for each group that's waiting, and a loop that lists the
+// demands with its own among them was measured to be slower.
+fn would_cover(edit groups: List<Group>, index: Size, outlook: Outlook, time: Int) -> Bool {
+  require index < groups.size
+  claim groups == old groups
+
+  power = groups[index].power
+  groups[index].power = :on
+  is_covered = outlook.can_wait(live_demands(groups), time)
+  groups[index].power = power
+  is_covered
 }
 
 // Which of the groups without power are offered it. A newcomer has never had any.
@@ -517,61 +574,32 @@ table Round.offers(self, power: Power) -> Bool {
 // Whether such a group holds back the lower stages.
 fn Round.waits_for(self, power: Power) -> Bool { power is :off(_) or @offers(power) }
 
-// Switches groups on, from the last stage down, for as long as the charge could cover a shutdown of
-// all that would then have power. One that has to wait holds back only the lower stages.
-fn Sequencer.switch_on(edit self, round: Round, outlook: Outlook, edit events: List<Event>) {
-  spec counts_newcomers = round is not :returning
+spec fn Round.gives_turn(self, groups: [Group], group: Group) -> Bool {
+  @offers(group.power) and is_next_in_line(groups, group.demand.stage, self is not :returning)
+}
 
-  require @committed is none
-  claim @now == old @now and @committed is none and keeps_events(old events, events)
-  claim adds_no_loss(old events, events)
-  claim only_restores(old @groups, @groups, @now)
-  claim @groups == old @groups or outlook.can_wait(@live_demands(), @now)
-  claim @groups == old @groups or outlook.covers(powered(@groups))
-  claim every index, was in old @groups {
-    @groups[index] == was
-      or (round.offers(was.power) and is_next_in_line(@groups, was.demand.stage, counts_newcomers))
-  }
-
-  claim every index, group in @groups {
-    if outlook.trip is none
-        and round.offers(group.power)
-        and is_rested(group, @now)
-        and is_next_in_line(@groups, group.demand.stage, counts_newcomers) {
-      not outlook.covers(powered(with_power(@groups, index)))
+// Only a lack of charge, or a trip that's coming, keeps any rested group from its turn.
+spec fn Round.is_over(self, groups: [Group], outlook: Outlook, time: Int) -> Bool {
+  every index, group in groups {
+    if outlook.trip is none and @gives_turn(groups, group) and is_rested(group, time) {
+      not outlook.covers(powered(with_power(groups, index)))
     }
   }
+}
 
-  var waiting_stage = 0
-  for index in reverse 0..@groups.size {
-    invariant waiting_stage == 0 or any later in index..@groups.size {
-      round.waits_for(@groups[later].power) and @groups[later].demand.stage == waiting_stage
-    }
+// Of the groups that it has passed, all that are still waiting are in `waiting_stage`, and the
+// charge covers none that could otherwise have come on.
+spec fn Walk.is_sound(self, groups: [Group], outlook: Outlook, time: Int) -> Bool {
+  if @left > groups.size { return false }
+  has_waiter = any index in @left..groups.size {
+    @round.waits_for(groups[index].power) and groups[index].demand.stage == @waiting_stage
+  }
 
-    invariant every later in index..@groups.size {
-      not round.waits_for(@groups[later].power) or @groups[later].demand.stage == waiting_stage
-    }
-
-    invariant every later in index..@groups.size {
-      if outlook.trip is none
-          and round.offers(@groups[later].power)
-          and is_rested(@groups[later], @now) {
-        not outlook.covers(powered(with_power(@groups, later)))
+  (@waiting_stage == 0 or has_waiter) and every index in @left..groups.size {
+    group = groups[index]
+    (not @round.waits_for(group.power) or group.demand.stage == @waiting_stage)
+      and if outlook.trip is none and @round.offers(group.power) and is_rested(group, time) {
+        not outlook.covers(powered(with_power(groups, index)))
       }
-    }
-
-    power = @groups[index].power
-    if not round.waits_for(power) { continue }
-    stage = @groups[index].demand.stage
-    if stage < waiting_stage { return }
-
-    proof the_uncovered_stay_so(@groups, index, outlook)
-    @groups[index].power = :on
-    if round.offers(power) and power.is_ready(@now) and outlook.can_wait(@live_demands(), @now) {
-      events.push(:group(@groups[index].name, :powered))
-    } else {
-      @groups[index].power = power
-      waiting_stage = stage
-    }
   }
 }
