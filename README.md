@@ -76,7 +76,7 @@ This starts a shutdown now, and exits with 0 only if every group's script finish
     [ "$result" = result=pass ]
 
 ## Requests
-A request is a line of up to 256 bytes, and its reply is `OK …` or `ERR word explanation`. A refused request changes nothing, and src/refusal.stet lists the reasons. A line that isn't a command closes the connection. Times are simulated seconds.
+A request is a line of up to 256 bytes, and its reply is `OK …` or `ERR word explanation`. A refused request changes nothing, and the words are listed under Errors. A line that isn't a command closes the connection. Times are simulated seconds.
 
 | Request | What it does |
 |-|-|
@@ -101,6 +101,36 @@ A request is a line of up to 256 bytes, and its reply is `OK …` or `ERR word e
 | `QUIT` | Closes the connection |
 
 A client that closes its sending side gets its replies and is closed, unless it's watching. A watcher goes on getting its events, so you can pipe `WATCH web` into a client. The server can't always tell such a watcher from one that has gone, so it keeps **up to 1,000** of them, and fewer once three quarters of its connections are in use. Beyond that, the one that has only listened for longest gets `ERR displaced` and is closed. A watcher that keeps its sending side open is never displaced.
+
+## Errors
+A script should go by the word that follows `ERR`. The explanation after it is for people.
+
+| Word | When you get it |
+|-|-|
+| `bad_arguments` | An argument is missing, extra or out of range. |
+| `no_such_group` | No group has that name. |
+| `name_taken` | `REGISTER` names a group that's registered on other terms. Registering again on its current terms does nothing, and gets `OK`. |
+| `too_many_groups` | `REGISTER` would add a 65th group. |
+| `over_rating` | After that `REGISTER` or `LOAD`, all the groups together would draw more than the unit's rating. |
+| `over_capacity` | After that `REGISTER`, `LOAD` or `NOTICE`, even a new battery couldn't cover a shutdown of all the groups. |
+| `committed` | A shutdown is under way, and you sent a `DRILL`, a `REMOVE` of a group that it has yet to cut, or a `NOTICE` that doesn't fit its timetable. |
+| `low_charge` | The charge wouldn't last for the time that a `NOTICE` asks for. |
+| `overloaded` | An overload stands in the way of a `NOTICE`, or you sent `BYPASS OFF` while an overload has the unit on bypass. |
+| `out_of_tolerance` | You sent `BYPASS ON` while the mains is out of tolerance. |
+| `already_drawn` | The battery is already further from full than the capacity that `HEALTH` would give it. |
+| `no_power` | You sent `DRILL` while no group has power. |
+| `not_warned` | `DONE` answers no warning in the latest report. |
+| `no_such_report` | No report with that number is kept, or there's none yet. |
+
+The server closes the connection after any of these:
+
+| Word | When you get it |
+|-|-|
+| `unknown_command` | The line isn't a command, or is empty. |
+| `too_long` | The line has more than 256 bytes before its ending. |
+| `full` | The server has no room for another connection. |
+| `fell_behind` | You're watching, and have fallen over 4,096 events behind. |
+| `displaced` | You're a watcher that only listens, and your place is needed. |
 
 ## Events
 Each line begins `EVENT time`. Those that a request causes arrive before its reply.

@@ -7,7 +7,7 @@ import ./refusal { Refusal }
 import ./report { Report, Row }
 import ./unit { Unit }
 
-pub fn refused(reason: Refusal) -> Text { "ERR {reason.word()} {reason.explanation}" }
+pub fn refused(reason: Refusal) -> Text { "ERR {reason.word} {reason.explanation}" }
 
 pub fn status(ups: Unit) -> Text {
   fields: List<Text> = [

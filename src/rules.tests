@@ -137,11 +137,11 @@ fn Referee.refusal_of_notice(self, name: Name, shutdown: ShutdownTime) -> Refusa
   if @owed_a_cut.has(name) {
     planned = @cuts.get(name) else panic("it was committed")
     warning = @warnings.get(name) else Warning { at: @ups.now() + 1, cut_at: planned }
-    if warning.cut_at - warning.at < shutdown { return :too_late }
+    if warning.cut_at - warning.at < shutdown { return :notice_wont_fit }
 
     lower = @powered.keys().filter(other => @terms_of(other).stage < @terms_of(name).stage)
     is_too_soon = lower.any(other => @cuts.get(other) is some(cut) and planned - shutdown < cut)
-    if is_too_soon and not @warnings.has(name) { return :too_late }
+    if is_too_soon and not @warnings.has(name) { return :notice_wont_fit }
   }
 
   needed = @least_joules(wanted)

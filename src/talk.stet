@@ -6,6 +6,7 @@ import server/listener
 import ./event { Event }
 import ./group { Name }
 import ./places { Place, Places }
+import ./refusal { Refusal }
 import ./replies
 import ./requests { Request }
 import ./state { Shared, event_recorded }
@@ -158,9 +159,11 @@ fn Session.begin_watching(edit self, only_group: Name?) -> Text {
 }
 
 pub fn send_goodbye(socket: net.Conn, reason: listener.EndReason) {
-  match reason {
-    :full => _ = Net.write(socket, "ERR full the server has too many connections\n")
-    :too_long => _ = Net.write(socket, "ERR too_long the line is too long\n")
-    :draining | :idle | :stopped(_) | :closed | :aborted => {}
+  refusal: Refusal = match reason {
+    :full => :full
+    :too_long => :too_long
+    :draining | :idle | :stopped(_) | :closed | :aborted => return
   }
+
+  _ = Net.write(socket, "{replies.refused(refusal)}\n")
 }

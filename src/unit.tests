@@ -139,7 +139,7 @@ test "the mains coming back doesn't put off a warning if the reserve can't lend 
 test "a group can't leave a committed shutdown until it has been cut" {
   var ups = three_groups()
   _ = ups.play(["OUTAGE", "ADVANCE 300"])
-  expect ups.play([each("REMOVE web", "REMOVE db")]) fails :committed
+  expect ups.play([each("REMOVE web", "REMOVE db")]) fails :awaiting_cut
   expect ups.play(["ADVANCE 18", "REMOVE web"]).ends_with("318 REMOVED web")
 }
 
@@ -473,7 +473,7 @@ test "during a shutdown, a time has to fit between the group's warning and its c
   _ = ups.play(["DRILL", "ADVANCE 5"])
   expect ups.play([
     each("NOTICE web 31", "NOTICE ci 26", "NOTICE db 61", "NOTICE db 86"),
-  ]) fails :too_late
+  ]) fails :notice_wont_fit
   expect ups.play(["NOTICE web 3600"]) fails :over_capacity
 
   expect ups.play(["NOTICE web 1", "NOTICE web 30", "NOTICE ci 25", "NOTICE db 60"]) == ""
@@ -489,7 +489,7 @@ test "during a shutdown, a time has to fit between the group's warning and its c
 test "once the lower stages are cut, a warning can come as soon as the next second" {
   var ups = three_groups()
   _ = ups.play(["DRILL", "NOTICE db 20", "ADVANCE 40"])
-  expect ups.play(["NOTICE db 51"]) fails :too_late
+  expect ups.play(["NOTICE db 51"]) fails :notice_wont_fit
   expect ups.play(["NOTICE db 50", "ADVANCE 1"]) == "41 WARN db cut_at=91"
 }
 
@@ -497,7 +497,7 @@ test "a group that a hurry has warned can have any time that its warning gave it
   var ups = three_groups()
   _ = ups.play(["OUTAGE", "ADVANCE 290", "OVERLOAD 400", "ADVANCE 1", "OVERLOAD 0"])
   expect ups.play(["NOTICE db 1", "NOTICE db 60"]) == ""
-  expect ups.play(["NOTICE db 61"]) fails :too_late
+  expect ups.play(["NOTICE db 61"]) fails :notice_wont_fit
 }
 
 test "a shorter time puts off a warning, and brings no committed cut forward" {
@@ -556,7 +556,7 @@ test "a longer time can make the battery weak, so long as it would still last" {
 test "a drill that would have to be hurried in an outage is left the charge for that" {
   var ups = three_groups()
   _ = ups.play(["OUTAGE 281", "ADVANCE 281", "NOTICE db 150", "DRILL", "NOTICE db 149"])
-  expect (copy ups).play(["NOTICE db 151"]) fails :too_late
+  expect (copy ups).play(["NOTICE db 151"]) fails :notice_wont_fit
   expect (copy ups).play(["NOTICE db 150"]) == ""
   expect ups.play(["OVERLOAD 1", "NOTICE db 150"]) fails :low_charge
 }

@@ -64,7 +64,7 @@ pub fn Sequencer.set_shutdown(edit self, name: Name, shutdown: ShutdownTime) {
   if @committed is some(timetable) {
     stage = group.demand.stage
     most = group.most_notice(@earliest_warning(timetable, stage), timetable.cut_at(stage))
-    if most is some(seconds) and shutdown > seconds { fail Refusal.too_late }
+    if most is some(seconds) and shutdown > seconds { fail Refusal.notice_wont_fit }
   }
 
   @groups[index].demand.shutdown = shutdown
@@ -88,7 +88,7 @@ pub fn Sequencer.remove(edit self, name: Name, edit events: List<Event>) {
   }
 
   index = @index_of(name)
-  if @committed is not none and @groups[index].has_power() { fail Refusal.committed }
+  if @committed is not none and @groups[index].has_power() { fail Refusal.awaiting_cut }
   _ = @groups.remove(index)
   events.push(:group(name, :removed))
 }
