@@ -160,8 +160,9 @@ pub spec fn is_next_in_line(groups: [Group], stage: Int, counts_newcomers: Bool)
   }
 }
 
-// Here and below, `room` is the joules that a full charge holds above the reserve.
-pub spec fn could_more_come_back(groups: [Group], room: Int) -> Bool {
+// A full charge would bring back some group that has had power. Here and below, `room` is the
+// joules that a full charge holds above the reserve.
+pub spec fn is_anyone_due_back(groups: [Group], room: Int) -> Bool {
   any index, group in groups {
     group.power is :off(_)
       and is_next_in_line(groups, group.demand.stage, false)
@@ -174,7 +175,7 @@ pub spec fn could_more_come_back(groups: [Group], room: Int) -> Bool {
 pub spec fn has_turn(groups: [Group], stage: Int, is_newcomer: Bool, room: Int) -> Bool {
   if joules_needed(demands_of(groups), 0) <= room { return is_next_in_line(groups, stage, true) }
   if not is_newcomer { return is_next_in_line(groups, stage, false) }
-  is_next_in_line(groups, stage, true) and not could_more_come_back(groups, room)
+  is_next_in_line(groups, stage, true) and not is_anyone_due_back(groups, room)
 }
 
 pub spec fn without_newcomers(before: [Group], after: [Group]) -> [Group] {
@@ -186,7 +187,7 @@ pub spec fn without_newcomers(before: [Group], after: [Group]) -> [Group] {
 pub spec fn have_newcomers_waited(before: [Group], after: [Group], room: Int) -> Bool {
   joules_needed(demands_of(after), 0) <= room
     or (every index, was in before { was.power is not :never_on or after.get(index) == was })
-    or not could_more_come_back(without_newcomers(before, after), room)
+    or not is_anyone_due_back(without_newcomers(before, after), room)
 }
 
 pub spec fn all_back(groups: [Group]) -> [Group] {
@@ -194,6 +195,6 @@ pub spec fn all_back(groups: [Group]) -> [Group] {
 }
 
 // A full charge would cover a shutdown of every group that has ever had power.
-pub spec fn could_all_come_back(groups: [Group], room: Int) -> Bool {
+pub spec fn has_room_for_returning(groups: [Group], room: Int) -> Bool {
   joules_needed(powered(all_back(groups)), 0) <= room
 }

@@ -10,10 +10,10 @@ import ./group { Demand, Group, Name, ShutdownTime, Watts }
 import ./mains { Volts }
 import ./outlook { Outlook, Trip }
 import ./promises {
-  adds_no_loss, all_back, are_fair_steps, could_all_come_back, could_more_come_back, has_had_notice,
-  has_turn, have_newcomers_waited, is_cut_in_order, is_in_stage_order, is_loss, is_real_loss,
-  is_rested, is_warned_in_order, keeps_events, only_restores, only_warns, reports_each_loss,
-  with_power, without_newcomers,
+  adds_no_loss, all_back, are_fair_steps, has_had_notice, has_room_for_returning, has_turn,
+  have_newcomers_waited, is_anyone_due_back, is_cut_in_order, is_in_stage_order, is_loss,
+  is_real_loss, is_rested, is_warned_in_order, keeps_events, only_restores, only_warns,
+  reports_each_loss, with_power, without_newcomers,
 }
 import ./refusal { Refusal }
 import ./sequencer { Sequencer }
@@ -65,7 +65,7 @@ fn Unit.has_good_mains(self) -> Bool { mains.is_in_tolerance(@volts()) }
 
 pub fn Unit.source(self) -> Source {
   // Bad mains never reaches the outlets, by bypass or otherwise.
-  claim (result is :battery) == not (207 <= @volts() <= 253)
+  claim (result is :battery) == not @is_mains_in_range()
 
   if not @has_good_mains() { return :battery }
   if @is_bypass_requested or @is_overloaded() { :bypass } else { :mains }
@@ -188,7 +188,7 @@ pub fn Unit.apply(edit self, action: Action) -> List<Event> {
 
   // A transfer to bypass is refused exactly when the mains is out of tolerance.
   claim if action is :enter_bypass {
-    if 207 <= old @volts() <= 253 { succeeds and @source() is :bypass } else { fails }
+    if (old self).is_mains_in_range() { succeeds and @source() is :bypass } else { fails }
   }
 
   // A drill needs only a group with power and no shutdown under way, whatever the source.
@@ -310,12 +310,12 @@ pub fn Unit.tick(edit self) -> List<Event> {
 
   // By itself it commits only after a second without mains, for lack of charge or to beat a trip.
   claim if old @outlets.committed is none and @outlets.committed is not none {
-    not (207 <= old @volts() <= 253)
+    not (old self).is_mains_in_range()
       and (not @can_afford(powered(@outlets.groups)) or @is_nearing_trip())
   }
 
   // While the mains stays bad, it isn't put off into the reserve.
-  claim if not (207 <= @volts() <= 253) and @outlets.is_live() and @outlets.committed is none {
+  claim if not @is_mains_in_range() and @outlets.is_live() and @outlets.committed is none {
     @can_afford(powered(@outlets.groups))
   }
 
@@ -342,11 +342,11 @@ pub fn Unit.tick(edit self) -> List<Event> {
   }
 
   // A second of good mains charges the battery, and puts off nobody's return to power.
-  claim if 207 <= old @volts() <= 253 {
+  claim if (old self).is_mains_in_range() {
     @battery.drawn == max(old @battery.drawn - @battery.nameplate, 0)
       and @gauge == old @gauge
       and demands_of(@outlets.groups) == demands_of(old @outlets.groups)
-      and (@could_bring_all_back() or not (old self).could_bring_all_back())
+      and (@has_room_for_returning() or not (old self).has_room_for_returning())
       and every time: Int {
         if (old @outlets).is_rested_by(time) { @outlets.is_rested_by(time) }
       }
@@ -372,7 +372,7 @@ pub fn Unit.tick(edit self) -> List<Event> {
     if @has_good_mains() { @will_last() } else { @could_finish() }
   }
 
-  proof the_same_could_come_back(old @outlets.groups, @outlets.groups, @now(), events)
+  proof the_same_are_returning(old @outlets.groups, @outlets.groups, @now(), events)
 
   spec ticked = self
   spec reported = events
@@ -462,7 +462,7 @@ fn Unit.settle(edit self, before: Panel, edit events: List<Event>) {
   claim keeps_events(old events, events) and adds_no_loss(old events, events)
   claim @has_restored_safely(old @outlets.groups) and @keeps_nobody_waiting()
   claim have_newcomers_waited(old @outlets.groups, @outlets.groups, @room())
-  claim if (old self).could_bring_all_back() { @could_bring_all_back() }
+  claim if (old self).has_room_for_returning() { @has_room_for_returning() }
   claim if (old self).could_finish() { @could_finish() }
   claim if (old self).will_last() { @will_last() }
   claim @strained_seconds == if @is_nearing_trip() { old @strained_seconds } else { 0 }
@@ -479,7 +479,7 @@ fn Unit.settle(edit self, before: Panel, edit events: List<Event>) {
 
   if @has_good_mains() { @outlets.restore(@outlook(), @gauge.outlook(0), edit events) }
   proof if @outlets.committed is none { sequencer.uncommitted_needs(@outlets, @extra_watts()) }
-  proof if (old self).could_bring_all_back() {
+  proof if (old self).has_room_for_returning() {
     newcomers_leave_room(old @outlets.groups, @outlets.groups, @now(), @room())
   }
 

@@ -1,6 +1,9 @@
 // The terms that the unit's claims use. None of this runs.
 part of unit
 
+// It doesn't call `has_good_mains`, so that a slip there can't change the claims too.
+spec fn Unit.is_mains_in_range(self) -> Bool { 207 <= @volts() <= 253 }
+
 spec fn Unit.has_taken_in(self, action: Action) -> Bool {
   groups = @outlets.groups
   match action {
@@ -17,13 +20,11 @@ spec fn Unit.has_taken_in(self, action: Action) -> Bool {
   }
 }
 
-spec fn Unit.is_nearing_trip(self) -> Bool {
-  not (207 <= @volts() <= 253) and @load() > @rated_watts
-}
+spec fn Unit.is_nearing_trip(self) -> Bool { not @is_mains_in_range() and @load() > @rated_watts }
 
 // There's no mains, and the battery can't supply another second or an overload has lasted a minute.
 spec fn Unit.is_giving_out(self) -> Bool {
-  not (207 <= @volts() <= 253)
+  not @is_mains_in_range()
     and (@battery.drawn + @load() > @battery.capacity()
       or (@load() > @rated_watts and @strained_seconds >= 60))
 }
@@ -51,7 +52,7 @@ spec fn Unit.has_restored_safely(self, before: [Group]) -> Bool {
   every group in groups {
     if group.has_power() and not any was in before { was.name == group.name and was.has_power() } {
       is_newcomer = not any was in before { was.name == group.name and was.power is :off(_) }
-      207 <= @volts() <= 253
+      @is_mains_in_range()
         and @outlets.committed is none
         and @can_afford(powered(groups))
         and has_turn(groups, group.demand.stage, is_newcomer, @room())
@@ -68,11 +69,13 @@ spec fn Unit.can_hold_enough(self) -> Bool {
 }
 
 // Or at least of every group that has ever had power.
-spec fn Unit.could_bring_all_back(self) -> Bool { could_all_come_back(@outlets.groups, @room()) }
+spec fn Unit.has_room_for_returning(self) -> Bool {
+  has_room_for_returning(@outlets.groups, @room())
+}
 
 // With good mains and no shutdown under way, only a lack of charge keeps a group from its turn.
 spec fn Unit.keeps_nobody_waiting(self) -> Bool {
-  if not (207 <= @volts() <= 253) or @outlets.committed is not none { return true }
+  if not @is_mains_in_range() or @outlets.committed is not none { return true }
   groups = @outlets.groups
   every index, group in groups {
     if is_rested(group, @now())

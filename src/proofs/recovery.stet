@@ -5,13 +5,13 @@ part of unit
 // From any state, if the mains stays good with no overload and the battery isn't weak, every group
 // is on within an hour, or 10 seconds after the committed shutdown ends if that's later.
 pub fn power_comes_back(take ups: Unit) -> Bool {
-  proved require 207 <= ups.volts() <= 253 and ups.extra_watts() == 0 and ups.can_hold_enough()
+  proved require ups.is_mains_in_range() and ups.extra_watts() == 0 and ups.can_hold_enough()
   claim result
 
   ends_at = ups.outlets.committed?.end() else ups.now()
   charged_at = ups.now() + 3600
   loop {
-    invariant 207 <= ups.volts() <= 253 and ups.extra_watts() == 0 and ups.can_hold_enough()
+    invariant ups.is_mains_in_range() and ups.extra_watts() == 0 and ups.can_hold_enough()
     invariant ups.battery.drawn <= max(charged_at - ups.now(), 0) * ups.battery.nameplate
     invariant ups.outlets.is_rested_by(ends_at + 10)
     decreases max(ends_at + 10, charged_at) - ups.now()
@@ -28,7 +28,7 @@ proof fn nobody_is_left_off(ups: Unit, from: Int) {
   spec groups = ups.outlets.groups
 
   require 0 <= from <= groups.size
-  require 207 <= ups.volts() <= 253 and ups.extra_watts() == 0 and ups.can_hold_enough()
+  require ups.is_mains_in_range() and ups.extra_watts() == 0 and ups.can_hold_enough()
   require ups.battery.drawn == 0 and ups.outlets.is_rested_by(ups.now())
   require ups.keeps_nobody_waiting()
 
@@ -46,13 +46,13 @@ proof fn nobody_is_left_off(ups: Unit, from: Int) {
 // The same goes for every group that has had power, if a full charge would cover those alone. It
 // doesn't matter what else is registered, or how weak that makes the battery.
 pub fn newcomers_keep_nobody_off(take ups: Unit) -> Bool {
-  proved require 207 <= ups.volts() <= 253 and ups.extra_watts() == 0 and ups.could_bring_all_back()
+  proved require ups.is_mains_in_range() and ups.extra_watts() == 0 and ups.has_room_for_returning()
   claim result
 
   ends_at = ups.outlets.committed?.end() else ups.now()
   charged_at = ups.now() + 3600
   loop {
-    invariant 207 <= ups.volts() <= 253 and ups.extra_watts() == 0 and ups.could_bring_all_back()
+    invariant ups.is_mains_in_range() and ups.extra_watts() == 0 and ups.has_room_for_returning()
     invariant ups.battery.drawn <= max(charged_at - ups.now(), 0) * ups.battery.nameplate
     invariant ups.outlets.is_rested_by(ends_at + 10)
     decreases max(ends_at + 10, charged_at) - ups.now()
@@ -74,7 +74,7 @@ proof fn only_newcomers_are_left_off(ups: Unit, from: Int) {
   spec groups = ups.outlets.groups
 
   require 0 <= from <= groups.size and not ups.can_hold_enough()
-  require 207 <= ups.volts() <= 253 and ups.extra_watts() == 0 and ups.could_bring_all_back()
+  require ups.is_mains_in_range() and ups.extra_watts() == 0 and ups.has_room_for_returning()
   require ups.battery.drawn == 0 and ups.outlets.is_rested_by(ups.now())
   require ups.keeps_nobody_waiting()
 
@@ -93,9 +93,9 @@ proof fn only_newcomers_are_left_off(ups: Unit, from: Int) {
 // A newcomer comes on only when there's room for everyone, or when all the others are back.
 proof fn newcomers_leave_room(before: [Group], after: [Group], now: Int, room: Int) {
   require is_in_stage_order(before) and only_restores(before, after, now)
-  require have_newcomers_waited(before, after, room) and could_all_come_back(before, room)
+  require have_newcomers_waited(before, after, room) and has_room_for_returning(before, room)
   require after == before or joules_needed(powered(after), 0) <= room
-  claim could_all_come_back(after, room)
+  claim has_room_for_returning(after, room)
 
   if joules_needed(demands_of(after), 0) <= room {
     costs.powered_need_no_more_than_all(all_back(after), 0)
@@ -109,7 +109,7 @@ proof fn newcomers_leave_room(before: [Group], after: [Group], now: Int, room: I
 
 proof fn all_have_come_back(groups: [Group], room: Int, from: Int) {
   require 0 <= from <= groups.size and is_in_stage_order(groups)
-  require could_all_come_back(groups, room) and not could_more_come_back(groups, room)
+  require has_room_for_returning(groups, room) and not is_anyone_due_back(groups, room)
   claim every index in from..groups.size { groups[index].power is not :off(_) }
 
   decreases groups.size - from
@@ -122,7 +122,7 @@ proof fn all_have_come_back(groups: [Group], room: Int, from: Int) {
   }
 }
 
-proof fn the_same_could_come_back(before: [Group], after: [Group], now: Int, events: [Event]) {
+proof fn the_same_are_returning(before: [Group], after: [Group], now: Int, events: [Event]) {
   require are_fair_steps(before, after, now, events)
   claim all_back(after) == all_back(before)
 }

@@ -16,12 +16,12 @@ proof fn the_uncovered_stay_so(groups: [Group], joining: Int, outlook: Outlook) 
 }
 
 proof fn newcomers_bring_nobody_back(before: [Group], after: [Group], room: Int) {
-  require after.size == before.size and not could_more_come_back(before, room)
+  require after.size == before.size and not is_anyone_due_back(before, room)
   require every index, was in before {
     after[index] == was or (was.power is :never_on and after[index] == Group { ..was, power: :on })
   }
 
-  claim not could_more_come_back(after, room)
+  claim not is_anyone_due_back(after, room)
 
   prove every index in 0..before.size {
     joules_needed(powered(with_power(before, index)), 0)

@@ -42,23 +42,23 @@ pub fn Sequencer.restore(edit self, outlook: Outlook, full: Outlook, edit events
   }
 
   // The battery is weak, so the groups that have had power go first.
-  if @could_bring_back(full) {
+  if @is_anyone_due_back(full) {
     @switch_on(:returning, outlook, edit events)
-    if @could_bring_back(full) { return }
+    if @is_anyone_due_back(full) { return }
   }
 
   spec returned = @groups
   @switch_on(:newcomers, outlook, edit events)
   prove without_newcomers(old @groups, @groups) == returned
   proof newcomers_bring_nobody_back(returned, @groups, room)
-  prove demands_of(@groups) == demands_of(old @groups) and not could_more_come_back(@groups, room)
+  prove demands_of(@groups) == demands_of(old @groups) and not is_anyone_due_back(@groups, room)
 }
 
 // Whether that charge would bring back any of the groups that have had power.
-fn Sequencer.could_bring_back(edit self, full: Outlook) -> Bool {
+fn Sequencer.is_anyone_due_back(edit self, full: Outlook) -> Bool {
   require full.extra_watts == 0 and full.trip is none
   claim self == old self
-  claim result == could_more_come_back(@groups, full.charge - full.reserve)
+  claim result == is_anyone_due_back(@groups, full.charge - full.reserve)
 
   // It asks about a time by which every group has been off for long enough.
   var walk = Walk { round: :returning, left: @groups.size }
