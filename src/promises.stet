@@ -1,7 +1,7 @@
 // What the unit promises each group, in the terms that its claims use. None of this runs.
 import ./costs { demands_of, joules_needed, powered }
 import ./event { Event }
-import ./group { Group, Stage }
+import ./group { Demand, Group, ShutdownTime, Stage }
 import ./plan { Plan }
 
 // The group has had its whole notice or can still get it, and its cut isn't overdue.
@@ -77,6 +77,23 @@ pub spec fn only_restores(before: [Group], after: [Group], now: Int) -> Bool {
   }
 }
 
+// That group has the new time. No other terms or places have changed, and nobody has lost power.
+pub spec fn only_sets_shutdown(
+  before: [Group],
+  after: [Group],
+  name: Str,
+  shutdown: ShutdownTime,
+) -> Bool {
+  own = before.find_where(group => group.name == name)
+  after.size == before.size and every index, was in before {
+    group = after[index]
+    group.name == was.name
+      and group.demand
+        == (if own == index { Demand { ..was.demand, shutdown } } else { was.demand })
+      and (group.power == was.power or (not was.has_power() and group.power is :on))
+  }
+}
+
 // The group has been off for long enough, or has never been on.
 pub spec fn is_rested(group: Group, now: Int) -> Bool {
   if group.power is :off(ready_at) { ready_at <= now } else { group.power is :never_on }
@@ -111,7 +128,21 @@ pub spec fn is_warned_in_order(before: [Group], after: [Group], events: [Event])
   }
 }
 
-// ## Announcing a loss of power
+// ## Announcing a warning or a loss of power
+
+// The notice counts from the second in which the warning is announced.
+pub spec fn announces_each_warning(
+  before: [Group],
+  after: [Group],
+  now: Int,
+  events: [Event],
+) -> Bool {
+  after.size == before.size and every index, group in after {
+    if group.power is :warned(at, cut_at) and group.power != before[index].power {
+      at == now and events.has(:group(group.name, :warned(cut_at)))
+    }
+  }
+}
 
 pub spec fn is_loss(event: Event) -> Bool { event is :group(_, :cut | :dropped(_)) }
 
@@ -144,6 +175,20 @@ pub spec fn is_real_loss(event: Event, before: [Group], after: [Group], now: Int
 }
 
 // ## Whose turn it is to come on
+
+// A group that's registered afresh has never had power, unless it comes on at once.
+pub spec fn adds_only_newcomers(before: [Group], after: [Group]) -> Bool {
+  every group in after {
+    group.power is :never_on | :on or any was in before { was.name == group.name }
+  }
+}
+
+// A group is a newcomer until it first gets power, and never again.
+pub spec fn are_newcomers_until_powered(before: [Group], after: [Group]) -> Bool {
+  after.size == before.size and every index, was in before {
+    (after[index].power is :never_on) == (was.power is :never_on and not after[index].has_power())
+  }
+}
 
 pub spec fn with_power(groups: [Group], index: Int) -> [Group] {
   group = groups.get(index) else return groups

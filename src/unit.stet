@@ -10,10 +10,11 @@ import ./group { Demand, Group, Name, ShutdownTime, Watts }
 import ./mains { Volts }
 import ./outlook { Outlook, Trip }
 import ./promises {
-  adds_no_loss, all_back, are_fair_steps, has_had_notice, has_room_for_returning, has_turn,
+  adds_no_loss, adds_only_newcomers, all_back, announces_each_warning, are_fair_steps,
+  are_newcomers_until_powered, has_had_notice, has_room_for_returning, has_turn,
   have_newcomers_waited, is_anyone_due_back, is_cut_in_order, is_in_stage_order, is_loss,
-  is_real_loss, is_rested, is_warned_in_order, keeps_events, only_restores, only_warns,
-  reports_each_loss, with_power, without_newcomers,
+  is_real_loss, is_rested, is_warned_in_order, keeps_events, only_restores, only_sets_shutdown,
+  only_warns, reports_each_loss, with_power, without_newcomers,
 }
 import ./refusal { Refusal }
 import ./sequencer { Sequencer }
@@ -132,75 +133,40 @@ fn Unit.panel(self) -> Panel {
 
 // If this fails, discard the unit, since it may have been changed.
 pub fn Unit.apply(edit self, action: Action) -> List<Event> {
-  // The other claims speak of the terms, the mains and the overload that the callers asked for.
+  // The request does what it asks, and a bypass or a drill is refused only when it has to be.
   claim if succeeds { @has_taken_in(action) }
+  claim if succeeds and action is :set_shutdown(name, shutdown) {
+    only_sets_shutdown(old @outlets.groups, @outlets.groups, name, shutdown)
+  }
 
-  // Nothing that a caller does, such as bringing the mains back, changes a committed shutdown.
-  // Only a drill commits one.
+  claim if action is :enter_bypass {
+    if (old self).is_mains_in_range() { succeeds and @source() is :bypass } else { fails }
+  }
+
+  claim if action is :drill {
+    if (old self).may_drill() { succeeds and @has_begun_drill(old self) } else { fails }
+  }
+
+  // No request, such as bringing the mains back, changes a committed shutdown or takes power from a
+  // group that stays registered. Only a drill commits one.
   claim @outlets.committed == old @outlets.committed
     or (action is :drill and old @outlets.committed is none)
-
-  // Nor does it change a group's stage, take away its power or its warning, or restart its 10
-  // seconds off, unless it removes that group. A shutdown time changes only as its owner asks.
-  claim every was in old @outlets.groups {
-    if action != :remove(was.name) {
-      any group in @outlets.groups {
-        group.name == was.name
-          and (group.demand.shutdown == was.demand.shutdown
-            or action == :set_shutdown(was.name, group.demand.shutdown))
-          and group.demand.stage == was.demand.stage
-          and (group.power == was.power or (not was.has_power() and group.power is :on))
-      }
-    }
-  }
-
-  // A new shutdown time changes no other terms and no group's place, and takes nobody's power.
-  claim if succeeds and action is :set_shutdown(name, shutdown) {
-    own = (old @outlets.groups).find_where(group => group.name == name)
-    @outlets.groups.size == old @outlets.groups.size and every index, was in old @outlets.groups {
-      group = @outlets.groups[index]
-      group.name == was.name
-        and group.demand
-          == (if own == index { Demand { ..was.demand, shutdown } } else { was.demand })
-        and (group.power == was.power or (not was.has_power() and group.power is :on))
-    }
-  }
-
-  // No request announces a cut or a drop.
+  claim @has_kept_groups(old @outlets.groups, action)
   claim if succeeds { adds_no_loss([], result) }
-
-  // A group that's registered afresh has never had power, unless it comes on at once.
-  claim every group in @outlets.groups {
-    group.power is :never_on | :on or any was in old @outlets.groups { was.name == group.name }
-  }
 
   // A group comes on when that's safe, and no sooner or later.
   claim @has_restored_safely(old @outlets.groups)
   claim if succeeds { @keeps_nobody_waiting() }
+  claim adds_only_newcomers(old @outlets.groups, @outlets.groups)
 
   // Only a surprise can leave the battery unable to last until the cuts.
   claim if succeeds and (old self).will_last() and not (old self).is_surprised_by(action) {
     @will_last()
   }
 
-  // While a trip is coming, no request puts off the soonest that a stage could be cut.
+  // While a trip is coming, no request puts off the soonest that a stage could be cut. The minute
+  // before it starts afresh as soon as the overload ends or the mains returns.
   claim if succeeds and @is_nearing_trip() { @outlets.can_cut_as_soon_as(old @outlets) }
-
-  // A transfer to bypass is refused exactly when the mains is out of tolerance.
-  claim if action is :enter_bypass {
-    if (old self).is_mains_in_range() { succeeds and @source() is :bypass } else { fails }
-  }
-
-  // A drill needs only a group with power and no shutdown under way, whatever the source.
-  claim if action is :drill {
-    if old @outlets.committed is none and (old @outlets).is_live() {
-      succeeds and @outlets.starts_next_second() and @outlets.groups == old @outlets.groups
-    } else {
-      fails
-    }
-  }
-
-  // The minute before a trip starts afresh as soon as the overload ends or the mains returns.
   claim if succeeds {
     @strained_seconds == if @is_nearing_trip() { old @strained_seconds } else { 0 }
   }
@@ -287,14 +253,19 @@ fn Unit.check_fit(self, demands: [Demand]) {
 
 // Lets one second pass.
 pub fn Unit.tick(edit self) -> List<Event> {
-  // A group loses power only after its whole notice, unless the unit gives out.
-  claim every index, was in old @outlets.groups {
-    if was.has_power() and not @outlets.groups[index].has_power() {
-      has_had_notice(was, @now()) or (old self).is_giving_out()
-    }
-  }
+  // A shutdown is committed at the last prudent moment.
+  claim @has_not_committed_early(old self)
+  claim @is_not_late_to_commit()
 
-  // Each loss of power is announced as what it was, and no other is.
+  // Warnings go by stage unless the shutdown is hurried, and each is announced as its notice
+  // begins.
+  claim is_warned_in_order(old @outlets.groups, @outlets.groups, result)
+  claim announces_each_warning(old @outlets.groups, @outlets.groups, @now(), result)
+
+  // Groups lose power by stage and after their notice. Each loss is announced as what it was, and
+  // no other is.
+  claim is_cut_in_order(old @outlets.groups, @outlets.groups)
+  claim @has_cut_only_after_notice(old self)
   claim reports_each_loss(old @outlets.groups, @outlets.groups, @now(), result)
   claim every event in result {
     if is_loss(event) {
@@ -302,65 +273,25 @@ pub fn Unit.tick(edit self) -> List<Event> {
     }
   }
 
-  // A group that loses power leaves none of the same or a lower stage still running.
-  claim is_cut_in_order(old @outlets.groups, @outlets.groups)
-
-  // Nor is a group warned while a lower stage is still running, unless the shutdown is hurried.
-  claim is_warned_in_order(old @outlets.groups, @outlets.groups, result)
-
-  // By itself it commits only after a second without mains, for lack of charge or to beat a trip.
-  claim if old @outlets.committed is none and @outlets.committed is not none {
-    not (old self).is_mains_in_range()
-      and (not @can_afford(powered(@outlets.groups)) or @is_nearing_trip())
-  }
-
-  // While the mains stays bad, it isn't put off into the reserve.
-  claim if not @is_mains_in_range() and @outlets.is_live() and @outlets.committed is none {
-    @can_afford(powered(@outlets.groups))
-  }
-
-  // The notice counts from the second in which the warning is announced.
-  claim every index, group in @outlets.groups {
-    if group.power is :warned(at, cut_at) and group.power != (old @outlets.groups)[index].power {
-      at == @now() and result.has(:group(group.name, :warned(cut_at)))
-    }
-  }
-
-  // A group comes on when that's safe, and no sooner or later.
+  // A group comes on when that's safe, and no sooner or later. Good mains brings that nearer.
   claim @has_restored_safely(old @outlets.groups)
   claim @keeps_nobody_waiting()
-
-  // A group is a newcomer until it first gets power, and never again.
-  claim every index, was in old @outlets.groups {
-    group = @outlets.groups[index]
-    (group.power is :never_on) == (was.power is :never_on and not group.has_power())
-  }
+  claim are_newcomers_until_powered(old @outlets.groups, @outlets.groups)
+  claim if (old self).is_mains_in_range() { @has_recovered_for_a_second(old self) }
 
   // A battery that will last goes on doing so, and is never asked for more than it has.
   claim if (old self).will_last() {
     @will_last() and old @battery.drawn + old @load() <= @battery.capacity()
   }
 
-  // A second of good mains charges the battery, and puts off nobody's return to power.
-  claim if (old self).is_mains_in_range() {
-    @battery.drawn == max(old @battery.drawn - @battery.nameplate, 0)
-      and @gauge == old @gauge
-      and demands_of(@outlets.groups) == demands_of(old @outlets.groups)
-      and (@has_room_for_returning() or not (old self).has_room_for_returning())
-      and every time: Int {
-        if (old @outlets).is_rested_by(time) { @outlets.is_rested_by(time) }
-      }
-  }
-
-  // A fault can end by itself, but can't begin.
-  claim @volts() == old @volts() or @volts() == 230
-  claim @extra_watts() <= old @extra_watts()
-
   // A discharge never makes the unit's idea of its battery worse, and a deep one makes it right.
   claim @estimate_error() <= (old self).estimate_error()
   claim if @has_gone_deep(old @battery.drawn) { @estimate_error() == 0 }
 
-  // Only an unbroken run of seconds that are overloaded and without mains counts toward a trip.
+  // A fault can end by itself, but can't begin. Only an unbroken run of seconds that are overloaded
+  // and without mains counts toward a trip.
+  claim @volts() == old @volts() or @volts() == 230
+  claim @extra_watts() <= old @extra_watts()
   claim @strained_seconds == if @is_nearing_trip() { old @strained_seconds + 1 } else { 0 }
 
   before = @panel()

@@ -4,22 +4,6 @@ part of unit
 // It doesn't call `has_good_mains`, so that a slip there can't change the claims too.
 spec fn Unit.is_mains_in_range(self) -> Bool { 207 <= @volts() <= 253 }
 
-spec fn Unit.has_taken_in(self, action: Action) -> Bool {
-  groups = @outlets.groups
-  match action {
-    :register(name, demand) => any group in groups { group.name == name and group.demand == demand }
-    :set_load(name, watts) => any group in groups {
-      group.name == name and group.demand.watts == watts
-    }
-    :set_shutdown(name, shutdown) => any group in groups {
-      group.name == name and group.demand.shutdown == shutdown
-    }
-    :set_mains(volts, _) => @volts() == volts
-    :overload(watts, _) => @extra_watts() == watts
-    else => true
-  }
-}
-
 spec fn Unit.is_nearing_trip(self) -> Bool { not @is_mains_in_range() and @load() > @rated_watts }
 
 // There's no mains, and the battery can't supply another second or an overload has lasted a minute.
@@ -37,13 +21,79 @@ spec fn Unit.has_gone_deep(self, drawn_before: Int) -> Bool {
     or drawn_before < @battery.capacity() <= @battery.drawn
 }
 
-// ## Affording a shutdown
+// ## Requests
+
+// The other claims speak of the terms, the mains and the overload that the callers asked for.
+spec fn Unit.has_taken_in(self, action: Action) -> Bool {
+  groups = @outlets.groups
+  match action {
+    :register(name, demand) => any group in groups { group.name == name and group.demand == demand }
+    :set_load(name, watts) => any group in groups {
+      group.name == name and group.demand.watts == watts
+    }
+    :set_shutdown(name, shutdown) => any group in groups {
+      group.name == name and group.demand.shutdown == shutdown
+    }
+    :set_mains(volts, _) => @volts() == volts
+    :overload(watts, _) => @extra_watts() == watts
+    else => true
+  }
+}
+
+// A drill needs only a group with power and no shutdown under way, whatever the source.
+spec fn Unit.may_drill(self) -> Bool { @outlets.committed is none and @outlets.is_live() }
+
+spec fn Unit.has_begun_drill(self, before: Unit) -> Bool {
+  @outlets.starts_next_second() and @outlets.groups == before.outlets.groups
+}
+
+// Unless the action removes a group, it doesn't change its stage, take away its power or its
+// warning, or restart its 10 seconds off. A shutdown time changes only as its owner asks.
+spec fn Unit.has_kept_groups(self, before: [Group], action: Action) -> Bool {
+  every was in before {
+    if action != :remove(was.name) {
+      any group in @outlets.groups {
+        group.name == was.name
+          and (group.demand.shutdown == was.demand.shutdown
+            or action == :set_shutdown(was.name, group.demand.shutdown))
+          and group.demand.stage == was.demand.stage
+          and (group.power == was.power or (not was.has_power() and group.power is :on))
+      }
+    }
+  }
+}
+
+// ## Shutting down
 
 // By the unit's estimate, the charge covers a shutdown of these groups and leaves a twentieth.
 spec fn Unit.can_afford(self, demands: [Demand]) -> Bool {
   max(@gauge.capacity - @battery.drawn, 0)
     >= @gauge.capacity / 20 + joules_needed(demands, @extra_watts())
 }
+
+// By itself it commits only after a second without mains, for lack of charge or to beat a trip.
+spec fn Unit.has_not_committed_early(self, before: Unit) -> Bool {
+  if before.outlets.committed is not none or @outlets.committed is none { return true }
+  not before.is_mains_in_range()
+    and (not @can_afford(powered(@outlets.groups)) or @is_nearing_trip())
+}
+
+// While the mains stays bad, a shutdown isn't put off into the reserve.
+spec fn Unit.is_not_late_to_commit(self) -> Bool {
+  if @is_mains_in_range() or not @outlets.is_live() { return true }
+  @outlets.committed is not none or @can_afford(powered(@outlets.groups))
+}
+
+// A group loses power only after its whole notice, unless the unit gives out.
+spec fn Unit.has_cut_only_after_notice(self, before: Unit) -> Bool {
+  @outlets.groups.size == before.outlets.groups.size and every index, was in before.outlets.groups {
+    if was.has_power() and not @outlets.groups[index].has_power() {
+      has_had_notice(was, @now()) or before.is_giving_out()
+    }
+  }
+}
+
+// ## Getting power back
 
 // Each group that has power had it before, or else it has come on in its turn, with good mains, no
 // shutdown under way and the charge for another.
@@ -83,6 +133,17 @@ spec fn Unit.keeps_nobody_waiting(self) -> Bool {
       not @can_afford(powered(with_power(groups, index)))
     }
   }
+}
+
+// A second of good mains charges the battery, and puts off nobody's return to power.
+spec fn Unit.has_recovered_for_a_second(self, before: Unit) -> Bool {
+  @battery.drawn == max(before.battery.drawn - @battery.nameplate, 0)
+    and @gauge == before.gauge
+    and demands_of(@outlets.groups) == demands_of(before.outlets.groups)
+    and (@has_room_for_returning() or not before.has_room_for_returning())
+    and every time: Int {
+      if before.outlets.is_rested_by(time) { @outlets.is_rested_by(time) }
+    }
 }
 
 // ## Lasting until the cuts
