@@ -17,6 +17,8 @@ pub spec fn Outlook.covers(self, demands: [Demand]) -> Bool {
 // last prudent moment is the first at which it wouldn't.
 pub fn Outlook.can_wait(self, demands: [Demand], now: Int) -> Bool {
   // It never waits unless the charge would carry every group for longer than its shutdown time.
+  // The next claim implies this only if `joules_needed` is right. This one uses none of `costs`, so
+  // it's kept to catch a mistake that's made both there and in the plan.
   claim if result {
     @charge >= @reserve + demands.sum(demand => demand.watts * (demand.shutdown + 1))
   }

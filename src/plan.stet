@@ -13,7 +13,9 @@ pub fn Plan.end(self) -> Int { @cut_at(last_stage) }
 
 // Each stage begins once the one before it is cut, and lasts as long as its slowest group needs.
 pub fn in_turn(demands: [Demand], start: Int) -> Plan {
+  // The first claim of `Outlook.can_wait` rests on this one, which also uses none of `costs`.
   claim every demand in demands { start + demand.shutdown <= result.cut_at(demand.stage) }
+
   claim every stage: Stage {
     result.cut_at(stage) == start + seconds_until_cut(demands, stage)
   }
@@ -31,12 +33,6 @@ pub fn in_turn(demands: [Demand], start: Int) -> Plan {
 
 // The earliest cuts that keep the order and every warning, if the other groups are warned now.
 pub fn hurried(groups: [Group], now: Int) -> Plan {
-  claim every group in groups {
-    if group.power is :on {
-      now + group.demand.shutdown <= result.cut_at(group.demand.stage)
-    }
-  }
-
   claim every stage: Stage { result.cut_at(stage) == hurried_cut(groups, stage, now) }
 
   var cuts = [now; last_stage + 1]
