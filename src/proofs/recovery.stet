@@ -1,6 +1,30 @@
-// Rule 3 over a whole stretch of time, where the claims on `tick` are about one second. The server
-// never calls this.
+// Why power comes back after a shutdown. This covers a whole stretch of time, where the claims on
+// `tick` are about one second. The server never calls it.
 part of unit
+
+// Leaves the unit alone for an hour, or until 10 seconds after the committed shutdown ends if
+// that's later.
+fn Unit.wait_for_full_charge(edit self) {
+  proved require @is_mains_in_range() and @extra_watts() == 0
+  claim @is_mains_in_range() and @extra_watts() == 0
+  claim @battery.drawn == 0 and @outlets.is_rested_by(@now()) and @keeps_nobody_waiting()
+  claim if (old self).can_hold_enough() { @can_hold_enough() }
+  claim if (old self).has_room_for_returning() { @has_room_for_returning() }
+
+  ends_at = @outlets.committed?.end() else @now()
+  charged_at = @now() + 3600
+  loop {
+    invariant @is_mains_in_range() and @extra_watts() == 0
+    invariant if (old self).can_hold_enough() { @can_hold_enough() }
+    invariant if (old self).has_room_for_returning() { @has_room_for_returning() }
+    invariant @battery.drawn <= max(charged_at - @now(), 0) * @battery.nameplate
+    invariant @outlets.is_rested_by(ends_at + 10)
+    decreases max(ends_at + 10, charged_at) - @now()
+
+    _ = @tick()
+    if @now() >= max(ends_at + 10, charged_at) { break }
+  }
+}
 
 // From any state, if the mains stays good with no overload and the battery isn't weak, every group
 // is on within an hour, or 10 seconds after the committed shutdown ends if that's later.
@@ -8,18 +32,7 @@ pub fn power_comes_back(take ups: Unit) -> Bool {
   proved require ups.is_mains_in_range() and ups.extra_watts() == 0 and ups.can_hold_enough()
   claim result
 
-  ends_at = ups.outlets.committed?.end() else ups.now()
-  charged_at = ups.now() + 3600
-  loop {
-    invariant ups.is_mains_in_range() and ups.extra_watts() == 0 and ups.can_hold_enough()
-    invariant ups.battery.drawn <= max(charged_at - ups.now(), 0) * ups.battery.nameplate
-    invariant ups.outlets.is_rested_by(ends_at + 10)
-    decreases max(ends_at + 10, charged_at) - ups.now()
-
-    _ = ups.tick()
-    if ups.now() >= max(ends_at + 10, charged_at) { break }
-  }
-
+  ups.wait_for_full_charge()
   proof nobody_is_left_off(ups, 0)
   ups.outlets.groups.all(group => group.power is :on)
 }
@@ -49,18 +62,7 @@ pub fn newcomers_keep_nobody_off(take ups: Unit) -> Bool {
   proved require ups.is_mains_in_range() and ups.extra_watts() == 0 and ups.has_room_for_returning()
   claim result
 
-  ends_at = ups.outlets.committed?.end() else ups.now()
-  charged_at = ups.now() + 3600
-  loop {
-    invariant ups.is_mains_in_range() and ups.extra_watts() == 0 and ups.has_room_for_returning()
-    invariant ups.battery.drawn <= max(charged_at - ups.now(), 0) * ups.battery.nameplate
-    invariant ups.outlets.is_rested_by(ends_at + 10)
-    decreases max(ends_at + 10, charged_at) - ups.now()
-
-    _ = ups.tick()
-    if ups.now() >= max(ends_at + 10, charged_at) { break }
-  }
-
+  ups.wait_for_full_charge()
   proof if ups.can_hold_enough() {
     nobody_is_left_off(ups, 0)
   } else {
