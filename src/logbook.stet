@@ -47,9 +47,9 @@ pub fn Logbook.set_shutdown(edit self, name: Str, shutdown: ShutdownTime) {
 }
 
 // A script that has finished counts for the latest report alone.
-pub fn Logbook.finish(edit self, name: Str, named_warning: Int?, now: Int) -> Change? {
+pub fn Logbook.note_done(edit self, name: Str, named_warning: Int?, now: Int) -> Change? {
   edit latest = @reports.get_to_edit(@reports.size() - 1) else fail Refusal.not_warned
-  latest.finish(name, named_warning, now)
+  latest.note_done(name, named_warning, now)
 }
 
 fn Logbook.is_awaiting_cuts(self) -> Bool {

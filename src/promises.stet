@@ -151,7 +151,7 @@ pub spec fn adds_no_loss(before: [Event], after: [Event]) -> Bool {
 }
 
 // The group is cut at the time in its warning, and dropped only before that or with no warning.
-pub spec fn is_true_report(event: Event, was: Group, now: Int) -> Bool {
+pub spec fn is_true_announcement(event: Event, was: Group, now: Int) -> Bool {
   :group(name, change) = event else return false
   name == was.name and match change {
     :cut => was.power is :warned(_, cut_at) and now == cut_at
@@ -160,17 +160,22 @@ pub spec fn is_true_report(event: Event, was: Group, now: Int) -> Bool {
   }
 }
 
-pub spec fn reports_each_loss(before: [Group], after: [Group], now: Int, events: [Event]) -> Bool {
+pub spec fn announces_each_loss(
+  before: [Group],
+  after: [Group],
+  now: Int,
+  events: [Event],
+) -> Bool {
   after.size == before.size and every index, was in before {
     if was.has_power() and not after[index].has_power() {
-      any event in events { is_true_report(event, was, now) }
+      any event in events { is_true_announcement(event, was, now) }
     }
   }
 }
 
 pub spec fn is_real_loss(event: Event, before: [Group], after: [Group], now: Int) -> Bool {
   after.size == before.size and any index, was in before {
-    not after[index].has_power() and is_true_report(event, was, now)
+    not after[index].has_power() and is_true_announcement(event, was, now)
   }
 }
 

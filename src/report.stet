@@ -55,7 +55,7 @@ fn Row.note(edit self, change: Change, now: Int) {
 }
 
 // Returns what to announce, or none for a repeat.
-fn Row.finish(edit self, named_warning: Int?, now: Int) -> Change? {
+fn Row.note_done(edit self, named_warning: Int?, now: Int) -> Change? {
   warned_at = @warned_at else fail Refusal.not_warned
   if @was_removed { fail Refusal.not_warned }  // Its name now belongs to another group.
   if named_warning is some(time) and time != warned_at { fail Refusal.other_warning }
@@ -146,7 +146,7 @@ pub fn Report.set_shutdown(edit self, name: Str, shutdown: ShutdownTime) {
 
 // The group's script has finished, and may give the time of the warning that it answers. Returns
 // what to announce, or none for a repeat.
-pub fn Report.finish(edit self, name: Str, named_warning: Int?, now: Int) -> Change? {
+pub fn Report.note_done(edit self, name: Str, named_warning: Int?, now: Int) -> Change? {
   spec own = (old @rows).find_where(row => row.name == name)
   spec is_for_this_report =
     named_warning is none or (own is some(at) and (old @rows)[at].warned_at == named_warning)
@@ -162,5 +162,5 @@ pub fn Report.finish(edit self, name: Str, named_warning: Int?, now: Int) -> Cha
   }
 
   edit row = @rows.first_where(row => row.name == name) else fail Refusal.not_warned
-  row.finish(named_warning, now)
+  row.note_done(named_warning, now)
 }

@@ -9,7 +9,7 @@ import ./unit { Action }
 
 pub type Request =
   | act(Action)
-  | finish(Name, warned_at: Int?)
+  | done(Name, warned_at: Int?)
   | advance(Span)
   | set_speed(Speed)
   | watch(Name?)
@@ -70,9 +70,9 @@ fn parse_arguments(verb: Str, arguments: [Str]) -> Request? {
     "REPLACE" => without(arguments, :act(:replace_battery))
     "DRILL" => without(arguments, :act(:drill))
     "DONE" => match arguments {
-      [name] => :finish(try Name.of(name), none)
+      [name] => :done(try Name.of(name), none)
       // A number that's too large to hold is just one more time at which nobody was warned.
-      [name, time] => :finish(try Name.of(name), try time.bytes.parse_size_clamped())
+      [name, time] => :done(try Name.of(name), try time.bytes.parse_size_clamped())
       else => none
     }
     "ADVANCE" => :advance(try Span.of(try only_number(arguments)))

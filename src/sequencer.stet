@@ -13,10 +13,10 @@ import ./group {
 import ./outlook { Outlook }
 import ./plan { Plan }
 import ./promises {
-  adds_no_loss, are_fair_steps, follows_lower_cuts, gives_no_spare_notice, has_had_notice, has_turn,
-  have_newcomers_waited, is_anyone_due_back, is_in_stage_order, is_loss, is_next_in_line,
-  is_on_schedule, is_real_loss, is_rested, is_warned_in_order, keeps_events, only_restores,
-  only_warns, reports_each_loss, with_power, without_newcomers,
+  adds_no_loss, announces_each_loss, are_fair_steps, follows_lower_cuts, gives_no_spare_notice,
+  has_had_notice, has_turn, have_newcomers_waited, is_anyone_due_back, is_in_stage_order, is_loss,
+  is_next_in_line, is_on_schedule, is_real_loss, is_rested, is_warned_in_order, keeps_events,
+  only_restores, only_warns, with_power, without_newcomers,
 }
 import ./refusal { Refusal }
 

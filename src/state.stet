@@ -39,12 +39,12 @@ pub fn State.apply(edit self, edit tx: Tx, action: Action) {
   @record(edit tx, events)
 }
 
-pub fn State.finish(edit self, edit tx: Tx, name: Name, named_warning: Int?) {
+pub fn State.note_done(edit self, edit tx: Tx, name: Name, named_warning: Int?) {
   // Saying DONE never changes when any group is warned, cut or restored.
   claim @ups == old @ups and @speed == old @speed
 
   _ = @ups.outlets.group(name)  // This refuses an unknown name.
-  change = @logbook.finish(name, named_warning, @ups.now()) else return
+  change = @logbook.note_done(name, named_warning, @ups.now()) else return
   @record(edit tx, [:group(name, change)])
 }
 

@@ -125,7 +125,7 @@ fn Examiner.observe(edit self, before: State, cause: Cause) {
 fn Examiner.say_done(edit self, name: Name, named_warning: Int? = none) {
   before = copy @state
   var refusal: Refusal? = none, tx = Tx.for_test()
-  @state.finish(edit tx, name, named_warning) catch reason { refusal = reason }
+  @state.note_done(edit tx, name, named_warning) catch reason { refusal = reason }
   heard = @state.journal.entries_from(before.journal.end()).map(entry => entry.event)
 
   if before.power_of(name) is none {

@@ -113,8 +113,8 @@ fn Session.carry_out(edit self, request: Request) -> Text {
       state.apply(edit tx, action)
       if action is :drill { "OK report={state.logbook.latest_number}" } else { "OK" }
     })
-    :finish(name, warned_at) => {
-      shared_state.change(Shared, (state, tx) => state.finish(edit tx, name, warned_at))
+    :done(name, warned_at) => {
+      shared_state.change(Shared, (state, tx) => state.note_done(edit tx, name, warned_at))
       "OK"
     }
     :advance(seconds) => {

@@ -10,11 +10,11 @@ import ./group { Demand, Group, Name, ShutdownTime, Watts }
 import ./mains { Volts }
 import ./outlook { Outlook, Trip }
 import ./promises {
-  adds_no_loss, adds_only_newcomers, all_back, announces_each_warning, are_fair_steps,
-  are_newcomers_until_powered, has_had_notice, has_room_for_returning, has_turn,
+  adds_no_loss, adds_only_newcomers, all_back, announces_each_loss, announces_each_warning,
+  are_fair_steps, are_newcomers_until_powered, has_had_notice, has_room_for_returning, has_turn,
   have_newcomers_waited, is_anyone_due_back, is_cut_in_order, is_in_stage_order, is_loss,
   is_real_loss, is_rested, is_warned_in_order, keeps_events, only_restores, only_sets_shutdown,
-  only_warns, reports_each_loss, with_power, without_newcomers,
+  only_warns, with_power, without_newcomers,
 }
 import ./refusal { Refusal }
 import ./sequencer { Sequencer }
@@ -266,7 +266,7 @@ pub fn Unit.tick(edit self) -> List<Event> {
   // no other is.
   claim is_cut_in_order(old @outlets.groups, @outlets.groups)
   claim @has_cut_only_after_notice(old self)
-  claim reports_each_loss(old @outlets.groups, @outlets.groups, @now(), result)
+  claim announces_each_loss(old @outlets.groups, @outlets.groups, @now(), result)
   claim every event in result {
     if is_loss(event) {
       is_real_loss(event, old @outlets.groups, @outlets.groups, @now())
@@ -306,7 +306,7 @@ pub fn Unit.tick(edit self) -> List<Event> {
   proof the_same_are_returning(old @outlets.groups, @outlets.groups, @now(), events)
 
   spec ticked = self
-  spec reported = events
+  spec announced = events
   fault.expire(edit @mains_fault, @now())
   fault.expire(edit @overload, @now())
   prove if @is_nearing_trip() { @strained_seconds == old @strained_seconds + 1 }
@@ -317,7 +317,7 @@ pub fn Unit.tick(edit self) -> List<Event> {
   spec settled = self
   prove is_warned_in_order(old @outlets.groups, settled.outlets.groups, [])
   if before.source is :battery { @review(edit events) }
-  proof losses_stand(old self, ticked, settled, self, reported, events)
+  proof losses_stand(old self, ticked, settled, self, announced, events)
   events
 }
 

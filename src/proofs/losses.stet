@@ -6,7 +6,7 @@ proof fn losses_stand(
   ticked: Unit,
   settled: Unit,
   end: Unit,
-  reported: [Event],
+  announced: [Event],
   events: [Event],
 ) {
   spec now = end.now()
@@ -14,21 +14,21 @@ proof fn losses_stand(
   spec between = ticked.outlets.groups
   spec after = end.outlets.groups
 
-  require are_fair_steps(before, between, now, reported)
+  require are_fair_steps(before, between, now, announced)
   require only_restores(between, settled.outlets.groups, now)
   require only_warns(settled.outlets.groups, after, now, events)
-  require reports_each_loss(before, between, now, reported)
-  require every event in reported {
+  require announces_each_loss(before, between, now, announced)
+  require every event in announced {
     if is_loss(event) { is_real_loss(event, before, between, now) }
   }
 
-  require keeps_events(reported, events) and adds_no_loss(reported, events)
+  require keeps_events(announced, events) and adds_no_loss(announced, events)
 
   claim after.size == before.size and every index, was in before {
     if was.has_power() { after[index].has_power() == between[index].has_power() }
   }
 
-  claim reports_each_loss(before, after, now, events)
+  claim announces_each_loss(before, after, now, events)
   claim every event in events {
     if is_loss(event) { is_real_loss(event, before, after, now) }
   }

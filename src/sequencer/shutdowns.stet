@@ -7,7 +7,7 @@ pub fn Sequencer.tick(edit self, failure: Failure?, edit events: List<Event>) {
   claim are_fair_steps(old @groups, @groups, @now, events)
   claim gives_no_spare_notice(old @groups, @groups, @now)
   claim is_warned_in_order(old @groups, @groups, [])
-  claim reports_each_loss(old @groups, @groups, @now, events)
+  claim announces_each_loss(old @groups, @groups, @now, events)
   claim every event in events {
     if is_loss(event) and not (old events).has(event) {
       is_real_loss(event, old @groups, @groups, @now)
