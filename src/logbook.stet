@@ -1,6 +1,7 @@
-// The latest reports. They're written from the unit's events, and the unit never reads them.
+// The latest reports, which the unit never reads. They're written from three things: the unit's
+// events, each NOTICE that it accepts, and each DONE.
 import shared_state { Queue, Visitor }
-import ./event { Cause, Change, Event }
+import ./event { Change, Event }
 import ./group { Group, ShutdownTime }
 import ./refusal { Refusal }
 import ./report { Report }
@@ -17,51 +18,73 @@ pub fn Logbook.new() -> Logbook { Logbook {} }
 
 pub fn Logbook.visit(edit self, edit visitor: Visitor) { @reports.visit(edit visitor) }
 
+// ## Finding a report
+
 // With no number, this returns the latest.
 pub fn Logbook.report(self, number: Int?) -> read Report {
-  age = @latest_number - (number else @latest_number)
-  @reports.get(@reports.size() - 1 - age) else fail Refusal.no_such_report
+  @find(number else @latest_number) else fail Refusal.no_such_report
 }
 
-// Takes in all the events of one request or one second, which left the outlets as they are now.
-pub fn Logbook.follow(edit self, events: [Event], outlets: Sequencer) {
-  for event in events {
-    if event is :committed(cause, _) {
-      // A drill answers for every script, including those that it can't try.
-      covered = outlets.groups.filter(group => cause is :drill or group.has_power())
-      @begin(cause, outlets.now, covered)
-    } else if event is :group(_, :dropped(_)) and not @is_awaiting_cuts() {
-      @begin(:fault, outlets.now, outlets.groups.filter(group => was_dropped(group, events)))
-    }
+fn Logbook.find(self, number: Int) -> read Report? { @reports.get(@position_of(number)) }
 
-    if event is :group(name, change)
-        and edit @reports.get_to_edit(@reports.size() - 1) is some(latest) {
+fn Logbook.latest(edit self) -> edit Report? { @reports.get_to_edit(@position_of(@latest_number)) }
+
+// This is outside the queue if that report isn't kept.
+fn Logbook.position_of(self, number: Int) -> Int {
+  oldest_number = @latest_number - @reports.size() + 1
+  number - oldest_number
+}
+
+// ## Writing the latest report
+
+// Takes in all the events of one request or one second, which left the outlets as they are now.
+pub fn Logbook.note_events(edit self, events: [Event], outlets: Sequencer) {
+  for event in events {
+    if @report_begun_by(event, events, outlets) is some(report) { @add(report) }
+    if event is :group(name, change) and edit @latest() is some(latest) {
       latest.note(name, change, outlets.now)
     }
   }
 }
 
-pub fn Logbook.set_shutdown(edit self, name: Str, shutdown: ShutdownTime) {
-  edit latest = @reports.get_to_edit(@reports.size() - 1) else return
-  latest.set_shutdown(name, shutdown)
+// A NOTICE has no event of its own, since watchers aren't told of it.
+pub fn Logbook.note_notice(edit self, name: Str, shutdown: ShutdownTime) {
+  edit latest = @latest() else return
+  latest.note_notice(name, shutdown)
 }
 
 // A script that has finished counts for the latest report alone.
 pub fn Logbook.note_done(edit self, name: Str, named_warning: Int?, now: Int) -> Change? {
-  edit latest = @reports.get_to_edit(@reports.size() - 1) else fail Refusal.not_warned
+  edit latest = @latest() else fail Refusal.not_warned
   latest.note_done(name, named_warning, now)
 }
 
+// A report begins when a shutdown is committed, or when groups are dropped with none under way.
+fn Logbook.report_begun_by(self, event: Event, events: [Event], outlets: Sequencer) -> Report? {
+  number = @latest_number + 1
+  match event {
+    :committed(:drill, _) => Report.of_drill(number, outlets.now, outlets.groups)
+    :committed(:fault, _) =>
+      Report.of_fault(number, outlets.now, outlets.groups.filter(group => group.has_power()))
+    :group(_, :dropped(_)) if not @is_awaiting_cuts() => Report.of_fault(
+      number,
+      outlets.now,
+      outlets.groups.filter(group => was_dropped(group, events)),
+    )
+    else => none
+  }
+}
+
 fn Logbook.is_awaiting_cuts(self) -> Bool {
-  @reports.get(@reports.size() - 1) is some(latest) and latest.outcome() is :pending
+  @find(@latest_number) is some(latest) and latest.outcome() is :pending
 }
 
 fn was_dropped(group: Group, events: [Event]) -> Bool {
   events.any(event => event is :group(name, :dropped(_)) and name == group.name)
 }
 
-fn Logbook.begin(edit self, cause: Cause, now: Int, groups: [Group]) {
+fn Logbook.add(edit self, take report: Report) {
   @latest_number += 1
-  @reports.push_back(Report(@latest_number, cause, now, groups))
+  @reports.push_back(report)
   if @reports.size() > max_reports { @reports.pop_front() }
 }

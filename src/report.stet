@@ -25,6 +25,17 @@ pub type Row {
   claim if @verdict is :skipped { @warned_at is none }
   claim if @verdict is :clean { @took is some(seconds) and seconds < @shutdown }
 
+fn Row.new(group: Group, verdict: Verdict) -> Row {
+  proved require verdict is :pending | :skipped
+
+  Row { name: group.name, shutdown: group.demand.shutdown, verdict }
+}
+
+spec fn Row.is_new_for(self, group: Group, verdict: Verdict) -> Bool {
+  (@name, @shutdown, @verdict) == (group.name, group.demand.shutdown, verdict)
+    and @warned_at is none
+}
+
 // A DONE now would be the group's first: after its warning, in time, and while it has power.
 spec fn Row.would_be_in_time(self, now: Int) -> Bool {
   @warned_at is some(warned_at)
@@ -90,22 +101,24 @@ pub type Report {
     }
   }
 
-pub fn Report.new(number: Int, cause: Cause, began: Int, groups: [Group]) -> Report {
-  claim result.rows.size == groups.size and every index, group in groups {
-    row = result.rows[index]
-    (row.name, row.shutdown) == (group.name, group.demand.shutdown)
-      and row.warned_at is none
-      and row.verdict
-        == if cause is :drill and group.power is :never_on | :off(_) { :skipped } else { :pending }
+// A drill answers for every group that's registered, and skips those whose scripts it can't try.
+pub fn Report.of_drill(number: Int, began: Int, registered: [Group]) -> Report {
+  claim result.cause is :drill and result.rows.size == registered.size
+  claim every index, group in registered {
+    has_no_power = group.power is :never_on | :off(_)
+    result.rows[index].is_new_for(group, if has_no_power { :skipped } else { :pending })
   }
 
-  rows = groups.map(group => Row {
-    name: group.name,
-    shutdown: group.demand.shutdown,
-    verdict: if cause is :drill and not group.has_power() { :skipped } else { :pending },
-  })
+  rows = registered.map(group => Row(group, if group.has_power() { :pending } else { :skipped }))
+  Report { number, cause: :drill, began, rows }
+}
 
-  Report { number, cause, began, rows }
+// A fault's report covers just the groups whose power it takes.
+pub fn Report.of_fault(number: Int, began: Int, affected: [Group]) -> Report {
+  claim result.cause is :fault and result.rows.size == affected.size
+  claim every index, group in affected { result.rows[index].is_new_for(group, :pending) }
+
+  Report { number, cause: :fault, began, rows: affected.map(group => Row(group, :pending)) }
 }
 
 pub fn Report.outcome(self) -> Outcome {
@@ -130,7 +143,7 @@ pub fn Report.note(edit self, name: Str, change: Change, now: Int) {
 }
 
 // A group is judged by the shutdown time that it had when it was warned.
-pub fn Report.set_shutdown(edit self, name: Str, shutdown: ShutdownTime) {
+pub fn Report.note_notice(edit self, name: Str, shutdown: ShutdownTime) {
   // No verdict changes, nor anything about a group that has been warned or has lost power.
   claim @rows.size == old @rows.size and every index, was in old @rows {
     @rows[index] == was

@@ -35,7 +35,7 @@ pub fn new(take ups: Unit, speed: Speed) -> SharedState<State> {
 
 pub fn State.apply(edit self, edit tx: Tx, action: Action) {
   events = @ups.apply(action)
-  if action is :set_shutdown(name, shutdown) { @logbook.set_shutdown(name, shutdown) }
+  if action is :set_shutdown(name, shutdown) { @logbook.note_notice(name, shutdown) }
   @record(edit tx, events)
 }
 
@@ -66,6 +66,6 @@ pub fn State.advance(edit self, edit tx: Tx, seconds: Span) -> Int {
 
 fn State.record(edit self, edit tx: Tx, take events: List<Event>) {
   if not events.is_empty() { tx.wake_all(event_recorded) }
-  @logbook.follow(events, @ups.outlets)
+  @logbook.note_events(events, @ups.outlets)
   for event in take events { @journal.record(Entry { time: @ups.now(), event }) }
 }
