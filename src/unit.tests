@@ -442,7 +442,7 @@ test "a drill starts a second later, and finishes its cycle on good mains or on 
   expect ups.estimated_charge() == 360_000
 }
 
-test "a drill leaves out a group that has no power" {
+test "a group that has no power isn't warned by a drill, and comes on once it's over" {
   var ups = unit_with(["REGISTER web 500 30 1", "OUTAGE 5", "REGISTER db 400 60 2"])
   expect ups.play(["DRILL", "ADVANCE 100"]) == """
     0 COMMITTED ends_at=31
@@ -531,7 +531,7 @@ test "a group that has been cut can have any time that fits, and still counts as
   expect ups.switches(["NOTICE web 100", "ADVANCE 100"]) == "5091 CUT db\n5101 ON db\n5101 ON web"
 }
 
-test "a longer time is refused only if the battery wouldn't last, whatever the source" {
+test "a longer time gets low_charge just when the battery wouldn't last, whatever the source" {
   var ups = three_groups()
   _ = ups.play(["OUTAGE", "ADVANCE 281", each("OUTAGE", "MAINS 230")])
 
