@@ -4,11 +4,11 @@ import ./battery { Health }
 import ./event { Event }
 import ./group { Demand, Name, ShutdownTime }
 import ./model { Model, Running, joules_to_hurry, joules_to_shut_down }
+import ./racks { Rack }
 import ./refusal { Refusal }
 import ./unit { Action, Unit }
 
 // The values are small and few, so that faults, warnings and cuts often coincide.
-type Rack = a | b | c | d
 type SmallLoad = Int where 0 <= it <= 500
 type Brief = Int where 1 <= it <= 40
 type FewStages = Int where 1 <= it <= 3
@@ -35,8 +35,6 @@ type Step =
 type Gap = Int where 0 <= it <= 2
 type Pause = steady(Brief) | flicker(sags: Brief, gap: Gap)
 
-fn Rack.group_name(self) -> Name { Name.of(@name) else panic("a rack's name is one letter") }
-
 fn Terms.demand(self) -> Demand { Demand { watts: @watts, shutdown: @shutdown, stage: @stage } }
 
 fn Step.action(self) -> Action {
@@ -56,6 +54,8 @@ fn Step.action(self) -> Action {
     :replace => :replace_battery
   }
 }
+
+// ## The referee
 
 data Warning { at: Int, cut_at: Int }
 
@@ -258,7 +258,7 @@ fn Referee.judge(edit self, events: [Event]) {
 
   if not @is_nearing_trip() { @model.overloaded_seconds = 0 }
 
-  if @is_on_bypass { expect 207 <= @ups.volts() <= 253 }
+  if @is_on_bypass { expect @has_mains() }
   expect @is_on_bypass == (@ups.source() is :bypass)
   expect @warnings.all((_, warning) => warning.cut_at > @ups.now())
   expect @ups.outlets.groups.all(group => group.has_power() == @powered.has(group.name))
@@ -313,15 +313,28 @@ fn Referee.note_off(edit self, name: Str) {
   @off_since[name] = @ups.now()
 }
 
+// ## Setting up
+
+fn registrations(racks: [Terms; 3]) -> List<Action> {
+  List.filled_by(3, index => :register(Rack.all[index].group_name(), racks[index].demand()))
+}
+
 // A 1,000 W unit with a 20 Wh battery, and as many of these groups as it accepts.
 fn referee_for(racks: [Terms; 3]) -> Referee {
   var referee = Referee { ups: Unit(1000, 20) }
-  for index, terms in racks {
-    referee.act(:register(Rack.all[index].group_name(), terms.demand()))
-  }
-
+  for action in registrations(racks) { referee.act(action) }
   referee
 }
+
+// The same, for a test that waits for the battery to run down. The racks may draw little or
+// nothing, so one more group keeps it from lasting all day.
+fn referee_with_base_load(racks: [Terms; 3]) -> Referee {
+  var referee = referee_for(racks)
+  referee.act(:register("base", Demand { watts: 100, shutdown: 1, stage: 9 }))
+  referee
+}
+
+// ## Histories
 
 test "whatever happens, cuts are warned of, in order, and followed by power" (
   racks: [Terms; 3],
@@ -347,8 +360,7 @@ test "power comes back on the same battery, unless it's too weak" (
   racks: [Terms; 3],
   delay: Brief,
 ) {
-  var referee = referee_for(racks)
-  referee.act(:register("base", Demand { watts: 100, shutdown: 1, stage: 9 }))
+  var referee = referee_with_base_load(racks)
   referee.act(:set_health(health))
   referee.act(:set_mains(0, none))
   while referee.owed_a_cut.is_empty() and not referee.powered.is_empty() { referee.wait(1) }
@@ -406,10 +418,7 @@ test "a battery that the unit has measured never runs out under a group" (
   referee.wait(721)
   expect referee.drops == 1 and referee.ups.gauge.capacity == 720 * health
 
-  for index, terms in racks {
-    referee.act(:register(Rack.all[index].group_name(), terms.demand()))
-  }
-
+  for action in registrations(racks) { referee.act(action) }
   referee.act(:set_mains(0, none))
   for (step, pause) in steps {
     referee.act(Step.calm(step).action())
@@ -472,10 +481,7 @@ test "no NOTICE that's accepted lets a trip drop a group that would have been cu
 ) {
   // The battery is large, so that a lack of charge doesn't hide a trip.
   var ups = Unit(1500, 500)
-  for index, terms in racks {
-    _ = ups.apply(:register(Rack.all[index].group_name(), terms.demand()))
-  }
-
+  for action in registrations(racks) { _ = ups.apply(action) }
   _ = ups.apply(:set_mains(0, none))
   _ = ups.apply(:overload(1501 - ups.load() + excess, none))
 
@@ -495,8 +501,7 @@ test "no NOTICE that's accepted lets a trip drop a group that would have been cu
 test "a failure in any second of a shutdown drops only the groups whose cuts weren't due" (
   racks: [Terms; 3],
 ) {
-  var referee = referee_for(racks)
-  referee.act(:register("base", Demand { watts: 100, shutdown: 1, stage: 9 }))
+  var referee = referee_with_base_load(racks)
   referee.act(:set_mains(0, none))
   while referee.owed_a_cut.is_empty() { referee.wait(1) }
 
@@ -512,10 +517,7 @@ test "a failure in any second of a shutdown drops only the groups whose cuts wer
 test "the unit commits at the last second that leaves a twentieth of the battery" (
   racks: [Terms; 3],
 ) {
-  var referee = referee_for(racks)
-
-  // This one keeps a light load from lasting all day.
-  referee.act(:register("base", Demand { watts: 100, shutdown: 1, stage: 9 }))
+  var referee = referee_with_base_load(racks)
   demands = referee.demands.values()
   spare = 72_000 - 3600 - joules_to_shut_down(demands)
   last_second = spare / demands.sum(demand => Int(demand.watts))
@@ -531,8 +533,7 @@ test "a drill warns and cuts just as an outage does, starting a second after it'
   racks: [Terms; 3],
   is_on_battery: Bool,
 ) {
-  var outage = referee_for(racks)
-  outage.act(:register("base", Demand { watts: 100, shutdown: 1, stage: 9 }))
+  var outage = referee_with_base_load(racks)
   var drill = copy outage
   outage.act(:set_mains(0, none))
   if is_on_battery { drill.act(:set_mains(0, none)) }

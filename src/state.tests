@@ -2,29 +2,30 @@
 // before and after each step, where the logbook reads events.
 import ./event { Cause }
 import ./group { Demand, Group }
+import ./racks { Rack }
 import ./refusal { Refusal }
 import ./report { Outcome, Verdict }
 
 // The values are small and few, so that a DONE often falls in the second of a cut or a drop.
-type Rack = a | b | c
-type Brief = Int where 1 <= it <= 4
+type FewRacks = Rack where it is not :d
+type Brief = Int where 1 <= it <= 4  // In seconds.
+type FewStages = Int where 1 <= it <= 4
+type FewGroups = Int where 1 <= it <= 4
 type Age = Int where 0 <= it <= 2
-data Terms { shutdown: Brief, stage: Brief }
+data Terms { shutdown: Brief, stage: FewStages }
 
 type Step =
   | drill
-  | done(Rack)
-  | done_for(Rack, reports_ago: Age)
+  | done(FewRacks)
+  | done_for(FewRacks, reports_ago: Age)
   | all_done
-  | remove(Rack)
-  | register(Rack, Terms)
-  | notice(Rack, Brief)
+  | remove(FewRacks)
+  | register(FewRacks, Terms)
+  | notice(FewRacks, Brief)
   | mains_back
   | outage
   | heavy_outage
   | blackout
-
-fn Rack.group_name(self) -> Name { Name.of(@name) else panic("a rack's name is one letter") }
 
 // What has happened to one group since a report began.
 data Facts {
@@ -190,7 +191,9 @@ fn Examiner.take_step(edit self, step: Step) {
       facts = episode?.groups.first_where(facts => facts.name == rack.name)
       @say_done(rack.group_name(), facts?.warned_at else @state.ups.now())
     }
-    :all_done => for rack in Rack.all { @say_done(rack.group_name()) }
+    :all_done => for rack in Rack.all.filter_map(rack => FewRacks.of(rack)) {
+      @say_done(rack.group_name())
+    }
     :remove(rack) => @act(:remove(rack.group_name()))
     :register(rack, Terms { shutdown, stage }) =>
       @act(:register(rack.group_name(), Demand { watts: 100, shutdown, stage }))
@@ -263,7 +266,7 @@ type Standing = on | unplugged | never_on
 
 test "a drill answers for every group, whichever have power as it begins" (
   racks: [(Terms, Standing); 3],
-  returning: Brief?,
+  returning: FewGroups?,
   steps: [Step?; 4],
 ) {
   var examiner = Examiner { state: State { ups: Unit(2000, 2), speed: 0 } }
