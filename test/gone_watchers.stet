@@ -2,11 +2,11 @@
 // built server has room for new clients, and stops promptly.
 import exec
 import net
-import settings
 import server/listener
+import ./built_server
 
-fn connect_and_ask(port: net.Port, request: Str) -> net.Conn {
-  socket = net.connect("127.0.0.1", port)
+fn connect_and_ask(request: Str) -> net.Conn {
+  socket = built_server.connect()
   var connection = listener.wrap_outgoing(socket.id(), 60s)
   connection.send("{request}\n")
   reply = connection.read_line(1000).utf8_lossy()
@@ -19,19 +19,13 @@ fn connect_and_ask(port: net.Port, request: Str) -> net.Conn {
 }
 
 fn run_server(limits: List<exec.ResourceLimit>) {
-  program = Env.get("PROGRAM") else panic("PROGRAM isn't set")
-  port = settings.port("PORT") else panic("PORT isn't set")
-  command = exec.any_program(program, ["--port", "{port}", "--speed", "0"])
-  :started(server) = exec.start(command, exec.Start { output: :pipe, error: :inherit, limits })
-    else panic("the server didn't start")
-  if Exec.stream(server, :output)?.next() is none { panic("the server didn't start") }
-
-  for _ in 0..5000 { _ = connect_and_ask(port, "WATCH") }
+  server = built_server.start(limits: limits)
+  for _ in 0..5000 { _ = connect_and_ask("WATCH") }
   var staying = List<net.Conn>()
-  for _ in 0..150 { staying.push(connect_and_ask(port, "STATUS")) }
+  for _ in 0..150 { staying.push(connect_and_ask("STATUS")) }
 
   // A server that waited for them would take its whole shutdown timeout, of 4 s.
-  if exec.stop(server, :term, 2s) is not :exited(0) { panic("the server didn't stop promptly") }
+  built_server.stop(server, 2s)
 }
 
 fn main() {

@@ -1,11 +1,12 @@
 // Runs the built server at its largest sizes: every outlet group in use, each with a watcher on a
 // real socket, through days of simulated time and more drills than there are reports.
-import exec
 import net
-import settings
 import server/listener { Connection }
+import ./built_server
 
 const groups = 64
+
+// ## Helpers
 
 fn read_line(edit connection: Connection) -> Text { connection.read_line(1000).utf8_lossy() }
 
@@ -64,27 +65,14 @@ fn time_now(edit operator: Connection) -> Int {
     else panic("there's no time")
 }
 
-fn main() {
-  program = Env.get("PROGRAM") else panic("PROGRAM isn't set")
-  port = settings.port("PORT") else panic("PORT isn't set")
-  command = exec.any_program(program, [
-    "--port",
-    "{port}",
-    "--speed",
-    "0",
-    "--rated-watts",
-    "1000000",
-    "--battery-wh",
-    "1000000",
-  ])
-  :started(server) = exec.start(command, exec.Start { output: :pipe, error: :inherit })
-    else panic("the server didn't start")
-  if Exec.stream(server, :output)?.next() is none { panic("the server didn't start") }
+// ## Stories
 
+// Each owner registers its group, and hears it warned, cut and restored. The owners then leave,
+// since they'd read no later events.
+fn ride_out_a_long_outage(edit operator: Connection) {
   var sockets = List<net.Conn>()
-  for _ in 0..=groups { sockets.push(net.connect("127.0.0.1", port)) }
+  for _ in 0..groups { sockets.push(built_server.connect()) }
   var owners = sockets.map(socket => listener.wrap_outgoing(socket.id(), 60s))
-  var operator = owners.pop() else panic("there's one more socket than there are groups")
 
   for rack in 0..groups {
     ask(edit owners[rack], "REGISTER rack-{rack} 2500 {shutdown_time(rack)} {rack % 9 + 1}")
@@ -101,14 +89,17 @@ fn main() {
     if cut_at - warned_at != shutdown_time(rack) { panic("a group got the wrong notice") }
     if on_at <= 86_400 { panic("a group came on before the battery had charged") }
   }
+}
 
-  // The outage was report 1. The owners leave, since they'd read none of these events.
-  sockets.remove_range(0, groups)
+// The outage was report 1, and is forgotten once there are a hundred more.
+fn fill_the_logbook(edit operator: Connection) {
   for number in 2..=101 { run_drill(edit operator, number) }
   ask(edit operator, "REPORT 1", "ERR no_such_report")
   for number in 2..=101 { check_report(edit operator, number, "pass") }
+}
 
-  // Every group takes the longest time that there is, so each stage lasts an hour.
+// Every group takes the longest time that there is, so each stage lasts an hour.
+fn run_the_longest_drill(edit operator: Connection) {
   for rack in 0..groups { ask(edit operator, "NOTICE rack-{rack} 3600") }
   began = time_now(edit operator)
   ask(edit operator, "DRILL", "OK report=102")
@@ -121,16 +112,20 @@ fn main() {
 
   ask(edit operator, "ADVANCE 1")
   check_report(edit operator, 102, "pass")
+}
 
-  // An overload refuses every longer time, and so does a lower stage that has yet to be cut.
+// An overload refuses every longer time, and so does a lower stage that has yet to be cut.
+fn refuse_longer_times(edit operator: Connection) {
   ask(edit operator, "ADVANCE 10")
   for rack in 0..groups { ask(edit operator, "NOTICE rack-{rack} 1") }
   for request in ["OUTAGE", "OVERLOAD 1000000"] { ask(edit operator, request) }
   for rack in 0..groups { ask(edit operator, "NOTICE rack-{rack} 2", "ERR overloaded") }
   ask(edit operator, "DRILL", "OK report=103")
   for rack in 0..groups { ask(edit operator, "NOTICE rack-{rack} 2", "ERR committed") }
+}
 
-  // Every group but one has no power, so a drill skips it.
+// Every group but one has no power, so a drill skips it.
+fn skip_all_but_one_group(edit operator: Connection) {
   for request in ["OVERLOAD 0", "MAINS 230", "ADVANCE 20", "OUTAGE"] { ask(edit operator, request) }
   for rack in 1..groups {
     ask(edit operator, "REMOVE rack-{rack}")
@@ -139,6 +134,18 @@ fn main() {
 
   for request in ["DRILL", "ADVANCE 1", "DONE rack-0", "ADVANCE 1"] { ask(edit operator, request) }
   check_report(edit operator, 104, "fail", skipped: groups - 1)
+}
 
-  if exec.stop(server, :term, 10s) is not :exited(0) { panic("the server didn't stop cleanly") }
+// Each story starts from the groups and the reports that the one before it left.
+fn main() {
+  server = built_server.start(["--rated-watts", "1000000", "--battery-wh", "1000000"])
+  socket = built_server.connect()
+  var operator = listener.wrap_outgoing(socket.id(), 60s)
+
+  ride_out_a_long_outage(edit operator)
+  fill_the_logbook(edit operator)
+  run_the_longest_drill(edit operator)
+  refuse_longer_times(edit operator)
+  skip_all_but_one_group(edit operator)
+  built_server.stop(server, 10s)
 }
