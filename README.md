@@ -1,13 +1,127 @@
 # Backup Power Unit
-A TCP server that plays an uninterruptible power supply, so that you can test shutdown scripts without pulling a plug. Owners register outlet groups, and callers inject sags, outages and overloads. The unit learns how tired its battery is, warns each group as late as is prudent, cuts power in order, and restores it when the charge could cover another shutdown.
+This is a TCP server that plays an uninterruptible power supply, so that you can test shutdown scripts without pulling a plug.
 
-    stet build
-    tmp/main --port 7000 --speed 0
+You register your machines as an outlet *group*, and say how many seconds they need to shut down. The unit warns the group that long before it cuts the group's power, and your script tells the unit when it has finished. A *drill* runs such a shutdown on request, and its *report* says who finished in time.
 
-`--speed` is simulated seconds for each real one, and is 1 by default. At 0, only `ADVANCE` moves the clock. `--rated-watts` (3000) and `--battery-wh` (500) size the unit. The server listens on 127.0.0.1, has no sign-in, and saves nothing.
+You can also inject sags, outages and overloads. The unit then learns how tired its battery is, warns each group as late as is prudent, cuts power in order, and restores it when the charge could cover another shutdown. The power is all simulated, so nothing real is ever switched off.
 
-## An outage on a tired battery
-Lines that begin with `>` are what you send.
+## Find out whether your script finishes in time
+You need Stet, bash and three terminals in this folder. Lines that begin with `$` are what you type.
+
+### 1. Start the unit
+In the first terminal, build the server and leave it running.
+
+    $ stet build
+    $ tmp/main --port 7000
+    listening on 127.0.0.1:7000
+
+### 2. Start the owner's script
+Save this as owner.sh, and put your own shutdown commands where the comment says. It registers a group named web, which draws 900 watts, needs 30 seconds and is in stage 1. It then waits for its warning, does the work, and says `DONE`.
+
+    fail() { echo "$1" >&2; exit 1; }
+    next_line() {
+      read -r line <&3 || fail "lost the connection to the unit"
+      [[ $line != ERR* ]] || fail "$line"
+    }
+    trap : PIPE  # If a write fails, the next read says why.
+
+    exec 3<>/dev/tcp/127.0.0.1/7000 || fail "can't connect to the unit"
+    printf 'REGISTER web 900 30 1\nWATCH web\n' >&3
+    until next_line; [[ $line =~ ([0-9]+)" WARN web " || $line =~ warned_at=([0-9]+) ]]; do :; done
+    warned_at=${BASH_REMATCH[1]}
+
+    echo "shutting down"  # Your own work goes here.
+
+    printf 'DONE web %s\nQUIT\n' "$warned_at" >&3
+    until next_line; [ "$line" = OK ]; do
+      if [[ $line == *" DONE web "* ]]; then echo "$line"; fi
+    done
+
+Run it in the second terminal. It prints nothing until it's warned.
+
+    $ bash owner.sh
+
+It exits with 0 only once its `DONE` has been accepted, whatever the verdict. If it can't connect, gets an `ERR` or loses the connection, it says why and exits with 1. If its group is removed, it goes on waiting.
+
+### 3. Run a drill
+Save this as drill.sh. It starts a shutdown now, waits until every group has been cut, and prints a line for each.
+
+    exec 3<>/dev/tcp/127.0.0.1/7000 || exit 2
+    echo DRILL >&3
+    read -r ok report <&3 && [ "$ok" = OK ] || exit 2
+    while sleep 1; do
+      echo "REPORT ${report#report=}" >&3
+      read -r ok _ _ _ result groups <&3 && [ "$ok" = OK ] || exit 2
+      rows=$(head -n "${groups#groups=}" <&3)
+      [ "$result" = result=pending ] || break
+    done
+    echo "$rows"
+    [ "$result" = result=pass ]
+
+Run it in the third terminal. It takes a little over 30 seconds, since the unit gives web its whole time.
+
+    $ bash drill.sh; echo "exit code $?"
+    RESULT name=web shutdown=30 warned_at=9 off_at=39 took=0 verdict=clean
+    exit code 0
+
+Meanwhile, the owner's script has printed this and ended. Your times will differ, since they count from when the server started.
+
+    shutting down
+    EVENT 9 DONE web took=0 verdict=clean
+
+### 4. Read the result
+The verdict `clean` means that your script finished in time, and `took` is how many seconds it needed. A script that's still at work when its power is cut is `silent`, and becomes `late` once it says `DONE`. A group that had no power as the drill began is `skipped`.
+
+The drill script exits with 0 only if every group is `clean`. It exits with 1 for a failed drill, and with 2 if it's refused or has no connection.
+
+To see a failure, make the work `sleep 35` and repeat steps 2 and 3. Wait 10 seconds after a drill before you start the next, so that web has its power back. Ctrl-C stops the server.
+
+## Talk to the unit by hand
+The server listens on 127.0.0.1, has no sign-in, and saves nothing. `--rated-watts` (3000) and `--battery-wh` (500) size the unit. `--speed` is simulated seconds for each real one, and is 1 by default, which gives a script its notice in real seconds. At 0, only `ADVANCE` moves the clock.
+
+Each example below needs a new server with its clock stopped.
+
+    $ tmp/main --port 7000 --speed 0
+
+Connect from another terminal with `nc 127.0.0.1 7000`, or with bash alone as below. To leave, send `QUIT` and press Ctrl-D.
+
+    $ bash -c 'exec 3<>/dev/tcp/127.0.0.1/7000; cat <&3 & cat >&3'
+
+Lines that begin with `>` are what you send, without the `>`.
+
+### A drill, step by step
+Web's script takes 12 seconds, which is in time. Db's takes 125, which isn't.
+
+    > REGISTER web 900 30 1
+    OK
+    > REGISTER db 600 120 2
+    OK
+    > WATCH
+    OK
+    > DRILL
+    EVENT 0 COMMITTED ends_at=151
+    OK report=1
+    > ADVANCE 13
+    EVENT 1 WARN web cut_at=31
+    OK time=13
+    > DONE web 1
+    EVENT 13 DONE web took=12 verdict=clean
+    OK
+    > ADVANCE 143
+    EVENT 31 CUT web
+    EVENT 31 WARN db cut_at=151
+    EVENT 151 CUT db
+    OK time=156
+    > DONE db 31
+    EVENT 156 DONE db took=125 verdict=late
+    OK
+    > REPORT
+    OK report=1 cause=drill began=0 result=fail groups=2
+    RESULT name=web shutdown=30 warned_at=1 off_at=31 took=12 verdict=clean
+    RESULT name=db shutdown=120 warned_at=31 off_at=151 took=125 verdict=late
+
+### An outage on a tired battery
+The battery holds 60% of what the unit thinks. The unit finds that out as it discharges, and finishes its shutdown though the mains returns.
 
     > REGISTER web 900 30 1
     OK
@@ -37,43 +151,6 @@ Lines that begin with `>` are what you send.
     EVENT 766 ON db
     EVENT 766 ON web
     OK time=900
-
-## An owner's script
-An owner's side can be a few lines of bash. It exits with 0 only once its `DONE` has been accepted, whatever the verdict. If it can't connect, gets an `ERR` or loses the connection, it says why and exits with 1. Run the clock at speed 1 if your script should get its notice in real seconds.
-
-    fail() { echo "$1" >&2; exit 1; }
-    next_line() {
-      read -r line <&3 || fail "lost the connection to the unit"
-      [[ $line != ERR* ]] || fail "$line"
-    }
-    trap : PIPE  # If a write fails, the next read says why.
-
-    exec 3<>/dev/tcp/127.0.0.1/7000 || fail "can't connect to the unit"
-    printf 'REGISTER web 900 30 1\nWATCH web\n' >&3
-    until next_line; [[ $line =~ ([0-9]+)" WARN web " || $line =~ warned_at=([0-9]+) ]]; do :; done
-    warned_at=${BASH_REMATCH[1]}
-
-    echo "shutting down"  # Your own work goes here.
-
-    printf 'DONE web %s\nQUIT\n' "$warned_at" >&3
-    until next_line; [ "$line" = OK ]; do
-      if [[ $line == *" DONE web "* ]]; then echo "$line"; fi
-    done
-
-## A drill
-This starts a shutdown now, and exits with 0 only if every group's script finishes in time. A group that has no power is `skipped`, which fails the drill. Start the owners' scripts first, and leave the clock running.
-
-    exec 3<>/dev/tcp/127.0.0.1/7000 || exit 2
-    echo DRILL >&3
-    read -r ok report <&3 && [ "$ok" = OK ] || exit 2
-    while sleep 1; do
-      echo "REPORT ${report#report=}" >&3
-      read -r ok _ _ _ result groups <&3 && [ "$ok" = OK ] || exit 2
-      rows=$(head -n "${groups#groups=}" <&3)
-      [ "$result" = result=pending ] || break
-    done
-    echo "$rows"
-    [ "$result" = result=pass ]
 
 ## Requests
 A request is a line of up to 256 bytes, and its reply is `OK …` or `ERR word explanation`. A refused request changes nothing, and the words are listed under Errors. A line that isn't a command closes the connection. Times are simulated seconds.
@@ -152,12 +229,7 @@ Each line begins `EVENT time`. Those that a request causes arrive before its rep
 ## Reports
 A report begins whenever a shutdown is committed, or groups are dropped with none committed. A drill's covers every group that's registered just then, and a fault's covers those that had power. They're in the order of `GROUPS`, and stay even if they're later removed. Reports are numbered from 1, and the latest 100 are kept.
 
-`cause` is `drill` or `fault`, by how it began. `shutdown` is the time that the group had when it was warned, so a later `NOTICE` counts from the next report. `off_at` is when the group was cut or dropped, and what hasn't happened is `none`. `result` is `pending` until all its groups that had power have lost it. It's then `pass` if every group is `clean`, and otherwise `fail`.
-
-    > REPORT
-    OK report=1 cause=drill began=0 result=pending groups=2
-    RESULT name=web shutdown=30 warned_at=1 off_at=31 took=12 verdict=clean
-    RESULT name=db shutdown=120 warned_at=31 off_at=none took=none verdict=pending
+`cause` is `drill` or `fault`, by how it began. `shutdown` is the time that the group had when it was warned, so a later `NOTICE` counts from the next report. `off_at` is when the group was cut or dropped, and what hasn't happened is `none`. `result` is `pending` until all its groups that had power have lost it. It's then `pass` if every group is `clean`, and otherwise `fail`. "A drill, step by step" above ends with one.
 
 | Verdict | The first that fits |
 |-|-|

@@ -1,30 +1,10 @@
 #!/bin/bash
 # Runs the two scripts in README.md, as they're written there, against the built server.
 set -eu
-readme=$(dirname "$0")/../README.md
-trap 'kill $(jobs -p) 2>/dev/null || true' EXIT
-
-# Prints the code under that heading.
-script_under() {
-  sed -n "/^## $1\$/,/^## /s/^    //p" "$readme" | sed "s|/7000|/$PORT|"
-}
-
-ask() { (exec 3<>"/dev/tcp/127.0.0.1/$PORT" && printf '%s\nQUIT\n' "$1" >&3 && cat <&3); }
-
-# Repeats the command until it prints that text.
-await_output() {
-  for _ in $(seq 600); do
-    [[ $("${@:2}" 2>/dev/null) == *"$1"* ]] && return
-    sleep 0.05
-  done
-  echo "${*:2} never gave $1" >&2
-  exit 1
-}
-
-await() { await_output "$2" ask "$1"; }
+source "$(dirname "$0")/readme_helpers.sh"
 
 start_drill() {
-  timeout 60 bash -c "$(script_under 'A drill')" &
+  timeout 60 bash -c "$(code_under '3. Run a drill' 1)" &
   drill=$!
 }
 
@@ -37,7 +17,7 @@ expect_exit() {
 # The argument, if any, is the owner's own work.
 start_owner() {
   local script
-  script=$(script_under "An owner's script")
+  script=$(code_under "2. Start the owner's script" 1)
   : >owner.out
   timeout 30 bash -c "${script/'# Your own work goes here.'/; ${1-:}}" >owner.out 2>owner.err &
   owner=$!
@@ -106,6 +86,8 @@ stop_server
 # There's no server.
 start_owner
 expect_owner 1 "can't connect"
+start_drill
+expect_exit 2
 
 # The server stops before any warning.
 start_server
@@ -113,6 +95,17 @@ start_owner
 await 'GROUP web' state=on
 stop_server
 expect_owner 1 'lost the connection'
+
+# It goes on waiting if its group is removed, and answers for the next group of that name.
+start_server
+start_owner
+await 'GROUP web' state=on
+ask 'REMOVE web'
+sleep 1
+kill -0 "$owner"
+ask $'REGISTER web 900 30 1\nDRILL\nADVANCE 1'
+expect_owner 0 ''
+stop_server
 
 # Its REGISTER is refused with that word, after those requests.
 refused_after() {
