@@ -153,13 +153,13 @@ The battery holds 60% of what the unit thinks. The unit finds that out as it dis
     OK time=900
 
 ## Requests
-A request is a line of up to 256 bytes, and its reply is `OK …` or `ERR word explanation`. A refused request changes nothing, and the words are listed under Errors. A line that isn't a command closes the connection. Times are simulated seconds.
+A request is a line of up to 256 bytes, and its reply is `OK …` or `ERR word explanation`. A refused request changes nothing, and the words are listed under Errors. Times are simulated seconds.
 
 | Request | What it does |
 |-|-|
 | `REGISTER name watts shutdown stage` | Adds a group, up to 64. It needs `shutdown` seconds of warning (1 to 3600). Stages go from 1 to 9, and the lowest is cut first and restored last. A name is up to 32 of `a-z 0-9 - _ .` |
-| `LOAD name watts` | Changes what a group draws |
-| `NOTICE name seconds` | Changes a group's shutdown time (1 to 3600), and leaves its power alone. It gets `ERR committed` if a committed cut is too near for that much warning, or if the warning would have to come before a lower stage is cut. It gets `ERR low_charge` if the charge wouldn't last through even a hurried shutdown. Otherwise, a longer time for a group that has power gets `ERR overloaded` while the unit is overloaded without mains |
+| `LOAD name watts` | Says what a group really draws. It isn't refused for a low charge or an overload, so it can get groups dropped |
+| `NOTICE name seconds` | Changes a group's shutdown time (1 to 3600), as the next section says |
 | `REMOVE name` | Unplugs a group, unless a committed shutdown has yet to cut it |
 | `MAINS volts [seconds]` | Sets the mains (0 to 400). It's in tolerance from 207 to 253. After `seconds` (up to 86400) it goes back to 230 |
 | `SAG [seconds]`, `OUTAGE [seconds]` | The same, with 180 and 0 volts |
@@ -177,7 +177,21 @@ A request is a line of up to 256 bytes, and its reply is `OK …` or `ERR word e
 | `WATCH [name]` | Starts sending events. With a name, it replies as `GROUP` does, and leaves out other groups' events |
 | `QUIT` | Closes the connection |
 
+## Changing a shutdown time
+`NOTICE` leaves a group's power alone, and moves no committed cut and no warning that has been issued. A group that's yet to be warned is warned its new time before its cut.
+
+It's refused with the first of these that applies:
+1. It gets `ERR over_capacity` if even a new battery couldn't then cover a shutdown of all the groups.
+2. It gets `ERR committed` if a shutdown is committed, and the new time wouldn't fit between the group's warning and its cut. A warning that's yet to come is at least a second away, and no sooner than the cut of any lower stage that has power. It may be in the second of that cut.
+3. It gets `ERR low_charge` if it adds to what one more second and then a hurried shutdown would draw, with any injected overload, and the estimated charge is less than that. This holds on good mains too, since they could fail at once.
+4. It gets `ERR overloaded` if it's a longer time for a group that has power, while the unit is overloaded without mains.
+
+## Connections and their limits
 A client that closes its sending side gets its replies and is closed, unless it's watching. A watcher goes on getting its events, so you can pipe `WATCH web` into a client. The server can't always tell such a watcher from one that has gone, so it keeps **up to 1,000** of them, and fewer once three quarters of its connections are in use. Beyond that, the one that has only listened for longest gets `ERR displaced` and is closed. A watcher that keeps its sending side open is never displaced.
+
+- A request with no newline isn't carried out, and gets no reply.
+- Half a line closes the connection after 60 seconds, with no `ERR`, even if you're watching.
+- A client that closes altogether without reading may lose the requests that it had queued. So read your replies, or close only your sending side.
 
 ## Errors
 A script should go by the word that follows `ERR`. The explanation after it is for people.
@@ -250,7 +264,7 @@ Groups come on from the highest stage down, each when the charge covers it, and 
 While the battery is `weak`, the groups that have had power go first, as if the others weren't registered. The others follow once no more of the former could come back even on a full charge. A group that's removed and registered again has never had power.
 
 ## What's proved
-These hold for the simulated unit and its reports, in simulated seconds. They assume that a refused request changes nothing, which is only tested.
+Stet's prover has checked each sentence in this section for every input, apart from those that say "only tested". They hold for the simulated unit and its reports, in simulated seconds. They assume that a refused request changes nothing, which is only tested.
 
 The unit's estimate *covers* a shutdown if it would carry the groups and any injected overload for one more second and then through every stage in turn, and leave 5% of the estimated capacity.
 
@@ -285,17 +299,32 @@ These go by what a report has recorded: its groups, their shutdown times, their 
 - A report is `pending` until all its groups have lost power, apart from any that are `skipped`. It then passes exactly when every group is `clean`, so never with one `skipped`. Of the groups that it covers, a drill skips exactly those that had no power. A pass or fail never changes, and nor does a `skipped` row.
 
 ## What's only tested
-- How close to a trip the unit commits, when it hurries a shutdown, that a trip or a flat battery does take the groups' power, and the reason that `DROPPED` gives.
-- That `NOTICE` is refused only when it has to be, and with which error. When `REGISTER`, `LOAD` and `HEALTH` are refused.
-- How much of the 5% it counts on in the second that the mains returns.
-- That each change is announced. Only a warning, a cut and a drop are proved to produce their events.
-- That `HEALTH` and `REPLACE` give the battery that was asked for, and when a bypass ends.
-- The runtime figure, how far a shallow discharge moves the estimate, and when a timed fault ends.
-- When a report begins, whom it covers, the times that it records, which shutdown time it judges by, its verdicts other than `clean` and `skipped`, which report a `DONE` goes to, and which reports are kept.
-- The two scripts above.
-- The rest of what's outside the simulated unit: the protocol, that a refused request changes nothing, the delivery of events, the limit on watchers that only listen, and the pace of the real clock.
+Tests try the rest on chosen examples and generated histories, so a rare case could still be wrong.
+- **Shutdowns.** It's only tested how close to a trip the unit commits, when it hurries a shutdown, and how much of the 5% it counts on in the second that the mains returns. So is that a trip or a flat battery does take the groups' power, and the reason that `DROPPED` gives.
+- **Refusals.** It's only tested that `NOTICE` is refused only when it has to be, and with which error. So is when `REGISTER`, `LOAD` and `HEALTH` are refused.
+- **Events.** Only a warning, a cut and a drop are proved to produce their events. The others are tested.
+- **The battery and the mains.** It's only tested that `HEALTH` and `REPLACE` give the battery that was asked for, and how far a shallow discharge moves the estimate. So are the runtime figure, and when a bypass or a timed fault ends.
+- **Reports.** It's only tested when a report begins, whom it covers, which times it records and which shutdown time it judges by. So are its verdicts other than `clean` and `skipped`, which report a `DONE` goes to, and which reports are kept.
+- **Everything outside the simulated unit.** The protocol, the delivery of events, the limit on watchers that only listen and the pace of the real clock are only tested. So are the scripts and the examples on this page, which the tests run as they're written.
 
 ## The code
-In src/, **unit** joins the **mains**, the real **battery**, the **gauge** that estimates it, and the **sequencer** that switches each **group**. A **plan** is a shutdown's timetable, and an **outlook** says whether one can be afforded. The **logbook** writes each **report** from the unit's events. None of those waits or reads a clock. **talk**, **requests** and **replies** speak the protocol, **state** and **journal** are what connections share, **places** limits the watchers that only listen, and **pace** runs the clock.
+`stet test --scripts` runs the tests, and `stet prove` checks the claims, which are the rules that are written in the code. NOTES.md has the rules that must always hold, and the fine points of the unit's behavior.
 
-**promises**, **costs** and **unit_terms** have the terms of the claims, and src/proofs/ has the longer arguments. rules.tests judges generated histories against the plain battery in model.tests, and state.tests judges their reports.
+**The simulation,** in src/, never waits or reads a clock, and is the place to start reading.
+- **unit** joins the **mains**, the real **battery**, the **gauge** that estimates it, and any injected **fault**. `Unit.apply` carries out a request, and `Unit.tick` lets a second pass. Each returns a list of what has happened, and **event** has the kinds.
+- The **sequencer** switches each **group**. Its parts in src/sequencer/ are **registration**, **shutdowns** and **restoring**.
+- A **plan** is a shutdown's timetable, and an **outlook** says whether one can be afforded.
+- The **logbook** writes each **report** from the unit's events, each `NOTICE` and each `DONE`.
+
+**The server** starts in **main**.
+- **talk**, **requests** and **replies** speak the protocol, and **refusal** has a row for every `ERR` line.
+- **state** and its **journal** of events are what connections share.
+- **places** limits the watchers that only listen, and **pace** runs the clock.
+
+**The proofs** take their terms from **promises**, **costs**, **unit_terms** and **sequencer/terms**. src/proofs/ has the longer arguments.
+
+**The tests** are of four kinds.
+- src/unit.tests tells stories about the simulation.
+- src/rules.tests judges generated histories against the plain battery in model.tests, and state.tests judges their reports. Both name their groups from racks.tests.
+- src/scenes/ runs the real main on a simulated network, with a file for each subject. Their shared helpers are in src/main.tests.
+- The scripts in test/ run the built server, at its largest sizes and with the examples on this page.
