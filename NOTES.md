@@ -16,40 +16,41 @@
 13. Watchers that have gone never keep a new client out, or hold up stopping the server.
 
 ## Other rules
+SPEC.md and README.md give the main ones, and they aren't repeated here.
+
+### Shutdowns
 - The last prudent moment is the last second at which a whole shutdown would leave 5% of the estimated capacity, and would shed an overload before it trips the unit. The unit doesn't know when a fault will end.
-- A shutdown is committed for every group that has power, at the first warning, or a second before it in a drill. Later groups are still warned and cut if the mains returns before their turn.
 - The unit decides after every second on the battery, even if the mains has just come back. In that case it may count on up to one second of its load from the 5%, so an outage that ends at the last prudent moment warns nobody, unless the 5% is too small to make up that second. A group may still be warned in the second that the mains returns, if the unit couldn't afford to wait through another fault.
+- Warnings are issued only as a second passes, and never by a request itself. Apart from a drill, the first comes as the shutdown is committed.
 - Groups in one stage are cut together, and each is warned its own shutdown time before that.
-- A hurried shutdown warns everyone at once, so a quick group in a high stage may stop before a slow one that depends on it. It keeps the order of the cuts, but several stages may be cut in the same second.
-- Warnings are issued only as a second passes, and never by a request itself.
-- A group stays off for at least 10 seconds, and comes on only with good mains and no shutdown under way. One that has to wait holds back the lower stages, but not its own. Within a stage, the charge is offered first to the group that registered last. A new group waits in the same way, apart from the 10 seconds, and from the order that README.md gives for a weak battery.
-- While the battery is `ok`, the order goes by stage alone, even during an overload. So my group waits for as long as the charge can't cover a new group in a higher stage together with that overload.
-- A group that a full charge can't cover stays off until the battery is replaced or a load or a shutdown time is lowered, even though its shutdown then doesn't finish its cycle. If it has had power, so do all the lower stages. A drill isn't refused for that.
-- Whether a full charge could bring a group back is judged without any injected overload, as `weak` is. So on a weak battery, new groups go on waiting while only an overload keeps an old one off.
-- `REGISTER`, `LOAD` and `NOTICE` are refused if all groups together would exceed the rating, or need more than a new battery holds. Registering again with a group's current terms does nothing, and with other terms is refused.
-- `NOTICE` moves no committed cut and no warning that has been issued. A group that's yet to be warned is warned its new time before its cut.
-- During a committed shutdown, `NOTICE` gets `ERR committed` if the new time wouldn't fit between the group's warning and its cut. A warning that's yet to come is at least a second away, and no sooner than the cut of any lower stage that has power. It may be in the second of that cut.
-- `NOTICE` gets `ERR low_charge` if it adds to what one more second and then a hurried shutdown would draw, with any injected overload, and the estimated charge is less than that. This holds on good mains too, since they could fail at once.
-- So a `NOTICE` that's accepted can use up the 5%, or have the next shutdown hurried. It can also leave too little time to shed an overload that comes later, or that's on bypass until the mains fails.
-- `NOTICE`'s refusals come in the order `over_capacity`, `committed`, `low_charge`, `overloaded`.
-- `LOAD` says what a group really draws, so it isn't refused for a low charge or an overload, and can get groups dropped.
-- The report that's under way takes a group's new time only if the group still has power and hasn't been warned.
-- The unit measures its battery as each quarter of the real capacity is used. The first moves its estimate a quarter of the way to the truth, the second half the way, and the others all the way.
-- A battery that the unit overrates can drop a group, and a `HEALTH` late in an outage can leave no notice at all.
-- A battery that has got better may go unnoticed until `REPLACE`, since the unit can shut down before it has used a quarter.
-- The battery charges whenever the mains is good, on bypass too, at a rate that fills a new one in an hour.
-- `HEALTH` is refused if the battery is already further from full than its new capacity.
-- A load over the rating moves the unit to bypass while the mains is good, and `BYPASS OFF` is then refused. Bad mains ends a manual bypass, which doesn't resume.
-- An injected overload draws only while some group has power, but always counts toward the charge that a group needs to come on.
+- In a hurried shutdown, a quick group in a high stage may stop before a slow one that depends on it, and several stages may be cut in the same second.
+- A `NOTICE` that's accepted can use up the 5%, or have the next shutdown hurried. It can also leave too little time to shed an overload that comes later, or that's on bypass until the mains fails.
+
+### Getting power back
+- A group that has to wait doesn't hold back its own stage. Within a stage, the charge is offered first to the group that registered last.
+- A group that a full charge can't cover stays off until the battery is replaced or a load or a shutdown time is lowered, even though its shutdown then doesn't finish its cycle. If it has had power, so do all the lower stages.
+- An injected overload draws only while some group has power, but always counts toward the charge that a group needs to come on. It doesn't count toward `weak`, or toward whether a full charge could bring a group back. So while it lasts, a new group in a higher stage can keep mine off if the battery is `ok`, and new groups go on waiting for an old one if it's `weak`.
+
+### The battery
+- It charges whenever the mains is good, on bypass too, at a rate that fills a new one in an hour.
+- The unit measures it as each quarter of the real capacity is used. The first moves its estimate a quarter of the way to the truth, the second half the way, and the others all the way.
+- One that the unit overrates can drop a group, and a `HEALTH` late in an outage can leave no notice at all. One that has got better may go unnoticed until `REPLACE`, since the unit can shut down before it has used a quarter.
+
+### Faults and bypass
+- A new mains fault or overload replaces the last of its kind, with its timer.
+- A load over the rating moves the unit to bypass while the mains is good. Bad mains ends a manual bypass, which doesn't resume.
 - An overload that has ended isn't planned for. So `OVERLOAD 1400 1`, sent every second of an outage, can run a known battery flat under a group.
 - If an overload without mains can't be shed in the minute before a trip, the unit commits after one second, so even a two-second sag then cycles every group.
-- A new mains fault or overload replaces the last of its kind, with its timer.
+
+### Reports
+- The report that's under way takes a group's new time from `NOTICE` only if the group still has power and hasn't been warned.
 - A `DONE` in the second of a cut or a drop comes after it, since power is lost as that second begins.
-- The time in a `DONE` is digits alone, of any length. With a sign it gets `ERR bad_arguments`, as any other number does.
-- A group that has been removed is an unknown name to `DONE`, though its reports still show it.
-- `REPORT 0` gets `ERR no_such_report`, like any other number that isn't kept.
-- The clock never makes up for lost real time, so it runs slightly slow.
-- Nobody signs in, so any caller may act on any group. Nothing is saved, so each start is a new unit.
+- A group that has been removed is an unknown name to `DONE`.
+
+### Connections and the clock
+- A number is digits alone, so one with a sign gets `ERR bad_arguments`. The time in a `DONE` may be of any length, and `REPORT 0` gets `ERR no_such_report`.
+- Any caller may act on any group.
 - A second `WATCH` replaces the first, once all the events that the first asked for have been sent.
-- A watcher that falls over 4,096 events behind gets `ERR fell_behind`, and is disconnected. A connection that isn't watching is closed after an hour of silence.
+- A connection that isn't watching is closed after an hour of silence.
 - A watcher that has gone counts toward the limit on those that only listen until an event or TCP keepalive shows that it has, which takes about two minutes with no events.
+- The clock never makes up for lost real time, so it runs slightly slow.

@@ -1,5 +1,5 @@
-// A plain model of a 1,000 W unit's 20 Wh battery, written from NOTES.md. It shares no code with
-// the unit.
+// A plain model of a 1,000 W unit's 20 Wh battery, written from README.md and NOTES.md. It shares
+// no code with the unit.
 import ./event { Failure }
 import ./group { Demand }
 
