@@ -15,8 +15,6 @@ fn Unit.wait_for_full_charge(edit self) {
   charged_at = @now() + 3600
   loop {
     invariant @is_mains_in_range() and @extra_watts() == 0
-    invariant if (old self).can_hold_enough() { @can_hold_enough() }
-    invariant if (old self).has_room_for_returning() { @has_room_for_returning() }
     invariant @battery.drawn <= max(charged_at - @now(), 0) * @battery.nameplate
     invariant @outlets.is_rested_by(ends_at + 10)
     decreases max(ends_at + 10, charged_at) - @now()

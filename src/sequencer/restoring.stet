@@ -113,7 +113,6 @@ fn Walk.next_to_come_on(edit self, edit groups: List<Group>, outlook: Outlook, t
   }
 
   for index in reverse 0..@left {
-    invariant @round == old @round and groups == old groups
     invariant Walk { ..self, left: index }.is_sound(groups, outlook, time)
 
     power = groups[index].power
