@@ -264,7 +264,7 @@ Groups come on from the highest stage down, each when the charge covers it, and 
 While the battery is `weak`, the groups that have had power go first, as if the others weren't registered. The others follow once no more of the former could come back even on a full charge. A group that's removed and registered again has never had power.
 
 ## What's proved
-Stet's prover has checked each sentence in this section for every input, apart from those that say "only tested". They hold for the simulated unit and its reports, in simulated seconds. They assume that a refused request changes nothing, which is only tested.
+These rules follow from claims that Stet proves for every input, except where one says "only tested". They hold for the simulated unit and its reports, in simulated seconds. They assume that a refused request changes nothing, which is only tested.
 
 The unit's estimate *covers* a shutdown if it would carry the groups and any injected overload for one more second and then through every stage in turn, and leave 5% of the estimated capacity.
 
